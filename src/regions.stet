@@ -1,0 +1,183 @@
+// A region is any square-cornered shape, kept as a list of rectangles that don't overlap.
+import ./rects { Rect }
+
+// How many of the rectangles have this point. In a region, that's 0 or 1.
+pub spec fn cover(region: [Rect], x: Int, y: Int) -> Int {
+  region.count(rect => rect.west <= x < rect.east and rect.south <= y < rect.north)
+}
+
+pub fn has(region: [Rect], x: Int, y: Int) -> Bool { region.any(rect => rect.has(x, y)) }
+pub fn area(region: [Rect]) -> Int { region.sum(rect => rect.area()) }
+pub fn transposed(region: [Rect]) -> List<Rect> { region.map(rect => rect.transposed()) }
+
+pub fn overlap(a: [Rect], b: [Rect]) -> Bool { a.any(one => b.any(other => one.overlaps(other))) }
+pub fn touch(a: [Rect], b: [Rect]) -> Bool { a.any(one => b.any(other => one.touches(other))) }
+
+// The smallest rectangle that holds the region.
+pub fn bounds(region: [Rect]) -> Rect {
+  require not region.is_empty()
+  claim every rect in region { result.holds(rect) }
+
+  var box = region[0]
+  for rect in region {
+    box = Rect {
+      west: min(box.west, rect.west),
+      south: min(box.south, rect.south),
+      east: max(box.east, rect.east),
+      north: max(box.north, rect.north),
+    }
+  }
+
+  box
+}
+
+// Adds what's left of `rect` around `hole`, as up to four rectangles.
+fn add_remainder(edit region: List<Rect>, rect: Rect, hole: Rect) {
+  claim every x: Int, y: Int {
+    cover(region, x, y) == cover(old region, x, y) + Int(rect.has(x, y) and not hole.has(x, y))
+  }
+
+  cut = rect.intersection(hole) else return region.push(rect)
+  if rect.south < cut.south { region.push(Rect { ..rect, north: cut.south }) }
+  if rect.west < cut.west { region.push(Rect { ..cut, west: rect.west, east: cut.west }) }
+  if cut.east < rect.east { region.push(Rect { ..cut, west: cut.east, east: rect.east }) }
+  if cut.north < rect.north { region.push(Rect { ..rect, south: cut.north }) }
+}
+
+fn subtract_one(region: [Rect], hole: Rect) -> List<Rect> {
+  claim every x: Int, y: Int {
+    cover(result, x, y) == if hole.has(x, y) { 0 } else { cover(region, x, y) }
+  }
+
+  var rest = List<Rect>()
+  for rect in region { add_remainder(edit rest, rect, hole) }
+  rest
+}
+
+// The holes may overlap each other.
+pub fn subtract(region: [Rect], holes: [Rect]) -> List<Rect> {
+  claim every x: Int, y: Int {
+    cover(result, x, y) == if cover(holes, x, y) > 0 { 0 } else { cover(region, x, y) }
+  }
+
+  var rest = copy region
+  for hole in holes { rest = subtract_one(rest, hole) }
+  rest
+}
+
+// Whether the region has every point that's within `distance` of (x, y), both ways.
+pub spec fn surrounds(region: [Rect], x: Int, y: Int, distance: Int) -> Bool {
+  every u: Int, v: Int {
+    if is_near(u, v, x, y, distance) { cover(region, u, v) > 0 }
+  }
+}
+
+spec fn is_near(u: Int, v: Int, x: Int, y: Int, distance: Int) -> Bool {
+  x - distance <= u <= x + distance and y - distance <= v <= y + distance
+}
+
+// The region without a border of this width. The border has square corners.
+pub fn inset(region: [Rect], border: Size) -> List<Rect> {
+  claim every x: Int, y: Int {
+    cover(result, x, y) == if surrounds(region, x, y, border) { cover(region, x, y) } else { 0 }
+  }
+
+  if region.is_empty() { return [] }
+
+  frame = bounds(region).grown(border, border)
+  outside = subtract([frame], region)
+  margins = outside.map(rect => rect.grown(border, border))
+  prove every x: Int, y: Int {
+    if cover(region, x, y) > 0 {
+      (cover(margins, x, y) == 0) == surrounds(region, x, y, border)
+    }
+  } by {
+    margins_are_near(outside, margins, border, x, y)
+    prove every u: Int, v: Int {
+      if cover(region, x, y) > 0 and is_near(u, v, x, y, border) {
+        (cover(outside, u, v) == 0) == (cover(region, u, v) > 0)
+      }
+    }
+  }
+
+  subtract(region, margins)
+}
+
+// A point is in a grown rectangle exactly when it's near a point of the original.
+proof fn margins_are_near(rects: [Rect], margins: [Rect], border: Size, x: Int, y: Int) {
+  require margins.size == rects.size
+  require every i, rect in rects {
+    margins[i].west == rect.west - border
+      and margins[i].east == rect.east + border
+      and margins[i].south == rect.south - border
+      and margins[i].north == rect.north + border
+  }
+
+  claim every u: Int, v: Int {
+    if is_near(u, v, x, y, border) and cover(rects, u, v) > 0 { cover(margins, x, y) > 0 }
+  }
+
+  claim if cover(margins, x, y) > 0 {
+    any u: Int, v: Int { is_near(u, v, x, y, border) and cover(rects, u, v) > 0 }
+  }
+
+  if margins.find_where(m => m.west <= x < m.east and m.south <= y < m.north) is some(i) {
+    u = max(rects[i].west, min(x, rects[i].east - 1))
+    v = max(rects[i].south, min(y, rects[i].north - 1))
+    prove is_near(u, v, x, y, border) and cover(rects, u, v) > 0
+  }
+}
+
+// The same region, cut so that every rectangle runs from a west edge of the region to an east edge,
+// and is as tall as it can be. They come from south to north, and then from west to east, so equal
+// shapes give equal lists.
+pub fn runs(region: [Rect]) -> List<Rect> {
+  var levels = region.flat_map(rect => [rect.south, rect.north]).sorted()
+  levels.dedup()
+  from_west = region.sorted_by(rect => rect.west)
+
+  var found = List<Rect>(), latest = Map<(Int, Int), Int>()
+  for i in 1..levels.size {
+    for run in runs_between(from_west, levels[i - 1], levels[i]) {
+      if latest.get((run.west, run.east)) is some(below) and found[below].north == run.south {
+        found[below] = Rect { ..found[below], north: run.north }
+      } else {
+        latest[(run.west, run.east)] = found.size
+        found.push(run)
+      }
+    }
+  }
+
+  found
+}
+
+// The runs in a band that has no rectangle's south or north side inside it.
+fn runs_between(from_west: [Rect], south: Int, north: Int) -> List<Rect> {
+  var found = List<Rect>()
+  for rect in from_west {
+    if not (rect.south <= south < rect.north) { continue }
+
+    var west = rect.west
+    if found.last() is some(last) and last.east == rect.west {
+      west = last.west
+      _ = found.pop()
+    }
+
+    found.push(Rect { west, south, east: rect.east, north })
+  }
+
+  found
+}
+
+// Splits a region into the parts that hang together.
+pub fn islands(region: [Rect]) -> List<List<Rect>> {
+  var found = List<List<Rect>>()
+  for rect in region {
+    var joined = found.filter(island => touch(island, [rect])).flat_map(island => island)
+    joined.push(rect)
+    found.retain(island => not touch(island, [rect]))
+    found.push(joined)
+  }
+
+  found
+}
