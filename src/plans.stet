@@ -1,0 +1,63 @@
+// What the user asks for: the materials, the pattern and the places in the house.
+import ./rects { Rect }
+
+// Ten meters for a tile and a kilometer for a house are far beyond any real job. They keep the
+// arithmetic from overflowing, and the search finite.
+pub const max_tile_side = 10_000
+pub const max_distance = 1_000_000
+
+pub type TileSide = Int where 1 <= it <= max_tile_side
+pub type Spacing = Int where 0 <= it <= max_tile_side
+pub type BoxSize = Int where it >= 1
+pub type Percent = Int where 0 <= it <= 100
+
+// The pattern repeats after this many rows.
+pub table Stagger | rows: Int {
+  straight        | 1
+  half            | 2
+  third           | 3
+}
+
+pub table Heading | text: Str {
+  east_west       | "east-west"
+  north_south     | "north-south"
+}
+
+// How a tile's face limits the turning of an offcut.
+pub table Grain | text: Str {
+  plain         | "plain"
+  lengthwise    | "lengthwise"
+  one_way       | "one-way"
+}
+
+// Rows run along a tile's length.
+pub data Tile { length: TileSide, width: TileSide } where width <= length
+
+pub data Settings {
+  tile: Tile,
+  joint: Spacing,
+  box: BoxSize,
+  sliver: Spacing,  // A piece that's thinner than this is penalized.
+  gap: Spacing = 5,
+  blade: Spacing = 2,
+  spare: Percent = 10,
+  stagger: Stagger = :straight,
+  heading: Heading? = none,  // With none, both are tried.
+  grain: Grain = :lengthwise,
+} where sliver <= tile.width
+
+pub type Kind = room | door | cabinet | hidden
+
+pub data Place { kind: Kind, name: Text, region: List<Rect>, line: Int }
+
+pub fn Place.title(self) -> Text { "{@kind.name} {@name}" }
+
+pub data Plan { settings: Settings, places: List<Place> }
+
+// The rectangles of every place of one kind.
+pub fn rects_of(places: [Place], kind: Kind) -> List<Rect> {
+  places.filter(place => place.kind == kind).flat_map(place => place.region)
+}
+
+// A mistake in the plan. It has no line if it's about the plan as a whole.
+pub data PlanError { line: Int?, message: Text }

@@ -1,0 +1,67 @@
+const basics = "tile 300x600\njoint 3\nbox 8\n"
+
+// What's wrong with a plan that has this as its fourth line.
+fn complaint(line: Str) -> Text {
+  _ = read_plan(basics + line) catch e { return "{e.line else 0}: {e.message}" }
+  "nothing"
+}
+
+test "three settings are enough" {
+  expect read_plan(basics).settings
+    == Settings { tile: Tile { length: 600, width: 300 }, joint: 3, box: 8, sliver: 100 }
+  expect read_plan("tile 1x1\nbox 1") fails PlanError { line: none, .. }
+}
+
+test "every setting is read" {
+  more = "gap 8\nblade 1\nspare 0\nsliver 50\npattern third\nrows north-south\ngrain one-way"
+  expect read_plan(basics + more).settings == Settings {
+    ..read_plan(basics).settings,
+    gap: 8,
+    blade: 1,
+    spare: 0,
+    sliver: 50,
+    stagger: :third,
+    heading: :north_south,
+    grain: :one_way,
+  }
+}
+
+test "a place is a rectangle or an outline, among comments and blank lines" {
+  plan = read_plan("\u{feff}{basics}\r\n# Rooms\nroom a -5,0 10x20 # ok\r\ndoor a 5,0 9,0 9,4 5,4")
+  expect plan.places == [
+    Place { kind: :room, name: "a", region: [Rect.sized(-5, 0, 10, 20)], line: 6 },
+    Place { kind: :door, name: "a", region: [Rect.sized(5, 0, 4, 4)], line: 7 },
+  ]
+}
+
+test "a mistake is reported with its line" {
+  expect complaint("joint 2") == "4: joint is already on line 2"
+  expect complaint("gap 5 mm") == "4: gap takes one value, with no spaces or unit"
+  expect complaint("gap 2.5") == "4: expected a whole number from 0 to 10000, but found `2.5`"
+  expect complaint("sliver 301") == "4: expected a whole number from 0 to 300, but found `301`"
+  expect complaint("pattern diagonal") == "4: pattern is one of straight, half, third"
+  expect complaint("wall 3").starts_with("4: `wall` isn't one of room, door, cabinet, hidden, tile")
+  expect complaint("room 0,0 9,0 9,9 0,9").starts_with("4: expected `room NAME X,Y WIDTHxHEIGHT`")
+  expect complaint("room a 0,0 9,9") == "4: expected a size such as 600x300, but found `9,9`"
+  expect complaint("room a 0,0 0x9")
+    == "4: expected a whole number from 1 to 1000000, but found `0`"
+  expect complaint("room a 0 9x9") == "4: expected a corner such as 0,2400, but found `0`"
+  expect complaint("room a 0,0 9,1 9,9 0,9") == "4: the side from 0,0 to 9,1 isn't square"
+  expect complaint("room a 0,0 1x1\nroom a 1,0 1x1") == "5: room a is already on line 4"
+}
+
+type Coordinate = Int where -2 <= it <= 2
+
+test "any walk along square corners is read or refused" (turns: List<Coordinate>) {
+  corners = List.filled_by(turns.size, i => {
+    (a, b) = (turns[i], turns[(i + 1) % turns.size])
+    if i % 2 == 0 { "{a},{b}" } else { "{b},{a}" }
+  })
+
+  plan = read_plan("{basics}room a {corners.join(" ")}") catch e {
+    expect e.line == 4
+    return
+  }
+
+  expect not plan.places[0].region.is_empty()
+}
