@@ -54,10 +54,5 @@ pub fn Place.title(self) -> Text { "{@kind.name} {@name}" }
 
 pub data Plan { settings: Settings, places: List<Place> }
 
-// The rectangles of every place of one kind.
-pub fn rects_of(places: [Place], kind: Kind) -> List<Rect> {
-  places.filter(place => place.kind == kind).flat_map(place => place.region)
-}
-
 // A mistake in the plan. It has no line if it's about the plan as a whole.
 pub data PlanError { line: Int?, message: Text }

@@ -65,6 +65,15 @@ pub fn subtract(region: [Rect], holes: [Rect]) -> List<Rect> {
   rest
 }
 
+// The region that the rectangles cover between them. They may overlap each other.
+pub fn union(rects: [Rect]) -> List<Rect> {
+  claim every x: Int, y: Int { cover(result, x, y) == Int(cover(rects, x, y) > 0) }
+
+  var region = List<Rect>()
+  for rect in rects { region.append(subtract([rect], region)) }
+  region
+}
+
 // Whether the region has every point that's within `distance` of (x, y), both ways.
 pub spec fn surrounds(region: [Rect], x: Int, y: Int, distance: Int) -> Bool {
   every u: Int, v: Int {

@@ -1,0 +1,87 @@
+// Joins a plan's rooms and doorways into one floor, and finds the part of it that's tiled.
+import ./plans { Kind, Place, PlanError }
+import ./rects { Rect }
+import ./regions { cover, surrounds }
+
+pub data Floor {
+  places: List<Place>,
+  surface: List<Rect>,  // The rooms and doorways, without the cabinets.
+  field: List<Rect>,    // The surface without its wall gaps, which is all tiles and joints.
+}
+
+spec fn is_in(places: [Place], kind: Kind, x: Int, y: Int) -> Bool {
+  any place in places { place.kind == kind and cover(place.region, x, y) > 0 }
+}
+
+pub fn build(places: [Place], gap: Size) -> Floor {
+  claim if succeeds {
+    every x: Int, y: Int {
+      cover(result.surface, x, y) == Int(
+        (is_in(places, :room, x, y) or is_in(places, :door, x, y))
+          and not is_in(places, :cabinet, x, y)
+      )
+    }
+  }
+
+  claim if succeeds {
+    every x: Int, y: Int {
+      cover(result.field, x, y) == Int(surrounds(result.surface, x, y, gap))
+    }
+  }
+
+  check_spaces(places)
+  open = regions.union(rects_of(places, :room) + rects_of(places, :door))
+  for place in places { check_fitting(place, open) }
+
+  surface = regions.subtract(open, rects_of(places, :cabinet))
+  Floor { places, surface, field: regions.inset(surface, gap) }
+}
+
+// The rectangles of every place of one kind.
+pub fn rects_of(places: [Place], kind: Kind) -> List<Rect> {
+  claim every x: Int, y: Int { (cover(result, x, y) > 0) == is_in(places, kind, x, y) }
+
+  var rects = List<Rect>()
+  for place in places {
+    if place.kind == kind { rects.extend(place.region) }
+  }
+
+  rects
+}
+
+// Rooms and doorways must not overlap, and must all be reachable from the first room. Either
+// mistake is most likely a mistyped corner, which would spoil every cut near it.
+fn check_spaces(places: [Place]) {
+  first = places.first_where(place => place.kind == :room)
+    else fail PlanError { line: none, message: "the plan needs a room" }
+  spaces = places.filter(place => place.kind is :room | :door)
+  for i, space in spaces {
+    if spaces[..i].first_where(other => regions.overlap(space.region, other.region))
+        is some(other) {
+      fail refusal(space, "overlaps {other.title()}")
+    }
+  }
+
+  islands = regions.islands(spaces.flat_map(space => space.region))
+  reached = islands.first_where(island => regions.overlap(island, first.region))
+    else panic("every room is on an island")
+  if spaces.first_where(space => not regions.overlap(space.region, reached)) is some(stray) {
+    fail refusal(stray, "isn't connected to {first.title()}; a door must reach both its rooms")
+  }
+}
+
+fn check_fitting(place: Place, open: [Rect]) {
+  match place.kind {
+    :room | :door => {}
+    :cabinet => if not regions.subtract(place.region, open).is_empty() {
+      fail refusal(place, "isn't wholly inside the rooms")
+    }
+    :hidden => if not regions.overlap(place.region, open) {
+      fail refusal(place, "isn't in any room")
+    }
+  }
+}
+
+fn refusal(place: Place, reason: Str) -> PlanError {
+  PlanError { line: place.line, message: "{place.title()} {reason}" }
+}
