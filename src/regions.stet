@@ -8,7 +8,12 @@ pub spec fn cover(region: [Rect], x: Int, y: Int) -> Int {
 
 pub fn has(region: [Rect], x: Int, y: Int) -> Bool { region.any(rect => rect.has(x, y)) }
 pub fn area(region: [Rect]) -> Int { region.sum(rect => rect.area()) }
-pub fn transposed(region: [Rect]) -> List<Rect> { region.map(rect => rect.transposed()) }
+
+pub fn transposed(region: [Rect]) -> List<Rect> {
+  claim every x: Int, y: Int { cover(result, x, y) == cover(region, y, x) }
+
+  region.map(rect => rect.transposed())
+}
 
 pub fn overlap(a: [Rect], b: [Rect]) -> Bool { a.any(one => b.any(other => one.overlaps(other))) }
 pub fn touch(a: [Rect], b: [Rect]) -> Bool { a.any(one => b.any(other => one.touches(other))) }

@@ -1,0 +1,134 @@
+// One endless pattern of tiles and joints, which all the rooms share.
+import ./plans { Heading, Stagger, Spacing, Tile }
+import ./rects { Rect }
+import ./regions { cover }
+
+// `along` is measured in the direction of the rows, and `across` at right angles to them. Together
+// they place the south-west corner of a tile in row 0.
+pub data Pattern {
+  tile: Tile,
+  joint: Spacing,
+  stagger: Stagger,
+  heading: Heading,
+  along: Int,
+  across: Int,
+}
+
+// Stripes of tile with a joint after each. This is the pattern as it's met along one straight line.
+pub data Stripes { origin: Int, size: Int, pitch: Int } where 0 < size <= pitch
+
+// Which stripe this position is in, or is in the joint after.
+pub fn Stripes.index_at(self, at: Int) -> Int { (at - @origin).floor_div(@pitch) }
+
+pub fn Stripes.start(self, index: Int) -> Int { @origin + index * @pitch }
+
+pub fn Pattern.rows(self) -> Stripes {
+  Stripes { origin: @across, size: @tile.width, pitch: @tile.width + @joint }
+}
+
+// The tiles in one row. A stagger is rounded down from row 0, so the rounding never adds up.
+pub fn Pattern.row(self, index: Int) -> Stripes {
+  pitch = @tile.length + @joint
+  shift = index.floor_mod(@stagger.rows) * pitch / @stagger.rows
+  Stripes { origin: @along + shift, size: @tile.length, pitch }
+}
+
+// Swaps a rectangle between the floor's directions and the pattern's, in which rows run along x.
+pub fn Pattern.turned(self, rect: Rect) -> Rect {
+  match @heading {
+    :east_west => rect
+    :north_south => rect.transposed()
+  }
+}
+
+// The tile that has this rectangle's south-west corner.
+pub fn Pattern.tile_at(self, part: Rect) -> Rect {
+  corner = @turned(part)
+  rows = @rows()
+  index = rows.index_at(corner.south)
+  row = @row(index)
+  @turned(Rect.sized(row.start(row.index_at(corner.west)), rows.start(index), row.size, rows.size))
+}
+
+// Whether the pattern has tile at this point, and not joint.
+pub spec fn is_tile(pattern: Pattern, x: Int, y: Int) -> Bool {
+  if pattern.heading == :east_west {
+    is_tile_in_rows(pattern, x, y)
+  } else {
+    is_tile_in_rows(pattern, y, x)
+  }
+}
+
+spec fn is_tile_in_rows(pattern: Pattern, along: Int, across: Int) -> Bool {
+  row_pitch = pattern.tile.width + pattern.joint
+  row = (across - pattern.across).floor_div(row_pitch)
+  pitch = pattern.tile.length + pattern.joint
+  shift = row.floor_mod(pattern.stagger.rows) * pitch / pattern.stagger.rows
+  (across - pattern.across).floor_mod(row_pitch) < pattern.tile.width
+    and (along - pattern.along - shift).floor_mod(pitch) < pattern.tile.length
+}
+
+// Cuts a region along the joints, and leaves them out. Each rectangle that's left is in one tile.
+pub fn Pattern.tiled_parts(self, region: [Rect]) -> List<Rect> {
+  claim every x: Int, y: Int {
+    cover(result, x, y) == if is_tile(self, x, y) { cover(region, x, y) } else { 0 }
+  }
+
+  var parts = List<Rect>()
+  for rect in region {
+    parts.append(match @heading {
+      :east_west => @parts_in_rows(rect)
+      :north_south => regions.transposed(@parts_in_rows(rect.transposed()))
+    })
+  }
+
+  parts
+}
+
+fn Pattern.parts_in_rows(self, rect: Rect) -> List<Rect> {
+  claim every x: Int, y: Int {
+    cover(result, x, y) == Int(rect.has(x, y) and is_tile_in_rows(self, x, y))
+  }
+
+  rows = @rows()
+  var parts = List<Rect>(), south = rect.south
+  while south < rect.north {
+    invariant rect.south <= south
+    invariant every x: Int, y: Int {
+      cover(parts, x, y) == Int(rect.has(x, y) and y < south and is_tile_in_rows(self, x, y))
+    }
+
+    index = rows.index_at(south)
+    north = min(rows.start(index) + rows.size, rect.north)
+    if south < north {
+      parts.append(@row(index).parts(Rect { ..rect, south, north }))
+    }
+
+    south = rows.start(index) + rows.pitch
+  }
+
+  parts
+}
+
+// Cuts a strip of one row at the joints between its tiles.
+fn Stripes.parts(self, strip: Rect) -> List<Rect> {
+  claim every x: Int, y: Int {
+    cover(result, x, y) == Int(strip.has(x, y) and (x - @origin).floor_mod(@pitch) < @size)
+  }
+
+  var parts = List<Rect>(), west = strip.west
+  while west < strip.east {
+    invariant strip.west <= west
+    invariant every x: Int, y: Int {
+      cover(parts, x, y)
+        == Int(strip.has(x, y) and x < west and (x - @origin).floor_mod(@pitch) < @size)
+    }
+
+    start = @start(@index_at(west))
+    east = min(start + @size, strip.east)
+    if west < east { parts.push(Rect { ..strip, west, east }) }
+    west = start + @pitch
+  }
+
+  parts
+}
