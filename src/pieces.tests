@@ -1,0 +1,65 @@
+import ./houses { House, Several, is_field, reach, tile_number }
+import ./plans { Heading, Tile }
+
+const squares = Pattern {
+  tile: Tile { length: 100, width: 100 },
+  joint: 2,
+  stagger: :straight,
+  heading: :east_west,
+  along: 0,
+  across: 0,
+}
+
+test "a tile that lies over a seam in the field is still whole" {
+  tiling = lay(squares, [Rect.sized(0, 0, 40, 100), Rect.sized(40, 0, 100, 100)])
+  expect tiling.whole == [Rect.sized(0, 0, 100, 100)]
+  expect tiling.pieces.map(piece => piece.shape) == [[Rect.sized(102, 0, 38, 100)]]
+}
+
+test "a corner notches a tile, and a wall right across splits it" {
+  tile = [Rect.sized(0, 0, 100, 100)]
+  notch = Rect.sized(30, 12, 70, 88)
+  notched = lay(squares, regions.subtract(tile, [notch])).pieces
+  expect notched.map(piece => (piece.notches(), piece.thinnest())) == [([notch], 12)]
+
+  split = lay(squares, regions.subtract(tile, [Rect.sized(30, 0, 50, 100)])).pieces
+  expect split.map(piece => piece.thinnest()) == [30, 20]
+}
+
+test "every millimeter has the tile that the model gives it" (
+  house: House,
+  heading: Heading,
+  along: Several,
+  across: Several,
+) {
+  (plan, pattern) = (house.plan(), house.pattern(heading, along, across))
+  tiling = lay(pattern, house.floor().field)
+  expect tiling.whole.all(tile => tile.area() == pattern.tile.length * pattern.tile.width)
+
+  var owners = Map<(Int, Int), Int>()
+  for owner, shape in tiling.whole.map(tile => List.filled(1, tile))
+      + tiling.pieces.map(piece => piece.shape) {
+    for rect in shape {
+      for x in rect.west..rect.east {
+        for y in rect.south..rect.north {
+          expect not owners.has((x, y))
+          owners[(x, y)] = owner
+        }
+      }
+    }
+  }
+
+  expect tiling.area() == owners.size
+  for x in -reach..reach {
+    for y in -reach..reach {
+      expect owners.has((x, y)) == (tile_number(pattern, x, y) is not none and is_field(plan, x, y))
+
+      // Neighboring points are in one piece exactly when they're in one tile.
+      owner = owners.get((x, y)) else continue
+      for (u, v) in [(x + 1, y), (x, y + 1)] {
+        other = owners.get((u, v)) else continue
+        expect (owner == other) == (tile_number(pattern, x, y) == tile_number(pattern, u, v))
+      }
+    }
+  }
+}
