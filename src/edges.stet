@@ -1,0 +1,87 @@
+// The edges of the tiled field, and how plainly each stretch of them is seen.
+import ./floors { Floor, rects_of }
+import ./patterns { Stripes }
+import ./plans { Heading }
+import ./rects { Rect }
+import ./regions
+
+// An edge this close to a doorway counts as being in it.
+const doorway_reach = 300
+
+pub table Sight | weight: Int | text: Str {
+  doorway       | 40          | "at a doorway"
+  facing_door   | 20          | "facing a doorway"
+  wall          | 10          | "along a wall"
+  cabinet       | 3           | "along a cabinet"
+  hidden        | 1           | "out of sight"
+}
+
+// A stretch of edge that's met by going along x.
+pub data Edge {
+  strip: Rect,     // The last millimeter of the field.
+  is_west: Bool,   // Whether the field lies to its east.
+  clearance: Int,  // How far it is to the opposite edge.
+  sight: Sight,
+}
+
+// How wide the nearest tile is, going in from this edge. It's none if there's only joint between
+// here and the opposite edge.
+pub fn Edge.tile_width(self, tiles: Stripes) -> Int? {
+  lost = if @is_west { @strip.west - tiles.origin } else { tiles.origin + tiles.size - @strip.east }
+  into_tile = lost.floor_mod(tiles.pitch)
+  if into_tile < tiles.size { return min(tiles.size - into_tile, @clearance) }
+
+  after_joint = @clearance - (tiles.pitch - into_tile)
+  if after_joint > 0 { min(tiles.size, after_joint) } else { none }
+}
+
+// The edges that are met by going in one direction, with x measured in that direction.
+pub fn find(floor: Floor, heading: Heading, gap: Size, reach: Size = doorway_reach) -> List<Edge> {
+  doors = facing(heading, rects_of(floor.places, :door))
+  hidden = facing(heading, rects_of(floor.places, :hidden))
+  cabinets = facing(heading, rects_of(floor.places, :cabinet)).map(rect => rect.grown(gap + 1, gap))
+  near_doors = doors.map(door => door.grown(reach, reach))
+
+  var found = List<Edge>()
+  for run in regions.runs(facing(heading, floor.field)) {
+    // Someone who walks through a doorway is looking at the end of the runs that pass through it.
+    views = doors
+      .filter_map(door => door.intersection(run))
+      .map(lane => Rect { ..lane, west: run.west, east: run.east })
+
+    // The first zone that has a stretch decides how it's seen.
+    zones: List<(Sight, List<Rect>)> = [
+      (:hidden, hidden),
+      (:doorway, near_doors),
+      (:cabinet, cabinets),
+      (:facing_door, views),
+      (:wall, [run]),
+    ]
+    for is_west in [true, false] {
+      end = if is_west {
+        Rect { ..run, east: run.west + 1 }
+      } else {
+        Rect { ..run, west: run.east - 1 }
+      }
+
+      var unsorted: List<Rect> = [end]
+      for (sight, zone) in zones {
+        rest = regions.subtract(unsorted, zone)
+        for strip in regions.subtract(unsorted, rest) {
+          found.push(Edge { strip, is_west, clearance: run.width(), sight })
+        }
+
+        unsorted = rest
+      }
+    }
+  }
+
+  found
+}
+
+fn facing(heading: Heading, region: [Rect]) -> List<Rect> {
+  match heading {
+    :east_west => copy region
+    :north_south => regions.transposed(region)
+  }
+}
