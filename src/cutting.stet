@@ -1,0 +1,233 @@
+// Cuts pieces from one tile, and keeps track of its offcuts.
+//
+// The tile lies on the bench as whole tiles lie on the floor, with its south-west corner at 0,0. A
+// side of an offcut is a factory edge if it's on a side of the tile.
+import ./pieces { Piece }
+import ./plans { Grain }
+import ./rects { Rect }
+
+// How a piece is turned between the bench and the floor. It's never flipped over.
+pub table Turn | text: Str {
+  straight     | ""
+  half         | "half"
+  right        | "quarter right"
+  left         | "quarter left"
+}
+
+table allows(grain: Grain, turn: Turn) -> Bool {
+  _           | :straight => true
+  :lengthwise | :half     => true
+  :plain      | _         => true
+  _           | _         => false
+}
+
+pub data Sides { north: Bool, east: Bool, south: Bool, west: Bool }
+
+// The sides of `part` that are on the sides of the tile.
+pub fn factory_edges(part: Rect, tile: Rect) -> Sides {
+  Sides {
+    north: part.north == tile.north,
+    east: part.east == tile.east,
+    south: part.south == tile.south,
+    west: part.west == tile.west,
+  }
+}
+
+// What a spot on the floor asks of an offcut, as it lies on the bench.
+data Need { width: Int, height: Int, factory: Sides }
+
+fn need_of(piece: Piece, turn: Turn) -> Need {
+  Sides { north, east, south, west } = factory_edges(piece.outer, piece.tile)
+  (width, height) = (piece.outer.width(), piece.outer.height())
+  match turn {
+    :straight => Need { width, height, factory: Sides { north, east, south, west } }
+    :half => Need {
+      width,
+      height,
+      factory: Sides { north: south, east: west, south: north, west: east },
+    }
+    :right => Need {
+      width: height,
+      height: width,
+      factory: Sides { north: east, east: south, south: west, west: north },
+    }
+    :left => Need {
+      width: height,
+      height: width,
+      factory: Sides { north: west, east: north, south: east, west: south },
+    }
+  }
+}
+
+// `left_by` is the position, in its tile's cuts, of the cut that made it. A new tile has none.
+pub data Offcut { rect: Rect, left_by: Int? }
+
+pub data Cut { piece: Piece, source: Offcut, blank: Rect, turn: Turn }
+
+pub type StockTile {
+  pub readonly face: Rect,
+  pub readonly blade: Size,
+  pub readonly grain: Grain,
+  pub readonly cuts: List<Cut>,
+  pub readonly offcuts: List<Offcut>,
+}
+  // Every piece is inside the tile, and suits its spot once it's turned as the grain allows.
+  claim every cut in @cuts { @face.holds(cut.blank) and suits(cut, @face) }
+  claim every cut in @cuts {
+    if @grain == :one_way { cut.turn == :straight }
+  }
+  claim every cut in @cuts {
+    if @grain == :lengthwise { cut.turn is :straight | :half }
+  }
+
+  // There's room for the blade between any two things that come from the tile.
+  claim every i, a in @cuts {
+    every j, b in @cuts { i == j or are_apart(a.blank, b.blank, @blade) }
+  }
+  claim every cut in @cuts {
+    every offcut in @offcuts { are_apart(cut.blank, offcut.rect, @blade) }
+  }
+  claim every i, a in @offcuts {
+    every j, b in @offcuts { i == j or are_apart(a.rect, b.rect, @blade) }
+  }
+  claim every offcut in @offcuts { @face.holds(offcut.rect) }
+
+spec fn are_apart(a: Rect, b: Rect, blade: Int) -> Bool {
+  a.east + blade <= b.west
+    or b.east + blade <= a.west
+    or a.north + blade <= b.south
+    or b.north + blade <= a.south
+}
+
+// How far a part is from each side of its tile, clockwise from the north.
+spec fn margin(part: Rect, tile: Rect, side: Int) -> Int {
+  match side.floor_mod(4) {
+    0 => tile.north - part.north
+    1 => tile.east - part.east
+    2 => part.south - tile.south
+    else => part.west - tile.west
+  }
+}
+
+// Once it's turned, the blank is the piece's size, and has a factory edge on every side where the
+// piece lies on one of the pattern's joints.
+spec fn suits(cut: Cut, face: Rect) -> Bool {
+  quarters = match cut.turn {
+    :straight => 0
+    :right => 1
+    :half => 2
+    :left => 3
+  }
+
+  (blank, spot) = (cut.blank, cut.piece.outer)
+  (width, height) = (blank.east - blank.west, blank.north - blank.south)
+  (spot.east - spot.west, spot.north - spot.south)
+      == (if quarters % 2 == 0 { (width, height) } else { (height, width) })
+    and every side in 0..4 {
+      if margin(spot, cut.piece.tile, side) == 0 { margin(blank, face, side - quarters) == 0 }
+    }
+}
+
+pub fn StockTile.new(face: Rect, blade: Size, grain: Grain) -> StockTile {
+  StockTile { face, blade, grain, cuts: [], offcuts: [Offcut { rect: face, left_by: none }] }
+}
+
+// How the piece could be cut from one of the offcuts, turned as little as it can be.
+pub fn StockTile.placement(self, offcut: Rect, piece: Piece) -> (Rect, Turn)? {
+  claim if result is some((blank, turn)) {
+    offcut.holds(blank)
+      and allows(@grain, turn)
+      and every source: Offcut { suits(Cut { piece, source, blank, turn }, @face) }
+  }
+
+  for turn in Turn.all {
+    if not allows(@grain, turn) { continue }
+    if mark_out(offcut, @face, need_of(piece, turn)) is some(blank) { return (blank, turn) }
+  }
+
+  none
+}
+
+fn mark_out(offcut: Rect, face: Rect, need: Need) -> Rect? {
+  has = factory_edges(offcut, face)
+  west = try slide(
+    offcut.west,
+    offcut.east,
+    need.width,
+    (has.west, has.east),
+    (need.factory.west, need.factory.east),
+  )
+  south = try slide(
+    offcut.south,
+    offcut.north,
+    need.height,
+    (has.south, has.north),
+    (need.factory.south, need.factory.north),
+  )
+  Rect.sized(west, south, need.width, need.height)
+}
+
+// Where a blank starts, in one direction. `has` and `needs` are the factory edges at each end.
+fn slide(low: Int, high: Int, size: Int, has: (Bool, Bool), needs: (Bool, Bool)) -> Int? {
+  if size > high - low or (needs.0 and not has.0) or (needs.1 and not has.1) { return none }
+
+  match needs {
+    (true, true) => if size == high - low { low } else { none }
+    (true, false) => low
+    (false, true) => high - size
+    // Spare the factory edge.
+    (false, false) => if has.0 and not has.1 { high - size } else { low }
+  }
+}
+
+// Cuts the piece from one of the offcuts, which has to suit it.
+pub fn StockTile.cut(edit self, index: Size, piece: Piece) {
+  claim @cuts.size == old @cuts.size + 1 and @cuts[..old @cuts.size] == old @cuts
+  claim @cuts[old @cuts.size].piece == piece
+
+  source = @offcuts[index]
+  (blank, turn) = @placement(source.rect, piece) else panic("the offcut was chosen to suit")
+  left_by = @cuts.size
+  _ = @offcuts.remove(index)
+  @offcuts.append(remainders(source.rect, blank, @blade).map(rect => Offcut { rect, left_by }))
+  @cuts.push(Cut { piece, source, blank, turn })
+}
+
+// What's left around a blank. A saw cuts right across, so one of its two directions has to come
+// first, and this chooses the one that leaves the largest offcut.
+fn remainders(offcut: Rect, blank: Rect, blade: Size) -> List<Rect> {
+  require offcut.holds(blank)
+  claim every rect in result { offcut.holds(rect) and are_apart(rect, blank, blade) }
+  claim every i, a in result {
+    every j, b in result { i == j or are_apart(a, b, blade) }
+  }
+
+  one_way = around(offcut, blank, blade)
+  other_way = around(offcut.transposed(), blank.transposed(), blade).map(rect => rect.transposed())
+  if largest_area(other_way) > largest_area(one_way) { other_way } else { one_way }
+}
+
+fn largest_area(rects: [Rect]) -> Int { rects.map(rect => rect.area()).max() else 0 }
+
+// What's left if the north-south cuts come first.
+fn around(offcut: Rect, blank: Rect, blade: Size) -> List<Rect> {
+  require offcut.holds(blank)
+  claim every rect in result { offcut.holds(rect) and are_apart(rect, blank, blade) }
+  claim every i, a in result {
+    every j, b in result { i == j or are_apart(a, b, blade) }
+  }
+
+  sawn = blank.grown(blade, blade)
+  var rects = List<Rect>()
+  if offcut.west < sawn.west { rects.push(Rect { ..offcut, east: sawn.west }) }
+  if sawn.east < offcut.east { rects.push(Rect { ..offcut, west: sawn.east }) }
+  if offcut.south < sawn.south {
+    rects.push(Rect { ..blank, south: offcut.south, north: sawn.south })
+  }
+
+  if sawn.north < offcut.north {
+    rects.push(Rect { ..blank, south: sawn.north, north: offcut.north })
+  }
+
+  rects
+}
