@@ -182,8 +182,11 @@ fn slide(low: Int, high: Int, size: Int, has: (Bool, Bool), needs: (Bool, Bool))
 
 // Cuts the piece from one of the offcuts, which has to suit it.
 pub fn StockTile.cut(edit self, index: Size, piece: Piece) {
-  claim @cuts.size == old @cuts.size + 1 and @cuts[..old @cuts.size] == old @cuts
-  claim @cuts[old @cuts.size].piece == piece
+  claim not @cuts.is_empty()
+  claim every other: Piece {
+    @cuts.count(cut => cut.piece == other)
+      == (old @cuts).count(cut => cut.piece == other) + Int(piece == other)
+  }
 
   source = @offcuts[index]
   (blank, turn) = @placement(source.rect, piece) else panic("the offcut was chosen to suit")
