@@ -85,3 +85,9 @@ fn check_fitting(place: Place, open: [Rect]) {
 fn refusal(place: Place, reason: Str) -> PlanError {
   PlanError { line: place.line, message: "{place.title()} {reason}" }
 }
+
+// The room or doorway that has this point, which has to be on the floor.
+pub fn Floor.space_at(self, x: Int, y: Int) -> Place {
+  @places.first_where(place => (place.kind is :room | :door) and regions.has(place.region, x, y))
+    else panic("the point is on the floor")
+}
