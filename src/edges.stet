@@ -48,14 +48,15 @@ pub fn find(floor: Floor, heading: Heading, gap: Size, reach: Size = doorway_rea
     views = doors
       .filter_map(door => door.intersection(run))
       .map(lane => Rect { ..lane, west: run.west, east: run.east })
+    anywhere = [run]
 
     // The first zone that has a stretch decides how it's seen.
-    zones: List<(Sight, List<Rect>)> = [
+    zones: List<(Sight, [Rect])> = [
       (:hidden, hidden),
       (:doorway, near_doors),
       (:cabinet, cabinets),
       (:facing_door, views),
-      (:wall, [run]),
+      (:wall, anywhere),
     ]
     for is_west in [true, false] {
       end = if is_west {

@@ -132,6 +132,10 @@ fn Line.place(self, kind: Kind) -> Place {
     fail @error("expected `{@keyword} NAME X,Y WIDTHxHEIGHT`, or a name and then each corner")
   }
 
+  if @values[0].chars.any(c => c.is_unsafe_to_print()) {
+    fail @error("a name can't have control characters")
+  }
+
   Place { kind, name: @values[0], region: @shape(@values[1..]), line: @number }
 }
 

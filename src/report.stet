@@ -1,0 +1,96 @@
+// Words a job for the tiler.
+import ./chalk { Line, Mark }
+import ./jobs { Job }
+import ./regions
+
+pub fn text(job: Job) -> Text {
+  [
+    section("Layout", layout(job)),
+    section("Starting lines", starting_lines(job)),
+    section("To buy", to_buy(job)),
+  ].join("\n")
+}
+
+fn section(title: Str, lines: [Text]) -> Text {
+  "{title}\n" + lines.map(line => "  {line}\n").join("")
+}
+
+fn layout(job: Job) -> List<Text> {
+  settings = job.settings
+  style = match settings.stagger {
+    :straight => "laid straight"
+    :half => "staggered by half"
+    :third => "staggered by a third"
+  }
+
+  (surface, field, tile) =
+    (regions.area(job.floor.surface), regions.area(job.floor.field), job.tiling.area())
+  [
+    "{settings.tile.length}x{settings.tile.width} tiles, {style}, in rows that run {job.pattern.heading.text}.",
+    "Joints {settings.joint} mm, wall gaps {settings.gap} mm, blade {settings.blade} mm.",
+    "Floor {surface.with_commas()} mm2 = tile {tile.with_commas()}"
+      + " + joints {(field - tile).with_commas()} + gaps {(surface - field).with_commas()}.",
+  ]
+}
+
+fn starting_lines(job: Job) -> List<Text> {
+  var lines =
+    chalk_line("A", "y", job.start.east_west) + chalk_line("B", "x", job.start.north_south)
+  if job.tiling.whole.is_empty() {
+    lines.push("No whole tile fits. The largest piece starts north of line A and east of line B.")
+  } else {
+    lines.push("Lay a whole tile north of line A and east of line B, with its edges on both.")
+    if job.settings.stagger != :straight { lines.push(stagger(job)) }
+  }
+
+  lines
+}
+
+fn chalk_line(name: Str, axis: Str, line: Line) -> List<Text> {
+  var lines: List<Text> = [
+    "Line {name} runs {line.heading.text} for {line.length} mm, at {axis} = {line.at}.",
+  ]
+  for mark in line.marks {
+    lines.push(
+      "  Its {mark.end.name} end is {mark.distance} mm {mark.side.opposite.name} of {landmark(mark)}."
+    )
+  }
+
+  lines
+}
+
+fn landmark(mark: Mark) -> Text {
+  match mark.landmark.kind {
+    :room => "the {mark.side.name} wall of {mark.landmark.title()}"
+    :door => "the {mark.side.name} side of {mark.landmark.title()}"
+    :cabinet | :hidden => mark.landmark.title()
+  }
+}
+
+// How the rows after the first tile's are shifted. Rounding can make the steps differ by 1 mm.
+fn stagger(job: Job) -> Text {
+  pattern = job.pattern
+  first = pattern.turned(job.start.first)
+  index = pattern.rows().index_at(first.south)
+  shifts = List
+    .filled_by(pattern.stagger.rows, step => {
+      row = pattern.row(index + step)
+      "{(row.origin - first.west).floor_mod(row.pitch)}"
+    })
+    .join(", ")
+  match pattern.heading {
+    :east_west => "Going north from line A, rows start {shifts} mm east of line B, and then repeat."
+    :north_south =>
+      "Going east from line B, rows start {shifts} mm north of line A, and then repeat."
+  }
+}
+
+fn to_buy(job: Job) -> List<Text> {
+  (order, box) = (job.order, job.settings.box)
+  [
+    "{order.boxes.with_noun("box", "boxes")} of {box}, for {order.needed.with_noun("tile")}"
+      + " and {order.spares.with_noun("spare")} ({job.settings.spare}%).",
+    "{job.tiling.whole.size.with_commas()} laid whole, and {job.stock.size.with_commas()}"
+      + " cut into {job.tiling.pieces.size.with_noun("piece")}.",
+  ]
+}
