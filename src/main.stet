@@ -4,6 +4,7 @@
 import cli
 import io
 import system
+import ./cut_list
 import ./jobs
 import ./reading
 import ./report
@@ -27,7 +28,7 @@ fn main() -> u8 {
     return complain(1, if e.line is some(line) { "line {line}: {e.message}" } else { e.message })
   }
 
-  io.with_stdout(add => add(report.text(job))) catch e {
+  io.with_stdout(add => add(report.text(job, cut_list.entries(job)))) catch e {
     return complain(3, "the report is incomplete: {e}")
   }
 

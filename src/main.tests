@@ -33,6 +33,19 @@ test "the whole report for a small room" with scenarios {
       3 boxes of 5, for 10 tiles and 1 spare (10%).
       6 laid whole, and 4 cut into 4 pieces.
 
+    Slivers
+      None under 66 mm. The thinnest piece is 111 mm.
+
+    Cut list
+      Sizes are east-west by north-south, and positions are of south-west corners: `Lay at` on the
+      plan, `Mark at` on the uncut tile, and a notch on its piece as it's laid. A tile is marked as
+      it would lie on the floor, and the piece is turned after it's cut.
+      No.  Room    Lay at   Size     Factory  Tile  From      Mark at  Turn  Notes
+        1  closet  5,5      111x200  NES-     1     new tile  89,0
+        2  closet  724,5    111x200  N-SW     2     new tile  0,0
+        3  closet  5,207    111x200  NES-     3     new tile  89,0
+        4  closet  724,207  111x200  N-SW     4     new tile  0,0
+
     """
   with_tool(() => {
     expect run_command("closet") == CommandResult { stdout: expected }
@@ -46,6 +59,21 @@ test "a staggered pattern says how each row is shifted" with scenarios {
   with_tool(() => {
     expect run_command("-", input: plan).stdout
       .contains("Going east from line B, rows start 0, 101, 202 mm north of line A")
+  })
+}
+
+test "the cut list has offcuts, turns, notches and slivers" with scenarios {
+  plan = "tile 300x300\njoint 0\ngap 0\nbox 5\nroom a 0,0 40,0 40,590 30,590 30,600 0,600"
+  with_tool(() => {
+    lines = run_command("-", input: plan).stdout.lines().map(line => line.words().list().join(" "))
+    expect lines.has(
+      "No whole tile fits. The largest piece starts north of line A and east of line B."
+    )
+    expect lines.has("Under 100 mm, along a wall: no. 1, 2.")
+    expect lines.last_items(2) == [
+      "1 a 0,0 40x300 N-SW 1 new tile 0,0 sliver of 40 mm",
+      "2 a 0,300 40x300 N-SW 1 offcut of 1 260,0 half notch 10x10 at 30,290; sliver of 30 mm",
+    ]
   })
 }
 

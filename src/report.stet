@@ -1,13 +1,20 @@
 // Words a job for the tiler.
+import unicode
 import ./chalk { Line, Mark }
+import ./cut_list { Entry }
+import ./cutting
+import ./edges { Sight }
 import ./jobs { Job }
+import ./rects { Rect }
 import ./regions
 
-pub fn text(job: Job) -> Text {
+pub fn text(job: Job, entries: [Entry]) -> Text {
   [
     section("Layout", layout(job)),
     section("Starting lines", starting_lines(job)),
     section("To buy", to_buy(job)),
+    section("Slivers", slivers(job, entries)),
+    section("Cut list", cuts(entries)),
   ].join("\n")
 }
 
@@ -93,4 +100,72 @@ fn to_buy(job: Job) -> List<Text> {
     "{job.tiling.whole.size.with_commas()} laid whole, and {job.stock.size.with_commas()}"
       + " cut into {job.tiling.pieces.size.with_noun("piece")}.",
   ]
+}
+
+fn slivers(job: Job, entries: [Entry]) -> List<Text> {
+  limit = job.settings.sliver
+  thinnest = entries.map(entry => entry.cut.piece.thinnest()).min() else return ["None."]
+  if thinnest >= limit {
+    return ["None under {limit} mm. The thinnest piece is {thinnest} mm."]
+  }
+
+  var lines = List<Text>()
+  for sight in Sight.all {
+    numbers = entries.filter(entry => entry.sliver == sight).map(entry => "{entry.number}")
+    if not numbers.is_empty() {
+      lines.push("Under {limit} mm, {sight.text}: no. {numbers.join(", ")}.")
+    }
+  }
+
+  lines
+}
+
+fn cuts(entries: [Entry]) -> List<Text> {
+  if entries.is_empty() { return ["Nothing needs cutting."] }
+
+  heading: List<Text> = [
+    "No.", "Room", "Lay at", "Size", "Factory", "Tile", "From", "Mark at", "Turn", "Notes",
+  ]
+  rows = [heading] + entries.map(entry => cut_row(entry))
+  key: List<Text> = [
+    "Sizes are east-west by north-south, and positions are of south-west corners: `Lay at` on the",
+    "plan, `Mark at` on the uncut tile, and a notch on its piece as it's laid. A tile is marked as",
+    "it would lie on the floor, and the piece is turned after it's cut.",
+  ]
+  key + unicode.format_table(rows, [:right]).lines().map(line => "{line}")
+}
+
+fn cut_row(entry: Entry) -> List<Text> {
+  (cut, piece) = (entry.cut, entry.cut.piece)
+  [
+    "{entry.number}",
+    entry.space,
+    "{piece.outer.west},{piece.outer.south}",
+    size(piece.outer),
+    factory_sides(entry),
+    "{entry.tile_number}",
+    if entry.offcut_of is some(earlier) { "offcut of {earlier}" } else { "new tile" },
+    "{cut.blank.west},{cut.blank.south}",
+    "{cut.turn.text}",
+    notes(entry).join("; "),
+  ]
+}
+
+fn size(rect: Rect) -> Text { "{rect.width()}x{rect.height()}" }
+
+fn factory_sides(entry: Entry) -> Text {
+  sides = cutting.factory_edges(entry.cut.piece.outer, entry.cut.piece.tile)
+  [(sides.north, "N"), (sides.east, "E"), (sides.south, "S"), (sides.west, "W")]
+    .map(((is_needed, letter)) => if is_needed { letter } else { "-" })
+    .join("")
+}
+
+fn notes(entry: Entry) -> List<Text> {
+  piece = entry.cut.piece
+  var found = piece.notches().map(notch => {
+    "notch {size(notch)} at {notch.west - piece.outer.west},{notch.south - piece.outer.south}"
+  })
+
+  if entry.sliver is not none { found.push("sliver of {piece.thinnest()} mm") }
+  found
 }

@@ -13,7 +13,7 @@ test "following the report's words puts every tile where it was planned" (house:
   job = jobs.work_out(house.plan())
   if job.tiling.whole.is_empty() { return }
 
-  page = text(job)
+  page = text(job, cut_list.entries(job))
   (x, y) = (number(between(page, "at x = ", ".")), number(between(page, "at y = ", ".")))
   shifts: List<Int> = if house.stagger == :straight {
     [0]
