@@ -1,10 +1,11 @@
-// tilelines PLAN
+// tilelines PLAN [--svg FILE]
 //
 // Reads a floor plan, and prints where to start tiling, what to cut and what to buy.
 import cli
 import io
 import system
 import ./cut_list
+import ./drawing
 import ./jobs
 import ./reading
 import ./report
@@ -12,12 +13,20 @@ import ./report
 // Positions a tile pattern across connected rooms, so that thin pieces are few and out of sight.
 data Options {
   plan: cli.FileOrDash,  // the floor plan, or - for standard input
+  svg: cli.File?,        // also draw the floor, with its numbered pieces, in this file
 }
 
-Options is cli.Cli { plan as "PLAN" }
+Options is cli.Cli { plan as "PLAN", svg as "--svg FILE" }
 
 fn complain(exit_code: u8, message: Str) -> u8 {
   io.report(exit_code, "tilelines: {system.unquoted_line(message)}")
+}
+
+type WouldReplacePlan {}
+
+fn save_drawing(target: Path, plan: Path?, picture: Str) {
+  if plan is some(source) and io.is_same_file(source, target) { fail WouldReplacePlan {} }
+  io.save_or_print(target, add => add(picture))
 }
 
 fn main() -> u8 {
@@ -28,7 +37,17 @@ fn main() -> u8 {
     return complain(1, if e.line is some(line) { "line {line}: {e.message}" } else { e.message })
   }
 
-  io.with_stdout(add => add(report.text(job, cut_list.entries(job)))) catch e {
+  entries = cut_list.entries(job)
+  if options.svg is some(file) {
+    save_drawing(file.path(), options.plan.path(), drawing.svg(job, entries)) catch e {
+      return match e {
+        WouldReplacePlan(_) => complain(2, "--svg names the plan itself")
+        io.Error(reason) => complain(3, "{reason}")
+      }
+    }
+  }
+
+  io.with_stdout(add => add(report.text(job, entries))) catch e {
     return complain(3, "the report is incomplete: {e}")
   }
 

@@ -1,5 +1,5 @@
 // These tests run the real main on a simulated machine.
-import server/scenarios { CommandResult, run_command }
+import server/scenarios { CommandResult, read_file, run_command }
 
 // Starting with a whole tile at the west wall would leave a sliver of 22 mm at the east.
 const closet = """
@@ -77,6 +77,23 @@ test "the cut list has offcuts, turns, notches and slivers" with scenarios {
   })
 }
 
+test "the drawing numbers each piece, and escapes names" with scenarios {
+  with_tool(() => {
+    expect run_command("- --svg out.svg", input: closet.replace("closet", "<a&b>")).exit_code == 0
+    picture = read_file("out.svg") else ""
+    expect picture.starts_with("<svg ") and picture.contains(">&lt;a&amp;b&gt;</text>")
+    expect [1, 2, 3, 4, 5].map(number => picture.count(">{number}</text>")) == [1, 1, 1, 1, 0]
+  })
+}
+
+test "the drawing never replaces the plan" with scenarios {
+  with_tool(() => {
+    expect run_command("closet --svg ./closet")
+      == CommandResult { exit_code: 2, stderr: "tilelines: --svg names the plan itself\n" }
+    expect read_file("closet") == closet
+  })
+}
+
 test "each failure has a message and an exit code" with scenarios {
   with_tool(() => {
     expect run_command("-", input: "{closet}\ngap x") == CommandResult {
@@ -91,6 +108,7 @@ test "each failure has a message and an exit code" with scenarios {
 
     expect run_command("attic")
       == CommandResult { exit_code: 2, stderr: "tilelines: \"attic\": no such file or folder\n" }
+    expect run_command("closet --svg no/such.svg").exit_code == 3
     expect run_command("").exit_code == 2
   })
 }
