@@ -6,12 +6,12 @@
 import parallel
 import ./edges { Edge }
 import ./patterns { Pattern, Stripes }
-import ./plans { Heading, Settings }
+import ./plans { Heading, Settings, Spacing }
 
 // Both parts are summed over every millimeter of edge, and weighted by how plainly it's seen.
 // `trimming` only breaks ties, in favor of wide cuts that match at opposite walls.
 pub data Penalty {
-  slivers: i128 = 0,   // The square of how much thinner a piece is than the sliver limit.
+  slivers: i128 = 0,   // The `sliver_cost` of the piece at that edge.
   trimming: i128 = 0,  // The square of how much thinner it is than a whole tile.
 }
 
@@ -68,16 +68,27 @@ fn best_slide(settings: Settings, heading: Heading, row_ends: [Edge], row_sides:
 }
 
 // The penalty for one millimeter of an edge.
-fn rate(edge: Edge, tiles: Stripes, sliver: Int) -> Penalty {
+fn rate(edge: Edge, tiles: Stripes, sliver: Spacing) -> Penalty {
   width = edge.tile_width(tiles) else return Penalty {}
   weight = edge.sight.weight
   Penalty {
-    slivers: weight * max(sliver - width, 0).pow(2),
+    slivers: weight * sliver_cost(width, sliver),
     trimming: weight * (tiles.size - width).pow(2),
   }
 }
 
-fn total(found: [Edge], tiles: Stripes, sliver: Int) -> Penalty {
+// A piece that's only just too thin has a real cost, so the search clears the limit where it can.
+// From there the cost climbs steeply, since a hairline can't be cut at all.
+fn sliver_cost(width: Int, sliver: Spacing) -> Int {
+  require width > 0
+  claim (result > 0) == (width < sliver) and result >= 0
+
+  if width < sliver { (sliver * (sliver - width)).ceil_div(width) } else { 0 }
+}
+
+expect [100, 90, 50, 20, 1].map(width => sliver_cost(width, 100)) == [0, 12, 100, 400, 9900]
+
+fn total(found: [Edge], tiles: Stripes, sliver: Spacing) -> Penalty {
   var sum = Penalty {}
   for edge in found {
     sum = sum.plus(rate(edge, tiles, sliver), edge.strip.height())
@@ -88,7 +99,7 @@ fn total(found: [Edge], tiles: Stripes, sliver: Int) -> Penalty {
 
 // Supposes that every row is like `tiles`, and wraps the floor's y around at `repeat`. Item n is
 // the penalty for all the lines below n. It goes round twice, so that a row can straddle the wrap.
-fn running_totals(found: [Edge], tiles: Stripes, sliver: Int, repeat: Int) -> List<Penalty> {
+fn running_totals(found: [Edge], tiles: Stripes, sliver: Spacing, repeat: Int) -> List<Penalty> {
   // How much each line's penalty differs from the line before.
   var steps = List.filled(repeat, Penalty {})
   for edge in found {

@@ -117,7 +117,7 @@ fn slow_penalty(all: [Spot], pattern: Pattern, sliver: Int) -> Penalty {
 
     if seen == 0 { continue }
     if seen < sliver {
-      sum.slivers += spot.weight * (sliver - seen) * (sliver - seen)
+      sum.slivers += spot.weight * ((sliver * sliver - 1) / seen + 1 - sliver)
     }
 
     sum.trimming += spot.weight * (size - seen) * (size - seen)
