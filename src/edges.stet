@@ -5,11 +5,13 @@ import ./plans { Heading }
 import ./rects { Rect }
 import ./regions
 
-// An edge this close to a doorway counts as being in it.
+// An edge this close to a doorway counts as being beside it.
 const doorway_reach = 300
 
+// A jamb is short, so it needs a large weight to count against the length of a wall.
 pub table Sight | weight: Int | text: Str {
-  doorway       | 40          | "at a doorway"
+  doorway       | 200         | "in a doorway"
+  beside_door   | 30          | "beside a doorway"
   facing_door   | 20          | "facing a doorway"
   wall          | 10          | "along a wall"
   cabinet       | 3           | "along a cabinet"
@@ -40,6 +42,7 @@ pub fn find(floor: Floor, heading: Heading, gap: Size, reach: Size = doorway_rea
   doors = facing(heading, rects_of(floor.places, :door))
   hidden = facing(heading, rects_of(floor.places, :hidden))
   cabinets = facing(heading, rects_of(floor.places, :cabinet)).map(rect => rect.grown(gap + 1, gap))
+  in_doors = doors.map(door => door.grown(gap, gap))
   near_doors = doors.map(door => door.grown(reach, reach))
 
   var found = List<Edge>()
@@ -53,7 +56,8 @@ pub fn find(floor: Floor, heading: Heading, gap: Size, reach: Size = doorway_rea
     // The first zone that has a stretch decides how it's seen.
     zones: List<(Sight, [Rect])> = [
       (:hidden, hidden),
-      (:doorway, near_doors),
+      (:doorway, in_doors),
+      (:beside_door, near_doors),
       (:cabinet, cabinets),
       (:facing_door, views),
       (:wall, anywhere),

@@ -21,7 +21,7 @@ fn sight_at(heading: Heading, x: Int, y: Int) -> Sight {
 
 test "each stretch of edge is seen as its place suggests" {
   expect sight_at(:north_south, 2050, 1005) == :doorway
-  expect sight_at(:east_west, 1994, 700) == :doorway
+  expect sight_at(:east_west, 1994, 700) == :beside_door
   expect sight_at(:east_west, 1994, 699) == :wall
   expect sight_at(:east_west, 4094, 1005) == :facing_door
   expect sight_at(:east_west, 5, 1200) == :facing_door

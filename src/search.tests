@@ -73,6 +73,7 @@ fn spots(plan: Plan) -> List<Spot> {
         by_cabinet = is_within(plan, :cabinet, x, y, gap + dx.abs(), gap + dy.abs())
         weight = weight_of(
           is_in(plan, :hidden, x, y),
+          is_within(plan, :door, x, y, gap, gap),
           is_within(plan, :door, x, y, near, near),
           by_cabinet,
           faces_door,
@@ -85,12 +86,13 @@ fn spots(plan: Plan) -> List<Spot> {
   found
 }
 
-table weight_of(is_hidden: Bool, by_door: Bool, by_cabinet: Bool, faces_door: Bool) -> Int {
-  true | _    | _    | _    => 1
-  _    | true | _    | _    => 40
-  _    | _    | true | _    => 3
-  _    | _    | _    | true => 20
-  _    | _    | _    | _    => 10
+table weight_of(hidden: Bool, in_door: Bool, by_door: Bool, by_cabinet: Bool, faces: Bool) -> Int {
+  true | _    | _    | _    | _    => 1
+  _    | true | _    | _    | _    => 200
+  _    | _    | true | _    | _    => 30
+  _    | _    | _    | true | _    => 3
+  _    | _    | _    | _    | true => 20
+  _    | _    | _    | _    | _    => 10
 }
 
 // Walks in from each spot, and counts the millimeters of the first tile that it meets.
