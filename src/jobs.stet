@@ -34,8 +34,10 @@ pub fn work_out(plan: Plan) -> Job {
     every tile in result.stock {
       tile.blade == plan.settings.blade
         and tile.grain == plan.settings.grain
-        and tile.face.width() * tile.face.height()
-          == plan.settings.tile.length * plan.settings.tile.width
+        and (tile.face.width(), tile.face.height()) == match result.pattern.heading {
+          :east_west => (plan.settings.tile.length, plan.settings.tile.width)
+          :north_south => (plan.settings.tile.width, plan.settings.tile.length)
+        }
     }
   }
 

@@ -1,3 +1,4 @@
+import ./cutting
 import ./houses { House, Several, is_field, reach, tile_number }
 import ./plans { Heading, Tile }
 
@@ -61,5 +62,25 @@ test "every millimeter has the tile that the model gives it" (
         expect (owner == other) == (tile_number(pattern, x, y) == tile_number(pattern, u, v))
       }
     }
+  }
+}
+
+test "a piece needs a factory edge on just the sides that lie on a joint" (
+  house: House,
+  heading: Heading,
+  along: Several,
+  across: Several,
+) {
+  pattern = house.pattern(heading, along, across)
+  for piece in lay(pattern, house.floor().field).pieces {
+    expect piece.tile.holds(piece.outer)
+    expect regions.area(piece.shape) + regions.area(piece.notches()) == piece.outer.area()
+    factory = cutting.factory_edges(piece.outer, piece.tile)
+    (x, y, outer) = (piece.shape[0].west, piece.shape[0].south, piece.outer)
+    own = tile_number(pattern, x, y)
+    expect factory.west == (tile_number(pattern, outer.west - 1, y) != own)
+    expect factory.east == (tile_number(pattern, outer.east, y) != own)
+    expect factory.south == (tile_number(pattern, x, outer.south - 1) != own)
+    expect factory.north == (tile_number(pattern, x, outer.north) != own)
   }
 }
