@@ -1,0 +1,34 @@
+#!/bin/sh
+# Runs the built program, $PROGRAM, on a floor far larger than a house: 100 rooms of small tiles.
+set -eu
+
+awk 'BEGIN {
+  print "tile 100x100\njoint 2\nbox 50\npattern third\ngrain plain"
+  for (i = 0; i < 10; i++) for (j = 0; j < 10; j++) {
+    x = i * 4111; y = j * 3517
+    printf "room r%d%d %d,%d 4000x3400\n", i, j, x, y
+    printf "cabinet c%d%d %d,%d 1000x600\n", i, j, x, y
+    if (i < 9) printf "door e%d%d %d,%d 111x800\n", i, j, x + 4000, y + 1000 + 37 * i
+    if (j < 9) printf "door n%d%d %d,%d 800x117\n", i, j, x + 1600 + 41 * j, y + 3400
+  }
+}' > block.plan
+"$PROGRAM" block.plan --svg block.svg > report
+
+# 100 rooms less their cabinets, and 90 doorways each way.
+grep -q '^  Floor 1,316,416,000 mm2 ' report
+grep -q '</svg>$' block.svg
+
+# The cut list numbers as many pieces and tiles as the shopping list counts.
+counted=$(tr -d , < report | sed -n 's/.* and \([0-9]*\) cut into \([0-9]*\) pieces.*/\1 \2/p')
+listed=$(awk '/ new tile / { tiles++ } { last = $1 } END { print tiles, last }' report)
+[ "$counted" = "$listed" ]
+
+# The same plan always gives the same report, however the search is shared among cores.
+"$PROGRAM" - < block.plan | cmp - report
+
+# A mistake prints no report, and exits with 1.
+code=0
+echo 'room r00 0,0 1x1' | cat block.plan - | "$PROGRAM" - > out 2> err || code=$?
+[ "$code" = 1 ]
+[ ! -s out ]
+grep -q 'room r00 is already on line 6' err
