@@ -16,3 +16,22 @@
 5. A cut edge never meets a joint. Each piece has the factory edges that its spot needs.
 6. I don't run out of tiles, and I'm not told to buy a box more than I need with my spares.
 7. If I snap the two lines where the report says, the cut list fits the floor.
+
+## Other rules that a user would notice
+- Rooms and doorways may not overlap, and all must be connected. A cabinet must be wholly inside
+  them, and a hidden place partly. A door with only one room is a threshold, with a gap at its end.
+- Coordinates and sizes go up to 1,000,000 mm, a tile's side, joint, gap and blade to 10,000 mm, and
+  spares to 100%. `sliver` is at most the tile's shorter side.
+- If the tiled area ends inside a joint, that part of the joint lies beside the wall gap, and no tile
+  is cut for it. A floor so small that it's all gap and joint is refused.
+- Staggered rows step east as they go north, or north as they go east. The mirror image isn't tried.
+  Each step is rounded down to a millimeter, and the pattern repeats exactly every two or three rows.
+- Where an edge is in several kinds of place, hidden comes first, then in or beside a doorway, then
+  a cabinet, and then facing a doorway.
+- A side of a piece that lies on a joint line needs a factory edge, even if a wall is just beyond.
+- A notched piece takes its whole outer rectangle from a tile, and the notch isn't reused. A tile
+  that a wall splits in two makes two pieces. Pieces are never flipped over.
+- The starting lines cross at the whole tile where they're longest together. Each end is measured
+  from the nearest wall or cabinet itself, and not from the gap.
+- Spares are rounded up to a whole tile, and the number of tiles doesn't affect the position.
+- `--svg` replaces its file, but never the plan that's named on the command line.

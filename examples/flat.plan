@@ -3,6 +3,7 @@ tile 600x300
 joint 3
 pattern half
 box 8
+sliver 60
 
 room kitchen 0,0 3620,0 3620,3050 1200,3050 1200,2440 0,2440
 room hall 3730,0 1260x4300
