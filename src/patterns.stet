@@ -118,7 +118,6 @@ fn Stripes.parts(self, strip: Rect) -> List<Rect> {
 
   var parts = List<Rect>(), west = strip.west
   while west < strip.east {
-    invariant strip.west <= west
     invariant every x: Int, y: Int {
       cover(parts, x, y)
         == Int(strip.has(x, y) and x < west and (x - @origin).floor_mod(@pitch) < @size)

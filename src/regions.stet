@@ -107,11 +107,6 @@ pub fn inset(region: [Rect], border: Size) -> List<Rect> {
     }
   } by {
     margins_are_near(outside, margins, border, x, y)
-    prove every u: Int, v: Int {
-      if cover(region, x, y) > 0 and is_near(u, v, x, y, border) {
-        (cover(outside, u, v) == 0) == (cover(region, u, v) > 0)
-      }
-    }
   }
 
   subtract(region, margins)
