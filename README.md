@@ -65,9 +65,10 @@ Proved, for every run that gives an answer:
 - The boxes hold all the whole and cut tiles. For a given count of tiles and percentage of spares,
   they're the fewest that hold both.
 
-Only tested, on small generated houses that a model checks a millimeter at a time: that no position
-has a lower penalty, that the starting lines are where the report says, and the list's numbering.
-Reading the plan, the report's wording and the drawing are tested by examples.
+Only tested, on small generated houses that a model checks a millimeter at a time: that the pattern
+has the plan's tile and joint, that no position has a lower penalty, that the starting lines are where
+the report says, and the list's numbering. Reading the plan, the report's wording and the drawing are
+tested by examples.
 
 Offcuts are paired largest piece first, which doesn't always use the fewest tiles possible.
 

@@ -9,6 +9,7 @@ import ./patterns { Pattern }
 import ./pieces { Tiling }
 import ./plans { Plan, PlanError, Settings }
 import ./rects { Rect }
+import ./regions { cover, surrounds }
 import ./search { Outline }
 
 pub data Job {
@@ -23,6 +24,22 @@ pub data Job {
 }
 
 pub fn work_out(plan: Plan) -> Job {
+  // The wall gap and the order follow the plan's own settings.
+  claim if succeeds {
+    every x: Int, y: Int {
+      cover(result.floor.field, x, y)
+        == Int(surrounds(result.floor.surface, x, y, plan.settings.gap))
+    }
+  }
+
+  claim if succeeds {
+    result.order == buying.order(
+      result.tiling.whole.size + result.stock.size,
+      plan.settings.spare,
+      plan.settings.box,
+    )
+  }
+
   // Each piece is cut once, with the plan's blade and grain, from a tile that's paid for.
   claim if succeeds {
     every piece in result.tiling.pieces {

@@ -133,6 +133,8 @@ test "no position beats the one that's chosen" (house: House) {
   plan = house.plan()
   (all, best) = (spots(plan), best_for(plan))
   Settings { tile, joint, sliver, stagger, .. } = plan.settings
+  expect best.pattern
+    == house.pattern(best.pattern.heading, best.pattern.along, best.pattern.across)
   expect best.penalty == slow_penalty(all, best.pattern, sliver)
   for heading in Heading.all {
     for along in 0..tile.length + joint {
