@@ -1,65 +1,110 @@
 // Tiny generated houses, small enough for a test to visit every millimeter.
 import ./floors { Floor }
 import ./patterns { Pattern }
-import ./plans { Grain, Heading, Kind, Place, Plan, Settings, Stagger, Tile }
+import ./plans { Grain, Heading, Kind, Percent, Place, Plan, Settings, Stagger, Tile }
 import ./rects { Rect }
 
 pub type Few = Int where 0 <= it <= 2
 pub type Several = Int where 0 <= it <= 7
+pub type Wall = Int where 0 <= it <= 3
+pub type TileWidth = Int where 2 <= it <= 16
 
-// Two rooms with a doorway between them, a cabinet in the first and a hidden place in the second.
+// Two rooms side by side, with a cabinet in the first and a hidden place in the second. Every house
+// is a valid plan, with some floor to tile.
 pub data House {
   west_room: (Several, Several),
   east_room: (Several, Several),
-  wall: Few,
+  missing_corner: (Several, Several)?,  // This makes the west room an L.
+  alcove: (Several, Several, Few)?,     // A third room, which touches the west one.
+  wall: Wall,                           // With 0, the rooms touch and have no doors between them.
   door: (Several, Several),
+  second_door: (Few, Several)?,
+  threshold: (Few, Several, Few)?,
   cabinet: (Several, Several, Few, Few)?,
   hidden: (Several, Several)?,
   is_on_its_side: Bool,
-  tile: (Several, Few),
+  tile: (TileWidth, Few),  // The widest are too large to be laid whole.
   joint: Few,
-  has_gap: Bool,
+  gap: Few,
   blade: Few,
   sliver: Several,
+  box: Several,
+  spare: Percent,
   stagger: Stagger,
+  heading: Heading?,
   grain: Grain,
 }
 
 // Every house is within this distance of 0,0.
 pub const reach = 24
 
-pub fn House.plan(self) -> Plan {
-  east = @wall + 1
-  var rects: List<(Kind, Rect)> = [
-    (:room, Rect { west: -10 - @west_room.0, south: -4, east: 0, north: 10 + @west_room.1 }),
-    (:room, Rect { west: east, south: -@east_room.1, east: east + 4 + @east_room.0, north: 10 }),
-    (:door, Rect { west: 0, south: @door.0, east, north: min(@door.0 + 3 + @door.1, 10) }),
+// A place is a rectangle, which may lack its north-west corner.
+data Sketch { kind: Kind, rect: Rect, missing: (Int, Int)? = none }
+
+fn House.sketches(self) -> List<Sketch> {
+  west = Rect { west: -10 - @west_room.0, south: -4, east: 0, north: 10 + @west_room.1 }
+  east = Rect.sized(@wall, -@east_room.1, 4 * max(@gap, 1) + @east_room.0, 10 + @east_room.1)
+  missing = @missing_corner.map(((w, h)) => (w + 1, min(h + 1, west.north - 6)))
+  var found: List<Sketch> = [
+    Sketch { kind: :room, rect: west, missing },
+    Sketch { kind: :room, rect: east },
   ]
-  if @cabinet is some((x, y, w, h)) {
-    rects.push((:cabinet, Rect.sized(x - 10, y - 4, w + 1, h + 1)))
+  if @alcove is some((x, w, h)) {
+    rect = Rect { west: x - 10, south: -5 - 3 * h, east: min(x - 9 + w, 0), north: -4 }
+    found.push(Sketch { kind: :room, rect })
   }
 
-  if @hidden is some((y, h)) { rects.push((:hidden, Rect.sized(east + 2, y, 9, h + 1))) }
-
-  places = List.filled_by(rects.size, line => {
-    (kind, rect) = rects[line]
-    Place {
-      kind,
-      name: "p{line}",
-      region: [if @is_on_its_side { rect.transposed() } else { rect }],
-      line,
+  if @wall > 0 {
+    rect = Rect { west: 0, south: @door.0, east: @wall, north: min(@door.0 + 3 + @door.1, 10) }
+    found.push(Sketch { kind: :door, rect })
+    if @second_door is some((y, h)) {
+      below = Rect { ..rect, south: y - 4, north: min(y - 3 + h, rect.south) }
+      found.push(Sketch { kind: :door, rect: below })
     }
-  })
+  }
 
-  width = 2 + @tile.0
+  if @threshold is some((x, w, h)) {
+    rect = Rect.sized(east.west + x, east.south - h - 1, w + 1, h + 1)
+    found.push(Sketch { kind: :door, rect })
+  }
+
+  if @cabinet is some((x, y, w, h)) {
+    found.push(Sketch { kind: :cabinet, rect: Rect.sized(x - 10, y - 4, w + 1, h + 1) })
+  }
+
+  if @hidden is some((y, h)) {
+    found.push(Sketch { kind: :hidden, rect: Rect.sized(east.west + 2, y, 9, h + 1) })
+  }
+
+  found
+}
+
+fn Sketch.region(self) -> List<Rect> {
+  (w, h) = @missing else return [@rect]
+  [
+    Rect { ..@rect, north: @rect.north - h },
+    Rect { ..@rect, west: @rect.west + w, south: @rect.north - h },
+  ]
+}
+
+pub fn House.plan(self) -> Plan {
+  var places = List<Place>()
+  for index, sketch in @sketches() {
+    region = sketch.region().map(rect => if @is_on_its_side { rect.transposed() } else { rect })
+    places.push(Place { kind: sketch.kind, name: "p{index}", region, line: index + 1 })
+  }
+
+  width = @tile.0
   settings = Settings {
     tile: Tile { length: width + 2 * @tile.1, width },
     joint: @joint,
-    box: 8,
+    box: @box + 1,
     sliver: min(@sliver, width),
-    gap: Int(@has_gap),
+    gap: @gap,
     blade: @blade,
+    spare: @spare,
     stagger: @stagger,
+    heading: @heading,
     grain: @grain,
   }
 

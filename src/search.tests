@@ -136,7 +136,10 @@ test "no position beats the one that's chosen" (house: House) {
   expect best.pattern
     == house.pattern(best.pattern.heading, best.pattern.along, best.pattern.across)
   expect best.penalty == slow_penalty(all, best.pattern, sliver)
+  expect house.heading is none or house.heading == best.pattern.heading
   for heading in Heading.all {
+    if house.heading is some(fixed) and heading != fixed { continue }
+
     for along in 0..tile.length + joint {
       for across in 0..stagger.rows * (tile.width + joint) {
         expect slow_penalty(all, house.pattern(heading, along, across), sliver) >= best.penalty
