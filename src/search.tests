@@ -1,5 +1,6 @@
 import ./floors
 import ./houses { House, is_field, is_in, reach }
+import ./jobs
 import ./pieces
 import ./plans { Kind, Plan }
 import ./reading
@@ -45,16 +46,14 @@ test "the thin cut goes where it's hidden" {
 data Spot { x: Int, y: Int, dx: Int, dy: Int, clearance: Int, weight: Int }
 
 fn is_within(plan: Plan, kind: Kind, x: Int, y: Int, dx: Int, dy: Int) -> Bool {
-  for u in x - dx..=x + dx {
-    for v in y - dy..=y + dy {
-      if is_in(plan, kind, u, v) { return true }
-    }
-  }
-
-  false
+  plan.places.any(
+    place => place.kind == kind and place.region.any(rect => {
+      rect.west <= x + dx and x - dx < rect.east and rect.south <= y + dy and y - dy < rect.north
+    })
+  )
 }
 
-fn spots(plan: Plan) -> List<Spot> {
+fn spots(plan: Plan, door_reach: Int) -> List<Spot> {
   var found = List<Spot>()
   for x in -reach..reach {
     for y in -reach..reach {
@@ -74,7 +73,7 @@ fn spots(plan: Plan) -> List<Spot> {
         weight = weight_of(
           is_in(plan, :hidden, x, y),
           is_within(plan, :door, x, y, gap, gap),
-          is_within(plan, :door, x, y, near, near),
+          is_within(plan, :door, x, y, door_reach, door_reach),
           by_cabinet,
           faces_door,
         )
@@ -128,24 +127,33 @@ fn slow_penalty(all: [Spot], pattern: Pattern, sliver: Int) -> Penalty {
   sum
 }
 
-test "no position beats the one that's chosen" (house: House) {
-  set_time_limit(120s)
-  plan = house.plan()
-  (all, best) = (spots(plan), best_for(plan))
-  Settings { tile, joint, sliver, stagger, .. } = plan.settings
-  expect best.pattern
-    == house.pattern(best.pattern.heading, best.pattern.along, best.pattern.across)
-  expect best.penalty == slow_penalty(all, best.pattern, sliver)
-  expect house.heading is none or house.heading == best.pattern.heading
+fn expect_no_better(house: House, all: [Spot], chosen: Pattern) {
+  Settings { tile, joint, sliver, stagger, .. } = house.plan().settings
+  expect chosen == house.pattern(house.heading else chosen.heading, chosen.along, chosen.across)
+  lowest = slow_penalty(all, chosen, sliver)
   for heading in Heading.all {
     if house.heading is some(fixed) and heading != fixed { continue }
 
+    base = house.pattern(heading, 0, 0)
     for along in 0..tile.length + joint {
       for across in 0..stagger.rows * (tile.width + joint) {
-        expect slow_penalty(all, house.pattern(heading, along, across), sliver) >= best.penalty
+        expect slow_penalty(all, Pattern { ..base, along, across }, sliver) >= lowest
       }
     }
   }
+}
+
+test "no position beats the one that's chosen" (house: House) {
+  set_time_limit(120s)
+  plan = house.plan()
+  (all, best) = (spots(plan, near), best_for(plan))
+  expect best.penalty == slow_penalty(all, best.pattern, plan.settings.sliver)
+  expect_no_better(house, all, best.pattern)
+}
+
+test "no position beats a whole job's, with a doorway's real reach" (house: House) {
+  set_time_limit(120s)
+  expect_no_better(house, spots(house.plan(), 300), jobs.work_out(house.plan()).pattern)
 }
 
 test "with no penalty for slivers, no piece is one" (house: House) {
