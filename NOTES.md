@@ -33,5 +33,7 @@
   that a wall splits in two makes two pieces. Pieces are never flipped over.
 - The starting lines cross at the whole tile where they're longest together. Each end is measured
   from the nearest wall or cabinet itself, and not from the gap.
+- If no whole tile fits, the lines cross at the west end of the largest piece's south side. The
+  report gives that piece's number, and how far it reaches west of line B.
 - Spares are rounded up to a whole tile, and the number of tiles doesn't affect the position.
 - `--svg` replaces its file, but never the plan that's named on the command line.

@@ -67,7 +67,7 @@ test "the cut list has offcuts, turns, notches and slivers" with scenarios {
   with_tool(() => {
     lines = run_command("-", input: plan).stdout.lines().map(line => line.words().list().join(" "))
     expect lines.has(
-      "No whole tile fits. The largest piece starts north of line A and east of line B."
+      "No whole tile fits. Lay piece 1 with its south side on line A, and its west side on line B."
     )
     expect lines.has("Under 100 mm, along a wall: no. 1, 2.")
     expect lines.last_items(2) == [

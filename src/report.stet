@@ -11,7 +11,7 @@ import ./regions
 pub fn text(job: Job, entries: [Entry]) -> Text {
   [
     section("Layout", layout(job)),
-    section("Starting lines", starting_lines(job)),
+    section("Starting lines", starting_lines(job, entries)),
     section("To buy", to_buy(job)),
     section("Slivers", slivers(job, entries)),
     section("Cut list", cuts(entries)),
@@ -40,17 +40,27 @@ fn layout(job: Job) -> List<Text> {
   ]
 }
 
-fn starting_lines(job: Job) -> List<Text> {
+fn starting_lines(job: Job, entries: [Entry]) -> List<Text> {
   var lines =
     chalk_line("A", "y", job.start.east_west) + chalk_line("B", "x", job.start.north_south)
   if job.tiling.whole.is_empty() {
-    lines.push("No whole tile fits. The largest piece starts north of line A and east of line B.")
+    lines.push("No whole tile fits. {first_piece(job, entries)}")
   } else {
     lines.push("Lay a whole tile north of line A and east of line B, with its edges on both.")
     if job.settings.stagger != :straight { lines.push(stagger(job)) }
   }
 
   lines
+}
+
+// The lines have to cross on the floor, so a piece that's notched at its south-west corner reaches
+// west of line B.
+fn first_piece(job: Job, entries: [Entry]) -> Text {
+  entry = entries.first_where(entry => entry.cut.piece.shape.has(job.start.first))
+    else panic("with no whole tile, the lines cross on a piece")
+  overhang = job.start.north_south.at - entry.cut.piece.outer.west
+  west_side = if overhang == 0 { "on line B" } else { "{overhang} mm west of line B" }
+  "Lay piece {entry.number} with its south side on line A, and its west side {west_side}."
 }
 
 fn chalk_line(name: Str, axis: Str, line: Line) -> List<Text> {

@@ -1,5 +1,11 @@
-import ./houses { House }
+// These tests do what a tiler would, with only the report's words and the floor to go by.
+import ./chalk { Compass }
+import ./houses { House, is_floor }
 import ./jobs
+import ./plans { Plan }
+import ./reading
+
+fn page_for(job: Job) -> Text { text(job, cut_list.entries(job)) }
 
 // The text between two phrases.
 fn between(page: Str, before: Str, after: Str) -> Str {
@@ -9,28 +15,136 @@ fn between(page: Str, before: Str, after: Str) -> Str {
 
 fn number(word: Str) -> Int { word.to_int() else panic("`{word}` isn't a number") }
 
-test "following the report's words puts every tile where it was planned" (house: House) {
-  job = jobs.work_out(house.plan())
-  if job.tiling.whole.is_empty() { return }
+fn crossing(page: Str) -> (Int, Int) {
+  (number(between(page, "at x = ", ".")), number(between(page, "at y = ", ".")))
+}
 
-  page = text(job, cut_list.entries(job))
-  (x, y) = (number(between(page, "at x = ", ".")), number(between(page, "at y = ", ".")))
-  shifts: List<Int> = if house.stagger == :straight {
+// The last point of floor that's reached by going straight on.
+fn walk(plan: Plan, from: (Int, Int), way: Compass) -> (Int, Int) {
+  (dx, dy) = match way {
+    :north => (0, 1)
+    :east => (1, 0)
+    :south => (0, -1)
+    :west => (-1, 0)
+  }
+
+  var x = from.0, y = from.1
+  while is_floor(plan, x + dx, y + dy) {
+    x += dx
+    y += dy
+  }
+
+  (x, y)
+}
+
+// Where a line falls if its end is at this point, and is measured as in "5 mm north of cabinet c."
+fn measure(plan: Plan, end: (Int, Int), words: Str) -> Int {
+  distance = number(words.cut(' ').0)
+  (side, dx, dy) = match between(words, " mm ", " of ") {
+    "north" => (Compass.south, 0, -1)
+    "south" => (Compass.north, 0, 1)
+    "east" => (Compass.west, -1, 0)
+    "west" => (Compass.east, 1, 0)
+    else => panic("`{words}` has no direction")
+  }
+
+  (x, y) = walk(plan, end, side)
+  is_named = plan.places.any(place => match place.kind {
+    :room => words.ends_with(" of the {side.name} wall of room {place.name}")
+      and regions.has(place.region, x, y)
+    :door => words.ends_with(" of the {side.name} side of door {place.name}")
+      and regions.has(place.region, x, y)
+    :cabinet =>
+      words.ends_with(" of cabinet {place.name}") and regions.has(place.region, x + dx, y + dy)
+    :hidden => false
+  })
+
+  expect is_named
+  match side {
+    :south => y + distance
+    :north => y + 1 - distance
+    :west => x + distance
+    :east => x + 1 - distance
+  }
+}
+
+test "measuring from the walls that are named puts both lines where the report says" (
+  house: House,
+) {
+  plan = house.plan()
+  page = page_for(jobs.work_out(plan))
+  (x, y) = crossing(page)
+  expect is_floor(plan, x, y)
+  for (end, at) in [(Compass.west, y), (Compass.east, y), (Compass.south, x), (Compass.north, x)] {
+    expect measure(plan, walk(plan, (x, y), end), between(page, "Its {end.name} end is ", "."))
+      == at
+  }
+
+  expect number(between(page, "Line A runs east-west for ", " mm"))
+    == walk(plan, (x, y), :east).0 + 1 - walk(plan, (x, y), :west).0
+  expect number(between(page, "Line B runs north-south for ", " mm"))
+    == walk(plan, (x, y), :north).1 + 1 - walk(plan, (x, y), :south).1
+}
+
+fn expect_tiles_follow_lines(job: Job, page: Str) {
+  expect page.contains("Lay a whole tile north of line A and east of line B")
+  (x, y) = crossing(page)
+  expect job.tiling.whole.any(tile => (tile.west, tile.south) == (x, y))
+  shifts: List<Int> = if job.settings.stagger == :straight {
     [0]
   } else {
     between(page, "rows start ", " mm").split_text(", ").map(word => number(word))
   }
 
-  size = job.settings.tile
+  (size, joint) = (job.settings.tile, job.settings.joint)
+  is_east_west = page.contains("rows that run east-west")
+  expect not page.contains(if is_east_west { "Going east from" } else { "Going north from" })
   for tile in job.tiling.whole + job.tiling.pieces.map(piece => piece.tile) {
-    (along, across) = if page.contains("rows that run east-west") {
+    (along, across) = if is_east_west {
       (tile.west - x, tile.south - y)
     } else {
       (tile.south - y, tile.west - x)
     }
 
-    expect across % (size.width + house.joint) == 0
-    row = across / (size.width + house.joint)
-    expect (along - shifts[row.floor_mod(shifts.size)]) % (size.length + house.joint) == 0
+    expect across % (size.width + joint) == 0
+    row = across / (size.width + joint)
+    expect (along - shifts[row.floor_mod(shifts.size)]) % (size.length + joint) == 0
   }
+}
+
+fn expect_first_piece_follows_lines(job: Job, page: Str) {
+  (x, y) = crossing(page)
+  first = between(page, "No whole tile fits. Lay piece ", " with its south side on line A")
+  west_side = between(page, "and its west side ", " line B.")
+  west = if west_side == "on" { x } else { x - number(west_side.trim_suffix(" mm west of")) }
+  piece = cut_list.entries(job)[number(first) - 1].cut.piece
+  expect (piece.outer.west, piece.outer.south) == (west, y)
+  expect job.tiling.pieces.all(other => regions.area(other.shape) <= regions.area(piece.shape))
+}
+
+test "following the report's words puts every tile where it was planned" (house: House) {
+  job = jobs.work_out(house.plan())
+  if job.tiling.whole.is_empty() {
+    expect_first_piece_follows_lines(job, page_for(job))
+  } else {
+    expect_tiles_follow_lines(job, page_for(job))
+  }
+}
+
+test "a first piece that's notched at its south-west corner reaches west of line B" {
+  job = jobs.work_out(reading.read_plan("""
+    tile 1200x600
+    joint 3
+    box 2
+    pattern half
+    room wc 0,0 900x1400
+    door d 100,-100 700x100
+    """))
+  page = page_for(job)
+  expect crossing(page) == (105, -95)
+  expect page.contains(
+    "Lay piece 1 with its south side on line A, and its west side 100 mm west of"
+  )
+  expect page.contains(" 1  wc    5,-95 ")
+  expect_first_piece_follows_lines(job, page)
 }
