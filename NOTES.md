@@ -31,6 +31,8 @@
 - A side of a piece that lies on a joint line needs a factory edge, even if a wall is just beyond.
 - A notched piece takes its whole outer rectangle from a tile, and the notch isn't reused. A tile
   that a wall splits in two makes two pieces. Pieces are never flipped over.
+- The cut list gives a piece's size as it's laid. If a quarter turn makes that differ from the size
+  to mark on the tile, a note gives that one too.
 - The starting lines cross at the whole tile where they're longest together. Each end is measured
   from the nearest wall or cabinet itself, and not from the gap.
 - If no whole tile fits, the lines cross at the west end of the largest piece's south side. The

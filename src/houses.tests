@@ -158,3 +158,13 @@ pub fn tile_number(pattern: Pattern, x: Int, y: Int) -> (Int, Int)? {
 
   (row, (along - pattern.along - shift).floor_div(pitch))
 }
+
+// These read a report.
+
+// The text between two phrases.
+pub fn between(page: Str, before: Str, after: Str) -> Str {
+  rest = page.cut_text(before).1 else panic("the report has no `{before}`")
+  rest.cut_text(after).0
+}
+
+pub fn number(word: Str) -> Int { word.to_int() else panic("`{word}` isn't a number") }

@@ -37,9 +37,10 @@ test "the whole report for a small room" with scenarios {
       None under 66 mm. The thinnest piece is 111 mm.
 
     Cut list
-      Sizes are east-west by north-south, and positions are of south-west corners: `Lay at` on the
-      plan, `Mark at` on the uncut tile, and a notch on its piece as it's laid. A tile is marked as
-      it would lie on the floor, and the piece is turned after it's cut.
+      Sizes are east-west by north-south, and positions are of south-west corners. `Lay at` is on the
+      plan, and `Size`, `Factory` and notches are of the piece as it's laid. Mark all of a tile's
+      pieces first, with the uncut tile as it would lie on the floor: each is its `Size` at `Mark at`,
+      unless a note says what size to mark. Turn a piece after it's cut. Right is clockwise.
       No.  Room    Lay at   Size     Factory  Tile  From      Mark at  Turn  Notes
         1  closet  5,5      111x200  NES-     1     new tile  89,0
         2  closet  724,5    111x200  N-SW     2     new tile  0,0

@@ -138,9 +138,10 @@ fn cuts(entries: [Entry]) -> List<Text> {
   ]
   rows = [heading] + entries.map(entry => cut_row(entry))
   key: List<Text> = [
-    "Sizes are east-west by north-south, and positions are of south-west corners: `Lay at` on the",
-    "plan, `Mark at` on the uncut tile, and a notch on its piece as it's laid. A tile is marked as",
-    "it would lie on the floor, and the piece is turned after it's cut.",
+    "Sizes are east-west by north-south, and positions are of south-west corners. `Lay at` is on the",
+    "plan, and `Size`, `Factory` and notches are of the piece as it's laid. Mark all of a tile's",
+    "pieces first, with the uncut tile as it would lie on the floor: each is its `Size` at `Mark at`,",
+    "unless a note says what size to mark. Turn a piece after it's cut. Right is clockwise.",
   ]
   key + unicode.format_table(rows, [:right]).lines().map(line => "{line}")
 }
@@ -171,10 +172,16 @@ fn factory_sides(entry: Entry) -> Text {
 }
 
 fn notes(entry: Entry) -> List<Text> {
-  piece = entry.cut.piece
-  var found = piece.notches().map(notch => {
-    "notch {size(notch)} at {notch.west - piece.outer.west},{notch.south - piece.outer.south}"
-  })
+  (piece, blank) = (entry.cut.piece, entry.cut.blank)
+  var found = List<Text>()
+
+  // A quarter turn swaps the sides, so the piece's own size would be the wrong one to mark.
+  if blank.width() != piece.outer.width() { found.push("mark {size(blank)}") }
+
+  for notch in piece.notches() {
+    (x, y) = (notch.west - piece.outer.west, notch.south - piece.outer.south)
+    found.push("notch {size(notch)} at {x},{y}")
+  }
 
   if entry.sliver is not none { found.push("sliver of {piece.thinnest()} mm") }
   found

@@ -1,19 +1,11 @@
 // These tests do what a tiler would, with only the report's words and the floor to go by.
 import ./chalk { Compass }
-import ./houses { House, is_floor }
+import ./houses { House, between, is_floor, number }
 import ./jobs
 import ./plans { Plan }
 import ./reading
 
 fn page_for(job: Job) -> Text { text(job, cut_list.entries(job)) }
-
-// The text between two phrases.
-fn between(page: Str, before: Str, after: Str) -> Str {
-  rest = page.cut_text(before).1 else panic("the report has no `{before}`")
-  rest.cut_text(after).0
-}
-
-fn number(word: Str) -> Int { word.to_int() else panic("`{word}` isn't a number") }
 
 fn crossing(page: Str) -> (Int, Int) {
   (number(between(page, "at x = ", ".")), number(between(page, "at y = ", ".")))

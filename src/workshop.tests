@@ -1,0 +1,226 @@
+// Cuts and lays a floor from the printed report, a millimeter at a time, as a tiler would. Only the
+// pattern is taken from the job, and report.tests checks that against the starting lines.
+import ./cut_list
+import ./houses { House, between, is_field, number, reach, tile_number }
+import ./jobs
+import ./patterns { Pattern }
+import ./plans { Grain, Plan }
+import ./reading
+import ./rects { Rect }
+import ./report
+
+// A row of the cut list, by its column headings.
+type Row = Map<Text, Text>
+
+const columns: List<Text> = [
+  "No.", "Room", "Lay at", "Size", "Factory", "Tile", "From", "Mark at", "Turn", "Notes",
+]
+
+fn rows_of(page: Str) -> List<Row> {
+  lines = between(page, "Cut list\n", "\n\n").lines()
+  top = lines.find_where(line => line.contains("Lay at  ")) else return []
+  starts = columns.map(name => lines[top].find_bytes(name) else panic("there's no {name} column"))
+  lines[top + 1..].map(line => Map.of_pairs(List.filled_by(columns.size, i => {
+    end = min(starts.get(i + 1) else line.size, line.size)
+    (columns[i], "{line[min(starts[i], end)..end].trim()}")
+  })))
+}
+
+// Two numbers, as in 600x300 or 5,-95.
+fn pair(word: Str) -> (Int, Int) {
+  numbers = word.replace("x", ",").split(',').map(part => number(part))
+  (numbers[0], numbers[1])
+}
+
+fn rect_at(corner: Str, size: Str) -> Rect {
+  ((west, south), (width, height)) = (pair(corner), pair(size))
+  Rect.sized(west, south, width, height)
+}
+
+// The notes that start with this word, without it.
+fn notes(row: Row, word: Str) -> List<Text> {
+  row["Notes"].split_text("; ").filter_map(note => note.strip_prefix("{word} ").map(s => "{s}"))
+}
+
+// What's drawn on the uncut tile.
+fn marked(row: Row) -> Rect {
+  rect_at(row["Mark at"], notes(row, "mark").first() else row["Size"])
+}
+
+// One square millimeter of a piece. `factory` has the ways in which it faces a factory edge.
+data Speck { x: Int, y: Int, factory: List<(Int, Int)> }
+
+const ways: List<(Int, Int)> = [(0, 1), (1, 0), (0, -1), (-1, 0)]  // North, east, south and west.
+
+fn cut_out(blank: Rect, face: Rect) -> List<Speck> {
+  var specks = List<Speck>()
+  for x in blank.west..blank.east {
+    for y in blank.south..blank.north {
+      expect face.has(x, y)
+      specks.push(Speck { x, y, factory: ways.filter(((dx, dy)) => not face.has(x + dx, y + dy)) })
+    }
+  }
+
+  specks
+}
+
+fn turned_clockwise(speck: Speck) -> Speck {
+  Speck { x: speck.y, y: -speck.x, factory: speck.factory.map(((dx, dy)) => (dy, -dx)) }
+}
+
+fn quarter_turns(row: Row, grain: Grain) -> Int {
+  count = ["", "quarter right", "half", "quarter left"].find(row["Turn"]) else panic("no such turn")
+  expect count == 0 or grain == :plain or (grain == :lengthwise and count == 2)
+  count
+}
+
+// Cuts the row's piece, turns it, notches it and puts it on the floor.
+fn laid(row: Row, face: Rect, grain: Grain) -> List<Speck> {
+  var specks = cut_out(marked(row), face)
+  for _ in 0..quarter_turns(row, grain) { specks = specks.map(speck => turned_clockwise(speck)) }
+
+  (west, south) = (specks.map(s => s.x).min() else 0, specks.map(s => s.y).min() else 0)
+  (width, height) = pair(row["Size"])
+  expect specks.size == width * height
+  expect specks.all(speck => speck.x - west < width and speck.y - south < height)
+
+  notches = notes(row, "notch").map(note => rect_at(between(note, " at ", ";"), note.cut(' ').0))
+  (x, y) = pair(row["Lay at"])
+  specks
+    .filter(speck => not notches.any(notch => notch.has(speck.x - west, speck.y - south)))
+    .map(speck => Speck { ..speck, x: x + speck.x - west, y: y + speck.y - south })
+}
+
+// No cut edge meets a joint, and the Factory column names just the sides that lie on one.
+fn expect_factory_edges(row: Row, specks: [Speck], plan: Plan, pattern: Pattern) {
+  points = Set.of(specks.map(speck => (speck.x, speck.y)))
+  own = tile_number(pattern, specks[0].x, specks[0].y)
+  var letters = ""
+  for side, (dx, dy) in ways {
+    var is_on_joint = false
+    for speck in specks {
+      (x, y) = (speck.x + dx, speck.y + dy)
+      expect tile_number(pattern, speck.x, speck.y) == own
+      if points.has((x, y)) { continue }
+
+      if tile_number(pattern, x, y) != own or is_field(plan, x, y) {
+        expect speck.factory.has((dx, dy))
+        is_on_joint = true
+      }
+    }
+
+    letters.push(if is_on_joint { "NESW"[side] } else { '-' })
+  }
+
+  expect row["Factory"] == letters
+}
+
+// Whether cuts that go right across can part the blanks, without the blade touching any of them.
+fn can_saw_apart(blanks: [Rect], blade: Int) -> Bool {
+  if blanks.size <= 1 { return true }
+
+  for turned in [copy blanks, blanks.map(blank => blank.transposed())] {
+    for at in turned.map(blank => blank.east) {
+      before = turned.filter(blank => blank.east <= at)
+      after = turned.filter(blank => at + blade <= blank.west)
+      if not after.is_empty() and before.size + after.size == blanks.size {
+        return can_saw_apart(before, blade) and can_saw_apart(after, blade)
+      }
+    }
+  }
+
+  false
+}
+
+// Returns how many tiles are cut.
+fn expect_tiles_shared(rows: [Row], blade: Int) -> Int {
+  var blanks = Map<Text, List<Rect>>()
+  for index, row in rows {
+    expect number(row["No."]) == index + 1
+    if blanks.has(row["Tile"]) {
+      earlier = number(row["From"].trim_prefix("offcut of "))
+      expect earlier <= index and rows[earlier - 1]["Tile"] == row["Tile"]
+    } else {
+      expect row["From"] == "new tile"
+    }
+
+    blanks.get_or_insert(row["Tile"], []).push(marked(row))
+  }
+
+  expect blanks.all((_, from_one_tile) => can_saw_apart(from_one_tile, blade))
+  blanks.size
+}
+
+// Returns how many whole tiles it takes to finish the floor.
+fn expect_rest_is_whole(covered: Set<(Int, Int)>, plan: Plan, pattern: Pattern) -> Int {
+  var bare = Map<(Int, Int), Int>()
+  for x in -reach..reach {
+    for y in -reach..reach {
+      tile = tile_number(pattern, x, y) else continue
+      if is_field(plan, x, y) and not covered.has((x, y)) { bare.increment(tile) }
+    }
+  }
+
+  expect bare.all((_, area) => area == plan.settings.tile.length * plan.settings.tile.width)
+  bare.size
+}
+
+fn expect_boxes(page: Str, plan: Plan, tiles: Int) {
+  var boxes = 0
+  while boxes * plan.settings.box * 100 < tiles * (100 + plan.settings.spare) { boxes += 1 }
+  expect number(between(page, "To buy\n  ", " box")) == boxes
+  expect number(between(page, ", for ", " tile")) == tiles
+}
+
+fn expect_report_tiles_floor(plan: Plan) -> List<Row> {
+  job = jobs.work_out(plan)
+  page = report.text(job, cut_list.entries(job))
+  (rows, tile) = (rows_of(page), plan.settings.tile)
+  face = if page.contains("rows that run east-west") {
+    Rect.sized(0, 0, tile.length, tile.width)
+  } else {
+    Rect.sized(0, 0, tile.width, tile.length)
+  }
+
+  var covered = Set<(Int, Int)>()
+  for row in rows {
+    specks = laid(row, face, plan.settings.grain)
+    expect_factory_edges(row, specks, plan, job.pattern)
+    for Speck { x, y, .. } in specks {
+      expect is_field(plan, x, y) and tile_number(job.pattern, x, y) is not none
+      expect not covered.has((x, y))
+      covered.add((x, y))
+    }
+  }
+
+  cut = expect_tiles_shared(rows, plan.settings.blade)
+  whole = expect_rest_is_whole(covered, plan, job.pattern)
+  expect page.contains("  {whole} laid whole, and {cut} cut into {rows.size} piece")
+  expect_boxes(page, plan, whole + cut)
+  rows
+}
+
+test "cutting and laying what's printed tiles the floor, from the boxes to buy" (house: House) {
+  _ = expect_report_tiles_floor(house.plan())
+}
+
+test "a piece that gets a quarter turn is marked with its sides swapped" {
+  rows = expect_report_tiles_floor(reading.read_plan("""
+    tile 10x6
+    joint 1
+    gap 0
+    blade 1
+    box 5
+    grain plain
+    room a 0,0 16x12
+    door d 2,-2 3x2
+    """))
+  expect rows.map(row => row.values().join("|")) == [
+    "1|a|0,-2|5x8|NE--|1|new tile|1,2||notch 2x2 at 0,0",
+    "2|a|6,0|6x6|NE-W|2|new tile|0,4||",
+    "3|a|13,0|3x6|N--W|2|offcut of 2|0,0|quarter right|mark 6x3",
+    "4|a|0,7|5x5|-ES-|3|new tile|1,0||",
+    "5|a|6,7|6x5|-ESW|4|new tile|0,0||",
+    "6|a|13,7|3x5|--SW|4|offcut of 5|0,7|quarter left|mark 5x3",
+  ]
+}
