@@ -20,7 +20,11 @@ pub data Stripes { origin: Int, size: Int, pitch: Int } where 0 < size <= pitch
 // Which stripe this position is in, or is in the joint after.
 pub fn Stripes.index_at(self, at: Int) -> Int { (at - @origin).floor_div(@pitch) }
 
-pub fn Stripes.start(self, index: Int) -> Int { @origin + index * @pitch }
+pub fn Stripes.start(self, index: Int) -> Int {
+  claim (result - @origin).floor_div(@pitch) == index and (result - @origin).floor_mod(@pitch) == 0
+
+  @origin + index * @pitch
+}
 
 pub fn Pattern.rows(self) -> Stripes {
   Stripes { origin: @across, size: @tile.width, pitch: @tile.width + @joint }
@@ -43,6 +47,9 @@ pub fn Pattern.turned(self, rect: Rect) -> Rect {
 
 // The tile that has this rectangle's south-west corner.
 pub fn Pattern.tile_at(self, part: Rect) -> Rect {
+  claim is_whole_tile(self, result)
+  claim if is_in_one_tile(self, part) { result.holds(part) }
+
   corner = @turned(part)
   rows = @rows()
   index = rows.index_at(corner.south)
@@ -60,12 +67,43 @@ pub spec fn is_tile(pattern: Pattern, x: Int, y: Int) -> Bool {
 }
 
 spec fn is_tile_in_rows(pattern: Pattern, along: Int, across: Int) -> Bool {
+  (into_length, into_width) = into_tile(pattern, along, across)
+  into_length < pattern.tile.length and into_width < pattern.tile.width
+}
+
+// How far a point is from the corner of its tile, along the row and across it.
+spec fn into_tile(pattern: Pattern, along: Int, across: Int) -> (Int, Int) {
   row_pitch = pattern.tile.width + pattern.joint
   row = (across - pattern.across).floor_div(row_pitch)
   pitch = pattern.tile.length + pattern.joint
   shift = row.floor_mod(pattern.stagger.rows) * pitch / pattern.stagger.rows
-  (across - pattern.across).floor_mod(row_pitch) < pattern.tile.width
-    and (along - pattern.along - shift).floor_mod(pitch) < pattern.tile.length
+  ((along - pattern.along - shift).floor_mod(pitch), (across - pattern.across).floor_mod(row_pitch))
+}
+
+// Whether the rectangle is exactly one of the pattern's tiles.
+pub spec fn is_whole_tile(pattern: Pattern, rect: Rect) -> Bool {
+  (width, height) = (rect.east - rect.west, rect.north - rect.south)
+  if pattern.heading == :east_west {
+    (width, height) == (pattern.tile.length, pattern.tile.width)
+      and into_tile(pattern, rect.west, rect.south) == (0, 0)
+  } else {
+    (height, width) == (pattern.tile.length, pattern.tile.width)
+      and into_tile(pattern, rect.south, rect.west) == (0, 0)
+  }
+}
+
+// Whether the rectangle has no joint in it or through it, even one of no width.
+pub spec fn is_in_one_tile(pattern: Pattern, rect: Rect) -> Bool {
+  if pattern.heading == :east_west {
+    fits_in_rows(pattern, rect.west, rect.south, rect.east, rect.north)
+  } else {
+    fits_in_rows(pattern, rect.south, rect.west, rect.north, rect.east)
+  }
+}
+
+spec fn fits_in_rows(pattern: Pattern, west: Int, south: Int, east: Int, north: Int) -> Bool {
+  (along, across) = into_tile(pattern, west, south)
+  along + east - west <= pattern.tile.length and across + north - south <= pattern.tile.width
 }
 
 // Cuts a region along the joints, and leaves them out. Each rectangle that's left is in one tile.
@@ -73,6 +111,8 @@ pub fn Pattern.tiled_parts(self, region: [Rect]) -> List<Rect> {
   claim every x: Int, y: Int {
     cover(result, x, y) == if is_tile(self, x, y) { cover(region, x, y) } else { 0 }
   }
+
+  claim every part in result { is_in_one_tile(self, part) }
 
   var parts = List<Rect>()
   for rect in region {
@@ -90,10 +130,18 @@ fn Pattern.parts_in_rows(self, rect: Rect) -> List<Rect> {
     cover(result, x, y) == Int(rect.has(x, y) and is_tile_in_rows(self, x, y))
   }
 
+  claim every part in result {
+    fits_in_rows(self, part.west, part.south, part.east, part.north)
+  }
+
   rows = @rows()
   var parts = List<Rect>(), south = rect.south
   while south < rect.north {
     invariant rect.south <= south
+    invariant every part in parts {
+      fits_in_rows(self, part.west, part.south, part.east, part.north)
+    }
+
     invariant every x: Int, y: Int {
       cover(parts, x, y) == Int(rect.has(x, y) and y < south and is_tile_in_rows(self, x, y))
     }
@@ -114,6 +162,11 @@ fn Pattern.parts_in_rows(self, rect: Rect) -> List<Rect> {
 fn Stripes.parts(self, strip: Rect) -> List<Rect> {
   claim every x: Int, y: Int {
     cover(result, x, y) == Int(strip.has(x, y) and (x - @origin).floor_mod(@pitch) < @size)
+  }
+
+  claim every part in result {
+    (part.south, part.north) == (strip.south, strip.north)
+      and (part.west - @origin).floor_mod(@pitch) + part.east - part.west <= @size
   }
 
   var parts = List<Rect>(), west = strip.west

@@ -11,6 +11,8 @@ pub fn area(region: [Rect]) -> Int { region.sum(rect => rect.area()) }
 
 pub fn transposed(region: [Rect]) -> List<Rect> {
   claim every x: Int, y: Int { cover(result, x, y) == cover(region, y, x) }
+  claim result.size == region.size
+  claim every i, rect in region { result[i] == rect.transposed() }
 
   region.map(rect => rect.transposed())
 }
@@ -18,10 +20,18 @@ pub fn transposed(region: [Rect]) -> List<Rect> {
 pub fn overlap(a: [Rect], b: [Rect]) -> Bool { a.any(one => b.any(other => one.overlaps(other))) }
 pub fn touch(a: [Rect], b: [Rect]) -> Bool { a.any(one => b.any(other => one.touches(other))) }
 
-// The smallest rectangle that holds the region.
+// Whether this is the smallest rectangle that holds the region.
+pub spec fn is_bounds(box: Rect, region: [Rect]) -> Bool {
+  (every rect in region { box.holds(rect) })
+    and (any rect in region { rect.west == box.west })
+    and (any rect in region { rect.south == box.south })
+    and (any rect in region { rect.east == box.east })
+    and (any rect in region { rect.north == box.north })
+}
+
 pub fn bounds(region: [Rect]) -> Rect {
   require not region.is_empty()
-  claim every rect in region { result.holds(rect) }
+  claim is_bounds(result, region)
 
   var box = region[0]
   for rect in region {
@@ -141,13 +151,27 @@ proof fn margins_are_near(rects: [Rect], margins: [Rect], border: Size, x: Int, 
 // and is as tall as it can be. They come from south to north, and then from west to east, so equal
 // shapes give equal lists.
 pub fn runs(region: [Rect]) -> List<Rect> {
-  var levels = region.flat_map(rect => [rect.south, rect.north]).sorted()
-  levels.dedup()
-  from_west = region.sorted_by(rect => rect.west)
+  claim every x: Int, y: Int { cover(result, x, y) == cover(region, x, y) }
 
+  if region.is_empty() { return [] }
+
+  from_west = region.sorted_by(rect => rect.west)
+  levels = levels_of(from_west)
   var found = List<Rect>(), latest = Map<(Int, Int), Int>()
   for i in 1..levels.size {
-    for run in runs_between(from_west, levels[i - 1], levels[i]) {
+    invariant is_index_of(latest, found)
+    invariant every x: Int, y: Int {
+      cover(found, x, y) == if y < levels[i - 1] { cover(from_west, x, y) } else { 0 }
+    }
+
+    band = runs_between(from_west, levels[i - 1], levels[i])
+    spec before = found
+    for done, run in band {
+      invariant is_index_of(latest, found)
+      invariant every x: Int, y: Int {
+        cover(found, x, y) == cover(before, x, y) + cover(band[..done], x, y)
+      }
+
       if latest.get((run.west, run.east)) is some(below) and found[below].north == run.south {
         found[below] = Rect { ..found[below], north: run.north }
       } else {
@@ -160,10 +184,49 @@ pub fn runs(region: [Rect]) -> List<Rect> {
   found
 }
 
+spec fn is_index_of(latest: Map<(Int, Int), Int>, found: [Rect]) -> Bool {
+  every sides, at in latest {
+    0 <= at < found.size and sides == (found[at].west, found[at].east)
+  }
+}
+
+// The y of every south and north side, from south to north.
+fn levels_of(region: [Rect]) -> List<Int> {
+  claim every rect in region { result.has(rect.south) and result.has(rect.north) }
+  claim every i, a in result {
+    every j, b in result {
+      if i < j { a < b }
+    }
+  }
+
+  var levels = List<Int>()
+  for rect in region {
+    levels.push(rect.south)
+    levels.push(rect.north)
+  }
+
+  levels.sort()
+  levels.dedup()
+  levels
+}
+
 // The runs in a band that has no rectangle's south or north side inside it.
 fn runs_between(from_west: [Rect], south: Int, north: Int) -> List<Rect> {
+  proved require every rect in from_west {
+    not (south < rect.south < north) and not (south < rect.north < north)
+  }
+
+  claim every x: Int, y: Int {
+    cover(result, x, y) == if south <= y < north { cover(from_west, x, y) } else { 0 }
+  }
+
   var found = List<Rect>()
-  for rect in from_west {
+  for done, rect in from_west {
+    invariant every run in found { run.south == south and run.north == north }
+    invariant every x: Int, y: Int {
+      cover(found, x, y) == if south <= y < north { cover(from_west[..done], x, y) } else { 0 }
+    }
+
     if not (rect.south <= south < rect.north) { continue }
 
     var west = rect.west
@@ -180,13 +243,40 @@ fn runs_between(from_west: [Rect], south: Int, north: Int) -> List<Rect> {
 
 // Splits a region into the parts that hang together.
 pub fn islands(region: [Rect]) -> List<List<Rect>> {
+  claim every x: Int, y: Int {
+    result.sum(island => cover(island, x, y)) == cover(region, x, y)
+  }
+
   var found = List<List<Rect>>()
-  for rect in region {
-    var joined = found.filter(island => touch(island, [rect])).flat_map(island => island)
-    joined.push(rect)
-    found.retain(island => not touch(island, [rect]))
-    found.push(joined)
+  for done, rect in region {
+    invariant every x: Int, y: Int {
+      found.sum(island => cover(island, x, y)) == cover(region[..done], x, y)
+    }
+
+    found = joined_by(found, rect)
   }
 
   found
+}
+
+// Adds a rectangle, which makes one island with all those that it touches.
+fn joined_by(found: [List<Rect>], rect: Rect) -> List<List<Rect>> {
+  claim every x: Int, y: Int {
+    result.sum(island => cover(island, x, y))
+      == found.sum(island => cover(island, x, y)) + Int(rect.has(x, y))
+  }
+
+  var apart = List<List<Rect>>(), joined = List<Rect>()
+  for done, island in found {
+    invariant every x: Int, y: Int {
+      apart.sum(each => cover(each, x, y)) + cover(joined, x, y)
+        == found[..done].sum(each => cover(each, x, y))
+    }
+
+    if touch(island, [rect]) { joined.extend(island) } else { apart.push(island) }
+  }
+
+  joined.push(rect)
+  apart.push(joined)
+  apart
 }
