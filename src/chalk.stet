@@ -35,6 +35,12 @@ type Tape { floor: read Floor, rows: List<Rect>, columns: List<Rect> }
 // the one with the longest pair, and of those, the one that's nearest to their middles.
 pub fn start(floor: Floor, tiling: Tiling) -> Start {
   require not (tiling.whole.is_empty() and tiling.pieces.is_empty())
+  claim result.north_south.at == result.first.west and result.east_west.at == result.first.south
+  claim if tiling.whole.is_empty() {
+    any piece in tiling.pieces { piece.shape.has(result.first) }
+  } else {
+    tiling.whole.has(result.first)
+  }
 
   tape = Tape {
     floor,

@@ -13,14 +13,15 @@ spec fn is_in(places: [Place], kind: Kind, x: Int, y: Int) -> Bool {
   any place in places { place.kind == kind and cover(place.region, x, y) > 0 }
 }
 
+// Whether the point is in a room or a doorway, and not under a cabinet.
+pub spec fn is_floor(places: [Place], x: Int, y: Int) -> Bool {
+  (is_in(places, :room, x, y) or is_in(places, :door, x, y)) and not is_in(places, :cabinet, x, y)
+}
+
 pub fn build(places: [Place], gap: Size) -> Floor {
+  claim if succeeds { result.places == places }
   claim if succeeds {
-    every x: Int, y: Int {
-      cover(result.surface, x, y) == Int(
-        (is_in(places, :room, x, y) or is_in(places, :door, x, y))
-          and not is_in(places, :cabinet, x, y)
-      )
-    }
+    every x: Int, y: Int { cover(result.surface, x, y) == Int(is_floor(places, x, y)) }
   }
 
   claim if succeeds {

@@ -3,14 +3,14 @@ import ./buying { Order }
 import ./chalk { Start }
 import ./cutting { StockTile }
 import ./edges
-import ./floors { Floor }
+import ./floors { Floor, is_floor }
 import ./pairing { times_cut }
-import ./patterns { Pattern }
-import ./pieces { Tiling }
+import ./patterns { Pattern, is_tile }
+import ./pieces { Tiling, follows, times_laid }
 import ./plans { Plan, PlanError, Settings }
 import ./rects { Rect }
 import ./regions { cover, surrounds }
-import ./search { Outline }
+import ./search { Outline, is_asked_for }
 
 pub data Job {
   settings: Settings,
@@ -24,11 +24,46 @@ pub data Job {
 }
 
 pub fn work_out(plan: Plan) -> Job {
-  // The wall gap and the order follow the plan's own settings.
+  claim if succeeds {
+    result.settings == plan.settings and result.floor.places == plan.places
+  }
+
+  // The floor, its wall gap and its pattern are the plan's own.
+  claim if succeeds {
+    every x: Int, y: Int {
+      cover(result.floor.surface, x, y) == Int(is_floor(plan.places, x, y))
+    }
+  }
+
   claim if succeeds {
     every x: Int, y: Int {
       cover(result.floor.field, x, y)
         == Int(surrounds(result.floor.surface, x, y, plan.settings.gap))
+    }
+  }
+
+  claim if succeeds { is_asked_for(result.pattern, plan.settings) }
+
+  // One tile or piece lies on each point of the field that isn't joint, and nothing lies elsewhere.
+  claim if succeeds { follows(result.tiling, result.pattern) }
+  claim if succeeds {
+    every x: Int, y: Int {
+      times_laid(result.tiling, x, y)
+        == Int(cover(result.floor.field, x, y) > 0 and is_tile(result.pattern, x, y))
+    }
+  }
+
+  // No two overlap, and none is in a wall or under a cabinet, whatever the gap and the pattern.
+  claim if succeeds {
+    every x: Int, y: Int {
+      times_laid(result.tiling, x, y) <= Int(is_floor(plan.places, x, y))
+    }
+  }
+
+  // If any tile is whole, the starting lines cross at the corner of one.
+  claim if succeeds and not result.tiling.whole.is_empty() {
+    any tile in result.tiling.whole {
+      (tile.west, tile.south) == (result.start.north_south.at, result.start.east_west.at)
     }
   }
 

@@ -29,8 +29,18 @@ pub data Choice { pattern: Pattern, penalty: Penalty }
 // The edges that are met by going each way.
 pub data Outline { east_west: List<Edge>, north_south: List<Edge> }
 
+// Whether this is a position of the pattern that the settings ask for.
+pub spec fn is_asked_for(pattern: Pattern, settings: Settings) -> Bool {
+  pattern.tile == settings.tile
+    and pattern.joint == settings.joint
+    and pattern.stagger == settings.stagger
+    and (settings.heading is none or settings.heading == pattern.heading)
+}
+
 // A tie goes to rows that run east-west, and then to the smallest slide.
 pub fn best_position(settings: Settings, outline: Outline) -> Choice {
+  claim is_asked_for(result.pattern, settings)
+
   headings = Heading.all.filter(heading => (settings.heading else heading) == heading)
   best_of(headings.map(heading => match heading {
     :east_west => best_slide(settings, heading, outline.east_west, outline.north_south)
@@ -39,10 +49,17 @@ pub fn best_position(settings: Settings, outline: Outline) -> Choice {
 }
 
 fn best_of(choices: [Choice]) -> Choice {
+  claim choices.has(result)
+
   choices.min_by(choice => choice.penalty) else panic("there's always a position to try")
 }
 
 fn best_slide(settings: Settings, heading: Heading, row_ends: [Edge], row_sides: [Edge]) -> Choice {
+  claim result.pattern.heading == heading
+    and result.pattern.tile == settings.tile
+    and result.pattern.joint == settings.joint
+    and result.pattern.stagger == settings.stagger
+
   Settings { tile, joint, stagger, sliver, .. } = settings
   base = Pattern { tile, joint, stagger, heading, along: 0, across: 0 }
   row_pitch = base.rows().pitch
