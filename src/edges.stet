@@ -29,12 +29,31 @@ pub data Edge {
 // How wide the nearest tile is, going in from this edge. It's none if there's only joint between
 // here and the opposite edge.
 pub fn Edge.tile_width(self, tiles: Stripes) -> Int? {
+  claim (result else 0) == width_met(self, tiles.origin, tiles.size, tiles.pitch)
+
   lost = if @is_west { @strip.west - tiles.origin } else { tiles.origin + tiles.size - @strip.east }
   into_tile = lost.floor_mod(tiles.pitch)
   if into_tile < tiles.size { return min(tiles.size - into_tile, @clearance) }
 
   after_joint = @clearance - (tiles.pitch - into_tile)
   if after_joint > 0 { min(tiles.size, after_joint) } else { none }
+}
+
+// The same width for claims, with 0 for none.
+pub spec fn width_met(edge: Edge, origin: Int, size: Int, pitch: Int) -> Int {
+  // How far in from the edge the next joint ends.
+  to_next_tile = if edge.is_west {
+    pitch - (edge.strip.west - origin).floor_mod(pitch)
+  } else {
+    pitch - (origin + size - edge.strip.east).floor_mod(pitch)
+  }
+
+  to_joint = to_next_tile - (pitch - size)
+  if to_joint > 0 {
+    min(to_joint, edge.clearance)
+  } else {
+    max(min(edge.clearance - to_next_tile, size), 0)
+  }
 }
 
 // The edges that are met by going in one direction, with x measured in that direction.

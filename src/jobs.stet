@@ -10,7 +10,7 @@ import ./pieces { Tiling, follows, times_laid }
 import ./plans { Plan, PlanError, Settings }
 import ./rects { Rect }
 import ./regions { cover, surrounds }
-import ./search { Outline, is_asked_for }
+import ./search { Outline, is_asked_for, sliver_penalty }
 
 pub data Job {
   settings: Settings,
@@ -43,6 +43,21 @@ pub fn work_out(plan: Plan) -> Job {
   }
 
   claim if succeeds { is_asked_for(result.pattern, plan.settings) }
+
+  // No position that the plan allows has a smaller penalty for slivers, at this floor's edges.
+  claim if succeeds {
+    result.outline.east_west == edges.find(result.floor, :east_west, plan.settings.gap)
+      and result.outline.north_south == edges.find(result.floor, :north_south, plan.settings.gap)
+  }
+
+  claim if succeeds {
+    every other: Pattern {
+      if is_asked_for(other, plan.settings) {
+        sliver_penalty(result.pattern, result.outline, plan.settings.sliver)
+          <= sliver_penalty(other, result.outline, plan.settings.sliver)
+      }
+    }
+  }
 
   // One tile or piece lies on each point of the field that isn't joint, and nothing lies elsewhere.
   claim if succeeds { follows(result.tiling, result.pattern) }

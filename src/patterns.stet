@@ -73,11 +73,22 @@ spec fn is_tile_in_rows(pattern: Pattern, along: Int, across: Int) -> Bool {
 
 // How far a point is from the corner of its tile, along the row and across it.
 spec fn into_tile(pattern: Pattern, along: Int, across: Int) -> (Int, Int) {
-  row_pitch = pattern.tile.width + pattern.joint
-  row = (across - pattern.across).floor_div(row_pitch)
-  pitch = pattern.tile.length + pattern.joint
-  shift = row.floor_mod(pattern.stagger.rows) * pitch / pattern.stagger.rows
-  ((along - pattern.along - shift).floor_mod(pitch), (across - pattern.across).floor_mod(row_pitch))
+  start = row_start(pattern, row_in_repeat(pattern, across))
+  (
+    (along - start).floor_mod(pattern.tile.length + pattern.joint),
+    (across - pattern.across).floor_mod(pattern.tile.width + pattern.joint),
+  )
+}
+
+// Which row of the pattern's repeat a line is in, or is in the joint after.
+pub spec fn row_in_repeat(pattern: Pattern, across: Int) -> Int {
+  (across - pattern.across).floor_div(pattern.tile.width + pattern.joint)
+    .floor_mod(pattern.stagger.rows)
+}
+
+// Where a tile starts in that row.
+pub spec fn row_start(pattern: Pattern, row: Int) -> Int {
+  pattern.along + row * (pattern.tile.length + pattern.joint) / pattern.stagger.rows
 }
 
 // Whether the rectangle is exactly one of the pattern's tiles.

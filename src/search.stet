@@ -3,9 +3,11 @@
 // A position is judged at the field's edges, since that's where all the cuts are. Edges that run
 // beside the rows only depend on how far the pattern is slid across. Those at the rows' ends are
 // folded onto one repeat of the pattern, where running totals give each position in a few steps.
+part proofs/search
+
 import parallel
-import ./edges { Edge }
-import ./patterns { Pattern, Stripes }
+import ./edges { Edge, width_met }
+import ./patterns { Pattern, Stripes, row_in_repeat, row_start }
 import ./plans { Heading, Settings, Spacing }
 
 // Both parts are summed over every millimeter of edge, and weighted by how plainly it's seen.
@@ -37,55 +39,160 @@ pub spec fn is_asked_for(pattern: Pattern, settings: Settings) -> Bool {
     and (settings.heading is none or settings.heading == pattern.heading)
 }
 
+// README.md's penalty for slivers, added up a millimeter of edge at a time.
+pub spec fn sliver_penalty(pattern: Pattern, outline: Outline, sliver: Int) -> Int {
+  if pattern.heading == :east_west {
+    at_edges(pattern, outline.east_west, outline.north_south, sliver)
+  } else {
+    at_edges(pattern, outline.north_south, outline.east_west, sliver)
+  }
+}
+
+spec fn at_edges(pattern: Pattern, row_ends: [Edge], row_sides: [Edge], sliver: Int) -> Int {
+  row_ends.sum(edge => at_row_end(pattern, edge, sliver))
+    + row_sides.sum(edge => at_row_side(pattern, edge, sliver))
+}
+
+spec fn at_row_end(pattern: Pattern, edge: Edge, sliver: Int) -> Int {
+  range_list(edge.strip.south, edge.strip.north)
+    .sum(y => charge_in_row(pattern, row_in_repeat(pattern, y), edge, sliver))
+}
+
+spec fn charge_in_row(pattern: Pattern, row: Int, edge: Edge, sliver: Int) -> Int {
+  length = pattern.tile.length
+  charge(edge, row_start(pattern, row), length, length + pattern.joint, sliver)
+}
+
+spec fn at_row_side(pattern: Pattern, edge: Edge, sliver: Int) -> Int {
+  width = pattern.tile.width
+  charge(edge, pattern.across, width, width + pattern.joint, sliver)
+    * (edge.strip.north - edge.strip.south)
+}
+
+spec fn charge(edge: Edge, origin: Int, size: Int, pitch: Int, sliver: Int) -> Int {
+  opaque
+  if pitch <= 0 { return 0 }
+
+  width = width_met(edge, origin, size, pitch)
+  if 0 < width < sliver {
+    edge.sight.weight * (sliver * (sliver - width)).ceil_div(width)
+  } else {
+    0
+  }
+}
+
 // A tie goes to rows that run east-west, and then to the smallest slide.
 pub fn best_position(settings: Settings, outline: Outline) -> Choice {
   claim is_asked_for(result.pattern, settings)
 
-  headings = Heading.all.filter(heading => (settings.heading else heading) == heading)
-  best_of(headings.map(heading => match heading {
-    :east_west => best_slide(settings, heading, outline.east_west, outline.north_south)
-    :north_south => best_slide(settings, heading, outline.north_south, outline.east_west)
-  }))
+  // No slide is better, however far it goes.
+  claim every other: Pattern {
+    if is_asked_for(other, settings) {
+      sliver_penalty(result.pattern, outline, settings.sliver)
+        <= sliver_penalty(other, outline, settings.sliver)
+    }
+  }
+
+  if settings.heading is some(heading) { return best_slide(settings, heading, outline) }
+
+  best_of([best_slide(settings, :east_west, outline), best_slide(settings, :north_south, outline)])
 }
 
 fn best_of(choices: [Choice]) -> Choice {
   claim choices.has(result)
+  claim every choice in choices { result.penalty.slivers <= choice.penalty.slivers }
 
   choices.min_by(choice => choice.penalty) else panic("there's always a position to try")
 }
 
-fn best_slide(settings: Settings, heading: Heading, row_ends: [Edge], row_sides: [Edge]) -> Choice {
-  claim result.pattern.heading == heading
-    and result.pattern.tile == settings.tile
-    and result.pattern.joint == settings.joint
-    and result.pattern.stagger == settings.stagger
+fn best_slide(settings: Settings, heading: Heading, outline: Outline) -> Choice {
+  claim is_slide_of(result.pattern, unslid(settings, heading))
+  claim result.penalty.slivers == sliver_penalty(result.pattern, outline, settings.sliver)
+  claim every other: Pattern {
+    if is_slide_of(other, unslid(settings, heading)) {
+      result.penalty.slivers <= sliver_penalty(other, outline, settings.sliver)
+    }
+  }
 
-  Settings { tile, joint, stagger, sliver, .. } = settings
-  base = Pattern { tile, joint, stagger, heading, along: 0, across: 0 }
-  row_pitch = base.rows().pitch
-  repeat = stagger.rows * row_pitch
-  at_sides =
-    List.filled_by(repeat, across => total(row_sides, Pattern { ..base, across }.rows(), sliver))
+  (base, sliver) = (unslid(settings, heading), settings.sliver)
+  (row_ends, row_sides) = match heading {
+    :east_west => (outline.east_west[..], outline.north_south[..])
+    :north_south => (outline.north_south[..], outline.east_west[..])
+  }
 
-  best_of(parallel.filled_by(base.row(0).pitch, along => {
-    pattern = Pattern { ..base, along }
-    var penalties = copy at_sides
-    for index in 0..stagger.rows {
-      totals = running_totals(row_ends, pattern.row(index), sliver, repeat)
-      for across, edit penalty in penalties {
-        // A row's joint is counted with the row.
-        start = across + index * row_pitch
-        penalty = penalty.plus(totals[start + row_pitch]).plus(totals[start], -1)
-      }
+  repeat = base.stagger.rows * base.rows().pitch
+  at_sides = List.filled_by(repeat, across => total(row_sides, Pattern { ..base, across }, sliver))
+  choices = parallel.filled_by(base.row(0).pitch, along => {
+    best_across(Pattern { ..base, along }, row_ends, at_sides, sliver)
+  })
+
+  best = best_of(choices)
+  proof best_of_all(base, row_ends, row_sides, sliver, at_sides, choices, best)
+  best
+}
+
+fn unslid(settings: Settings, heading: Heading) -> Pattern {
+  Settings { tile, joint, stagger, .. } = settings
+  Pattern { tile, joint, stagger, heading, along: 0, across: 0 }
+}
+
+// `at_sides` has the penalty beside the rows for each slide across, over one repeat of the pattern.
+fn best_across(pattern: Pattern, row_ends: [Edge], at_sides: [Penalty], sliver: Spacing) -> Choice {
+  proved require at_sides.size == repeat_of(pattern)
+  claim is_best_across(result, pattern, row_ends, at_sides, sliver)
+
+  row_pitch = pattern.rows().pitch
+  var penalties = copy at_sides
+  for index in 0..pattern.stagger.rows {
+    invariant penalties.size == at_sides.size
+    invariant every across in 0..at_sides.size {
+      penalties[across].slivers
+        == at_sides[across].slivers + in_first_rows(slid(pattern, across), index, row_ends, sliver)
     }
 
-    across = penalties.find_min_by(penalty => penalty) else panic("a repeat is never empty")
-    Choice { pattern: Pattern { ..pattern, across }, penalty: penalties[across] }
-  }))
+    tiles = pattern.row(index)
+    totals = running_totals(row_ends, tiles, sliver, at_sides.size)
+    add_row(edit penalties, totals, index * row_pitch, row_pitch)
+    prove every across in 0..at_sides.size {
+      penalties[across].slivers
+        == at_sides[across].slivers
+          + in_first_rows(slid(pattern, across), index + 1, row_ends, sliver)
+    } by {
+      one_more_row(slid(pattern, across), index, row_ends, tiles, sliver)
+    }
+  }
+
+  prove every across in 0..at_sides.size {
+    penalties[across].slivers
+      == at_sides[across].slivers + at_row_ends(slid(pattern, across), row_ends, sliver)
+  } by {
+    all_rows(slid(pattern, across), row_ends, sliver)
+  }
+
+  across = penalties.find_min_by(penalty => penalty) else panic("a repeat is never empty")
+  Choice { pattern: Pattern { ..pattern, across }, penalty: penalties[across] }
+}
+
+// Adds the row that starts `offset` after each slide. A row's joint is counted with the row.
+fn add_row(edit penalties: [Penalty], totals: [Penalty], offset: Size, row_pitch: Size) {
+  proved require penalties.size + offset + row_pitch <= totals.size
+  claim every across, penalty in penalties {
+    penalty.slivers
+      == (old penalties)[across].slivers
+        + totals[across + offset + row_pitch].slivers
+        - totals[across + offset].slivers
+  }
+
+  for across, edit penalty in penalties {
+    start = across + offset
+    penalty = penalty.plus(totals[start + row_pitch]).plus(totals[start], -1)
+  }
 }
 
 // The penalty for one millimeter of an edge.
 fn rate(edge: Edge, tiles: Stripes, sliver: Spacing) -> Penalty {
+  claim result.slivers == charge(edge, tiles.origin, tiles.size, tiles.pitch, sliver)
+
   width = edge.tile_width(tiles) else return Penalty {}
   weight = edge.sight.weight
   Penalty {
@@ -105,10 +212,15 @@ fn sliver_cost(width: Int, sliver: Spacing) -> Int {
 
 expect [100, 90, 50, 20, 1].map(width => sliver_cost(width, 100)) == [0, 12, 100, 400, 9900]
 
-fn total(found: [Edge], tiles: Stripes, sliver: Spacing) -> Penalty {
+fn total(row_sides: [Edge], pattern: Pattern, sliver: Spacing) -> Penalty {
+  claim result.slivers == row_sides.sum(edge => at_row_side(pattern, edge, sliver))
+
+  rows = pattern.rows()
   var sum = Penalty {}
-  for edge in found {
-    sum = sum.plus(rate(edge, tiles, sliver), edge.strip.height())
+  for done, edge in row_sides {
+    invariant sum.slivers == row_sides[..done].sum(each => at_row_side(pattern, each, sliver))
+
+    sum = sum.plus(rate(edge, rows, sliver), edge.strip.height())
   }
 
   sum
@@ -117,9 +229,53 @@ fn total(found: [Edge], tiles: Stripes, sliver: Spacing) -> Penalty {
 // Supposes that every row is like `tiles`, and wraps the floor's y around at `repeat`. Item n is
 // the penalty for all the lines below n. It goes round twice, so that a row can straddle the wrap.
 fn running_totals(found: [Edge], tiles: Stripes, sliver: Spacing, repeat: Int) -> List<Penalty> {
-  // How much each line's penalty differs from the line before.
+  require repeat > 0
+  claim result.size == 2 * repeat + 1
+  claim every n, sum in result { sum.slivers == below_line(found, tiles, sliver, repeat, n) }
+
+  steps = line_steps(found, tiles, sliver, repeat)
+  var totals: List<Penalty> = [Penalty {}], sum = Penalty {}
+  proof nothing_below(found, tiles, sliver, repeat)
+  for lap in 0..2 {
+    invariant totals.size == lap * repeat + 1 and sum == totals[totals.size - 1]
+    invariant every n, each in totals {
+      each.slivers == below_line(found, tiles, sliver, repeat, n)
+    }
+
+    var line = Penalty {}
+    for at, step in steps {
+      invariant totals.size == lap * repeat + at + 1 and sum == totals[totals.size - 1]
+      invariant every n, each in totals {
+        each.slivers == below_line(found, tiles, sliver, repeat, n)
+      }
+
+      invariant line.slivers == on_line(found, tiles, sliver, repeat, at - 1)
+
+      proof next_line(found, tiles, sliver, repeat, at, totals.size - 1)
+      line = line.plus(step)
+      sum = sum.plus(line)
+      totals.push(sum)
+    }
+  }
+
+  totals
+}
+
+// How much each line's penalty differs from the line before.
+fn line_steps(found: [Edge], tiles: Stripes, sliver: Spacing, repeat: Int) -> List<Penalty> {
+  require repeat > 0
+  claim result.size == repeat
+  claim every at, step in result {
+    step.slivers == step_to_line(found, tiles, sliver, repeat, at)
+  }
+
   var steps = List.filled(repeat, Penalty {})
-  for edge in found {
+  for done, edge in found {
+    invariant steps.size == repeat
+    invariant every at, step in steps {
+      step.slivers == step_to_line(found[..done], tiles, sliver, repeat, at)
+    }
+
     per_line = rate(edge, tiles, sliver)
     (first, end) = (edge.strip.south.floor_mod(repeat), edge.strip.north.floor_mod(repeat))
     wraps = edge.strip.north.floor_div(repeat) - edge.strip.south.floor_div(repeat)
@@ -128,15 +284,5 @@ fn running_totals(found: [Edge], tiles: Stripes, sliver: Spacing, repeat: Int) -
     steps[end] = steps[end].plus(per_line, -1)
   }
 
-  var totals: List<Penalty> = [Penalty {}], sum = Penalty {}
-  for _ in 0..2 {
-    var line = Penalty {}
-    for step in steps {
-      line = line.plus(step)
-      sum = sum.plus(line)
-      totals.push(sum)
-    }
-  }
-
-  totals
+  steps
 }

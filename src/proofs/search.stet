@@ -1,0 +1,342 @@
+// Why the search's running totals give the same penalty as adding it up a millimeter at a time, and
+// why trying one repeat of the pattern is enough.
+part of search
+
+spec fn is_slide_of(pattern: Pattern, base: Pattern) -> Bool {
+  pattern.tile == base.tile
+    and pattern.joint == base.joint
+    and pattern.stagger == base.stagger
+    and pattern.heading == base.heading
+}
+
+spec fn slid(pattern: Pattern, across: Size) -> Pattern { Pattern { ..pattern, across } }
+
+spec fn repeat_of(pattern: Pattern) -> Int {
+  pattern.stagger.rows * (pattern.tile.width + pattern.joint)
+}
+
+// Folding the floor: line y falls on line y mod `repeat`, and again one repeat later.
+
+spec fn charge_for(edge: Edge, tiles: Stripes, sliver: Int) -> Int {
+  charge(edge, tiles.origin, tiles.size, tiles.pitch, sliver)
+}
+
+// How many times the lines from 0 up to y fall below line n.
+spec fn falls_below(y: Int, repeat: Int, n: Int) -> Int {
+  if repeat <= 0 { return 0 }
+
+  rest = y.floor_mod(repeat)
+  y.floor_div(repeat) * n + min(rest, n) + min(rest, max(n - repeat, 0))
+}
+
+// How many times they fall on line `at` of the first repeat.
+spec fn falls_on(y: Int, repeat: Int, at: Int) -> Int {
+  if repeat <= 0 or at < 0 { 0 } else { y.floor_div(repeat) + Int(at < y.floor_mod(repeat)) }
+}
+
+spec fn edge_below(edge: Edge, repeat: Int, n: Int) -> Int {
+  falls_below(edge.strip.north, repeat, n) - falls_below(edge.strip.south, repeat, n)
+}
+
+spec fn edge_on(edge: Edge, repeat: Int, at: Int) -> Int {
+  falls_on(edge.strip.north, repeat, at) - falls_on(edge.strip.south, repeat, at)
+}
+
+spec fn below_line(found: [Edge], tiles: Stripes, sliver: Int, repeat: Int, n: Int) -> Int {
+  found.sum(edge => charge_for(edge, tiles, sliver) * edge_below(edge, repeat, n))
+}
+
+spec fn on_line(found: [Edge], tiles: Stripes, sliver: Int, repeat: Int, at: Int) -> Int {
+  found.sum(edge => charge_for(edge, tiles, sliver) * edge_on(edge, repeat, at))
+}
+
+spec fn step_to_line(found: [Edge], tiles: Stripes, sliver: Int, repeat: Int, at: Int) -> Int {
+  found.sum(edge => {
+    charge_for(edge, tiles, sliver) * (edge_on(edge, repeat, at) - edge_on(edge, repeat, at - 1))
+  })
+}
+
+proof fn nothing_below(found: [Edge], tiles: Stripes, sliver: Int, repeat: Int) {
+  require repeat > 0
+  claim below_line(found, tiles, sliver, repeat, 0) == 0
+  claim on_line(found, tiles, sliver, repeat, -1) == 0
+}
+
+proof fn next_line(found: [Edge], tiles: Stripes, sliver: Int, repeat: Int, at: Int, n: Int) {
+  require 0 <= at < repeat, n == at or n == at + repeat
+  claim on_line(found, tiles, sliver, repeat, at)
+    == on_line(found, tiles, sliver, repeat, at - 1)
+      + step_to_line(found, tiles, sliver, repeat, at)
+  claim below_line(found, tiles, sliver, repeat, n + 1)
+    == below_line(found, tiles, sliver, repeat, n) + on_line(found, tiles, sliver, repeat, at)
+
+  prove every edge in found {
+    edge_below(edge, repeat, n + 1) == edge_below(edge, repeat, n) + edge_on(edge, repeat, at)
+  }
+}
+
+// Adding up the rows of a repeat.
+
+spec fn at_row_ends(pattern: Pattern, row_ends: [Edge], sliver: Int) -> Int {
+  row_ends.sum(edge => at_row_end(pattern, edge, sliver))
+}
+
+// The penalty for an edge's lines below `north` that are in the first `count` rows of a repeat.
+spec fn edge_in_first_rows(
+  pattern: Pattern,
+  count: Int,
+  edge: Edge,
+  north: Int,
+  sliver: Int,
+) -> Int {
+  range_list(edge.strip.south, north).sum(y => {
+    row = row_in_repeat(pattern, y)
+    if row < count { charge_in_row(pattern, row, edge, sliver) } else { 0 }
+  })
+}
+
+spec fn in_first_rows(pattern: Pattern, count: Int, found: [Edge], sliver: Int) -> Int {
+  found.sum(edge => edge_in_first_rows(pattern, count, edge, edge.strip.north, sliver))
+}
+
+// How many of the lines from 0 up to y are in this row of a repeat.
+spec fn lines_in_row(pattern: Pattern, row: Int, y: Int) -> Int {
+  pitch = pattern.tile.width + pattern.joint
+  start = pattern.across + row * pitch
+  falls_below(y, repeat_of(pattern), start + pitch) - falls_below(y, repeat_of(pattern), start)
+}
+
+proof fn division_is(n: Int, divisor: Int, quotient: Int, rest: Int) {
+  require 0 <= rest < divisor, n == quotient * divisor + rest
+  claim n.floor_div(divisor) == quotient and n.floor_mod(divisor) == rest
+}
+
+proof fn next_falls(y: Int, repeat: Int, n: Int) {
+  require 0 < repeat, 0 <= n <= 2 * repeat
+  claim falls_below(y + 1, repeat, n) - falls_below(y, repeat, n)
+    == Int(y.floor_mod(repeat) < n) + Int(y.floor_mod(repeat) + repeat < n)
+
+  if y.floor_mod(repeat) + 1 < repeat {
+    division_is(y + 1, repeat, y.floor_div(repeat), y.floor_mod(repeat) + 1)
+  } else {
+    division_is(y + 1, repeat, y.floor_div(repeat) + 1, 0)
+  }
+}
+
+// A line's row depends only on how far it is into the repeat.
+proof fn row_by_offset(pattern: Pattern, y: Int, repeats: Int, offset: Int) {
+  require y - pattern.across == repeats * repeat_of(pattern) + offset
+  require 0 <= offset < repeat_of(pattern)
+  claim row_in_repeat(pattern, y) == offset.floor_div(pattern.tile.width + pattern.joint)
+
+  (rows, pitch) = (pattern.stagger.rows, pattern.tile.width + pattern.joint)
+  row = offset.floor_div(pitch)
+  prove 0 <= row < rows
+  division_is(y - pattern.across, pitch, repeats * rows + row, offset.floor_mod(pitch))
+  division_is(repeats * rows + row, rows, repeats, row)
+}
+
+proof fn next_in_row(pattern: Pattern, row: Int, y: Int) {
+  require 0 <= pattern.across < repeat_of(pattern), 0 <= row < pattern.stagger.rows
+  claim lines_in_row(pattern, row, y + 1)
+    == lines_in_row(pattern, row, y) + Int(row_in_repeat(pattern, y) == row)
+
+  (repeat, pitch) = (repeat_of(pattern), pattern.tile.width + pattern.joint)
+  start = pattern.across + row * pitch
+  prove 0 <= row * pitch and row * pitch + pitch <= repeat
+  next_falls(y, repeat, start)
+  next_falls(y, repeat, start + pitch)
+  wraps = Int(y.floor_mod(repeat) < pattern.across)
+  offset = y.floor_mod(repeat) - pattern.across + if wraps == 1 { repeat } else { 0 }
+  row_by_offset(pattern, y, y.floor_div(repeat) - wraps, offset)
+  prove (offset.floor_div(pitch) == row) == (row * pitch <= offset < row * pitch + pitch)
+}
+
+proof fn one_more_row_of_edge(pattern: Pattern, row: Int, edge: Edge, north: Int, sliver: Int) {
+  require 0 <= pattern.across < repeat_of(pattern), 0 <= row < pattern.stagger.rows
+  require edge.strip.south <= north
+  decreases north - edge.strip.south
+  claim edge_in_first_rows(pattern, row + 1, edge, north, sliver)
+    == edge_in_first_rows(pattern, row, edge, north, sliver)
+      + charge_in_row(pattern, row, edge, sliver) * (
+        lines_in_row(pattern, row, north) - lines_in_row(pattern, row, edge.strip.south)
+      )
+
+  if edge.strip.south < north {
+    one_more_row_of_edge(pattern, row, edge, north - 1, sliver)
+    next_in_row(pattern, row, north - 1)
+  }
+}
+
+proof fn one_more_row(pattern: Pattern, row: Int, found: [Edge], tiles: Stripes, sliver: Int) {
+  require 0 <= pattern.across < repeat_of(pattern), 0 <= row < pattern.stagger.rows
+  require tiles.origin == row_start(pattern, row)
+  require tiles.size == pattern.tile.length, tiles.pitch == tiles.size + pattern.joint
+
+  spec pitch = pattern.tile.width + pattern.joint
+  spec start = pattern.across + row * pitch
+  claim in_first_rows(pattern, row + 1, found, sliver)
+    == in_first_rows(pattern, row, found, sliver)
+      + below_line(found, tiles, sliver, repeat_of(pattern), start + pitch)
+      - below_line(found, tiles, sliver, repeat_of(pattern), start)
+
+  if found.last() is some(edge) {
+    one_more_row(pattern, row, found[..found.size - 1], tiles, sliver)
+    one_more_row_of_edge(pattern, row, edge, edge.strip.north, sliver)
+  }
+}
+
+proof fn all_rows(pattern: Pattern, found: [Edge], sliver: Int) {
+  claim in_first_rows(pattern, 0, found, sliver) == 0
+  claim in_first_rows(pattern, pattern.stagger.rows, found, sliver)
+    == at_row_ends(pattern, found, sliver)
+
+  prove every edge in found {
+    edge_in_first_rows(pattern, 0, edge, edge.strip.north, sliver) == 0
+  }
+
+  prove every edge in found {
+    edge_in_first_rows(pattern, pattern.stagger.rows, edge, edge.strip.north, sliver)
+      == at_row_end(pattern, edge, sliver)
+  }
+}
+
+// Choosing among the slides.
+
+spec fn is_best_across(
+  choice: Choice,
+  pattern: Pattern,
+  row_ends: [Edge],
+  at_sides: [Penalty],
+  sliver: Int,
+) -> Bool {
+  across = choice.pattern.across
+  0 <= across < at_sides.size
+    and choice.pattern == Pattern { ..pattern, across }
+    and choice.penalty.slivers
+      == at_sides[across].slivers + at_row_ends(choice.pattern, row_ends, sliver)
+    and every other in 0..at_sides.size {
+      choice.penalty.slivers
+        <= at_sides[other].slivers
+          + at_row_ends(Pattern { ..pattern, across: other }, row_ends, sliver)
+    }
+}
+
+// The same position, reached by a slide of less than one repeat each way.
+spec fn nearest(pattern: Pattern) -> Pattern {
+  Pattern {
+    ..pattern,
+    along: pattern.along.floor_mod(pattern.tile.length + pattern.joint),
+    across: pattern.across.floor_mod(repeat_of(pattern)),
+  }
+}
+
+proof fn whole_pitches_are_free(
+  edge: Edge,
+  origin: Int,
+  other: Int,
+  times: Int,
+  size: Int,
+  pitch: Int,
+  sliver: Int,
+) {
+  require pitch > 0, origin == other + times * pitch
+  claim charge(edge, origin, size, pitch, sliver) == charge(edge, other, size, pitch, sliver)
+
+  (west, east) = (edge.strip.west - other, other + size - edge.strip.east)
+  division_is(edge.strip.west - origin, pitch, west.floor_div(pitch) - times, west.floor_mod(pitch))
+  division_is(
+    origin + size - edge.strip.east,
+    pitch,
+    east.floor_div(pitch) + times,
+    east.floor_mod(pitch),
+  )
+}
+
+proof fn nearest_has_same_rows(pattern: Pattern, y: Int) {
+  claim row_in_repeat(pattern, y) == row_in_repeat(nearest(pattern), y)
+
+  (repeat, into) = (repeat_of(pattern), y - nearest(pattern).across)
+  row_by_offset(nearest(pattern), y, into.floor_div(repeat), into.floor_mod(repeat))
+  row_by_offset(
+    pattern,
+    y,
+    into.floor_div(repeat) - pattern.across.floor_div(repeat),
+    into.floor_mod(repeat),
+  )
+}
+
+proof fn nearest_costs_the_same(
+  pattern: Pattern,
+  row_ends: [Edge],
+  row_sides: [Edge],
+  sliver: Int,
+) {
+  claim at_edges(pattern, row_ends, row_sides, sliver)
+    == at_edges(nearest(pattern), row_ends, row_sides, sliver)
+
+  (near, tile) = (nearest(pattern), pattern.tile)
+  (pitch, row_pitch) = (tile.length + pattern.joint, tile.width + pattern.joint)
+  prove every edge in row_sides {
+    at_row_side(pattern, edge, sliver) == at_row_side(near, edge, sliver)
+  } by {
+    rows = pattern.across.floor_div(repeat_of(pattern)) * pattern.stagger.rows
+    whole_pitches_are_free(edge, pattern.across, near.across, rows, tile.width, row_pitch, sliver)
+  }
+
+  prove every edge in row_ends {
+    at_row_end(pattern, edge, sliver) == at_row_end(near, edge, sliver)
+  } by {
+    prove every y in range_list(edge.strip.south, edge.strip.north) {
+      charge_in_row(pattern, row_in_repeat(pattern, y), edge, sliver)
+        == charge_in_row(near, row_in_repeat(near, y), edge, sliver)
+    } by {
+      nearest_has_same_rows(pattern, y)
+      row = row_in_repeat(pattern, y)
+      whole_pitches_are_free(
+        edge,
+        row_start(pattern, row),
+        row_start(near, row),
+        pattern.along.floor_div(pitch),
+        tile.length,
+        pitch,
+        sliver,
+      )
+    }
+  }
+}
+
+proof fn best_of_all(
+  base: Pattern,
+  row_ends: [Edge],
+  row_sides: [Edge],
+  sliver: Int,
+  at_sides: [Penalty],
+  choices: [Choice],
+  best: Choice,
+) {
+  require at_sides.size == repeat_of(base), choices.size == base.tile.length + base.joint
+  require every across, penalty in at_sides {
+    penalty.slivers == row_sides.sum(edge => at_row_side(Pattern { ..base, across }, edge, sliver))
+  }
+
+  require every along, choice in choices {
+    is_best_across(choice, Pattern { ..base, along }, row_ends, at_sides, sliver)
+  }
+
+  require choices.has(best),
+    every choice in choices { best.penalty.slivers <= choice.penalty.slivers }
+  claim is_slide_of(best.pattern, base)
+  claim best.penalty.slivers == at_edges(best.pattern, row_ends, row_sides, sliver)
+  claim every other: Pattern {
+    if is_slide_of(other, base) {
+      best.penalty.slivers <= at_edges(other, row_ends, row_sides, sliver)
+    }
+  } by {
+    nearest_costs_the_same(other, row_ends, row_sides, sliver)
+    near = nearest(other)
+    prove choices[near.along].penalty.slivers
+      <= at_sides[near.across].slivers + at_row_ends(near, row_ends, sliver)
+    prove at_sides[near.across].slivers == row_sides.sum(edge => at_row_side(near, edge, sliver))
+  }
+}
