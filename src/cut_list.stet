@@ -1,7 +1,8 @@
 // Numbers the pieces in the order that they're cut, and finds the slivers among them.
-import ./cutting { Cut, StockTile }
+import ./cutting { Cut, StockTile, are_apart }
 import ./edges { Edge, Sight }
 import ./jobs { Job }
+import ./pairing { times_cut }
 import ./pieces { Piece }
 import ./plans { Place }
 import ./rects { Rect }
@@ -19,19 +20,68 @@ pub data Entry {
 // A tile's pieces are listed together. The tiles go room by room, from south to north, by where
 // their first pieces lie.
 pub fn entries(job: Job) -> List<Entry> {
+  // Each cut has one entry, and they're numbered from 1.
+  claim every piece: Piece { times_listed(result, piece) == times_cut(job.stock, piece) }
+  claim every i, entry in result { entry.number == i + 1 }
+
+  // The list uses no more tiles than are paid for, and its pieces on one tile don't clash.
+  claim every entry in result { 1 <= entry.tile_number <= job.stock.size }
+  claim if every tile in job.stock { tile.blade == job.settings.blade } {
+    leaves_room(result, job.settings.blade)
+  }
+
   var found = List<Entry>()
-  for index, tile in job.stock.sorted_by(tile => position(job, tile)) {
-    first_number = found.size + 1
-    for cut in tile.cuts {
-      found.push(Entry {
-        number: found.size + 1,
-        tile_number: index + 1,
-        offcut_of: cut.source.left_by.map(earlier => first_number + earlier),
-        cut,
-        space: label(space_of(job, cut.piece)),
-        sliver: sliver_sight(job, cut.piece),
-      })
+  tiles = job.stock.sorted_by(tile => position(job, tile))
+  for index, tile in tiles {
+    invariant every piece: Piece {
+      times_listed(found, piece) == times_cut(tiles[..index], piece)
     }
+
+    invariant every i, entry in found { entry.number == i + 1 and 1 <= entry.tile_number <= index }
+    invariant if every each in tiles { each.blade == job.settings.blade } {
+      leaves_room(found, job.settings.blade)
+    }
+
+    found.append(entries_for(job, tile, index + 1, found.size + 1))
+  }
+
+  found
+}
+
+spec fn times_listed(entries: [Entry], piece: Piece) -> Int {
+  entries.count(entry => entry.cut.piece == piece)
+}
+
+spec fn leaves_room(entries: [Entry], blade: Int) -> Bool {
+  every i, a in entries {
+    every j, b in entries {
+      i == j or a.tile_number != b.tile_number or are_apart(a.cut.blank, b.cut.blank, blade)
+    }
+  }
+}
+
+fn entries_for(job: Job, tile: StockTile, tile_number: Int, first_number: Int) -> List<Entry> {
+  claim result.size == tile.cuts.size
+  claim every i, entry in result {
+    entry.number == first_number + i
+      and entry.tile_number == tile_number
+      and entry.cut == tile.cuts[i]
+  }
+
+  claim every piece: Piece {
+    times_listed(result, piece) == tile.cuts.count(cut => cut.piece == piece)
+  }
+
+  var found = List<Entry>()
+  for cut in tile.cuts {
+    found.push(Entry {
+      number: first_number + found.size,
+      tile_number,
+      offcut_of: cut.source.left_by.map(earlier => first_number + earlier),
+      cut,
+      space: label(space_of(job, cut.piece)),
+      sliver: sliver_sight(job, cut.piece),
+    })
   }
 
   found

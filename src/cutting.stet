@@ -92,7 +92,7 @@ pub type StockTile {
   }
   claim every offcut in @offcuts { @face.holds(offcut.rect) }
 
-spec fn are_apart(a: Rect, b: Rect, blade: Int) -> Bool {
+pub spec fn are_apart(a: Rect, b: Rect, blade: Int) -> Bool {
   a.east + blade <= b.west
     or b.east + blade <= a.west
     or a.north + blade <= b.south

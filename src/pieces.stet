@@ -115,7 +115,13 @@ pub fn Tiling.area(self) -> Int {
 }
 
 // What's cut out of `outer` to leave the piece.
-pub fn Piece.notches(self) -> List<Rect> { regions.runs(regions.subtract([@outer], @shape)) }
+pub fn Piece.notches(self) -> List<Rect> {
+  claim every x: Int, y: Int {
+    cover(result, x, y) == Int(@outer.has(x, y) and cover(@shape, x, y) == 0)
+  }
+
+  regions.runs(regions.subtract([@outer], @shape))
+}
 
 // The narrowest place, either way. For an L, that's its thinner arm.
 pub fn Piece.thinnest(self) -> Int {
