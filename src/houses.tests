@@ -111,6 +111,34 @@ pub fn House.plan(self) -> Plan {
   Plan { settings, places }
 }
 
+// The plan as someone would write it.
+pub fn House.text(self) -> Text {
+  var lines = List<Text>()
+  for index, sketch in @sketches() {
+    Rect { west, south, east, north } = sketch.rect
+    shape = if sketch.missing is some((w, h)) {
+      corners = [(west, south), (east, south), (east, north)]
+      notch = [(west + w, north), (west + w, north - h), (west, north - h)]
+      (corners[..] + notch).map(((x, y)) => @both(x, ",", y)).join(" ")
+    } else {
+      "{@both(west, ",", south)} {@both(east - west, "x", north - south)}"
+    }
+
+    lines.push("{sketch.kind.name} p{index} {shape}")
+  }
+
+  Settings { tile, joint, box, sliver, gap, blade, spare, .. } = @plan().settings
+  lines.push("tile {@both(tile.length, "x", tile.width)}\njoint {joint}\nbox {box}")
+  lines.push("sliver {sliver}\ngap {gap}\nblade {blade}\nspare {spare}")
+  lines.push("pattern {@stagger.name}\ngrain {@grain.name.replace("_", "-")}")
+  if @heading is some(heading) { lines.push("rows {heading.name.replace("_", "-")}") }
+  lines.join("\n")
+}
+
+fn House.both(self, x: Int, separator: Str, y: Int) -> Text {
+  if @is_on_its_side { "{y}{separator}{x}" } else { "{x}{separator}{y}" }
+}
+
 pub fn House.floor(self) -> Floor { floors.build(@plan().places, @plan().settings.gap) }
 
 pub fn House.pattern(self, heading: Heading, along: Int, across: Int) -> Pattern {

@@ -1,3 +1,6 @@
+import ./houses { House }
+import ./regions
+
 const basics = "tile 300x600\njoint 3\nbox 8\n"
 
 // What's wrong with a plan that has this as its fourth line.
@@ -49,6 +52,13 @@ test "a mistake is reported with its line" {
   expect complaint("room a 0,0 9,1 9,9 0,9") == "4: the side from 0,0 to 9,1 isn't square"
   expect complaint("room \u{1b}a 0,0 1x1") == "4: a name can't have control characters"
   expect complaint("room a 0,0 1x1\nroom a 1,0 1x1") == "5: room a is already on line 4"
+}
+
+test "a house reads back as it was written" (house: House) {
+  (found, expected) = (read_plan(house.text()), house.plan())
+  expect found.settings == expected.settings
+  expect found.places
+    == expected.places.map(place => Place { ..place, region: regions.runs(place.region) })
 }
 
 type Coordinate = Int where -2 <= it <= 2
