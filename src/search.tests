@@ -1,9 +1,11 @@
+import ./cut_list
 import ./floors
 import ./houses { House, is_field, is_in, reach }
 import ./jobs
 import ./pieces
 import ./plans { Kind, Plan }
 import ./reading
+import ./regions
 
 // A doorway's reach is scaled down to suit the tiny houses.
 const near = 2
@@ -162,4 +164,21 @@ test "with no penalty for slivers, no piece is one" (house: House) {
 
   tiling = pieces.lay(best.pattern, house.floor().field)
   expect tiling.pieces.all(piece => piece.thinnest() >= house.plan().settings.sliver)
+}
+
+test "a sliver is listed under the most visible place where it's too thin" (house: House) {
+  (job, all) = (jobs.work_out(house.plan()), spots(house.plan(), 300))
+  for entry in cut_list.entries(job) {
+    var weights = List<Int>()
+    for spot in all {
+      var width = 0
+      while regions.has(entry.cut.piece.shape, spot.x + width * spot.dx, spot.y + width * spot.dy) {
+        width += 1
+      }
+
+      if 0 < width < job.settings.sliver { weights.push(spot.weight) }
+    }
+
+    expect entry.sliver.map(sight => sight.weight) == weights.max()
+  }
 }

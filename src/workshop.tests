@@ -1,7 +1,7 @@
 // Cuts and lays a floor from the printed report, a millimeter at a time, as a tiler would. Only the
 // pattern is taken from the job, and report.tests checks that against the starting lines.
 import ./cut_list
-import ./houses { House, between, is_field, number, reach, tile_number }
+import ./houses { House, between, is_field, is_floor, number, reach, tile_number }
 import ./jobs
 import ./patterns { Pattern }
 import ./plans { Grain, Plan }
@@ -172,6 +172,51 @@ fn expect_boxes(page: Str, plan: Plan, tiles: Int) {
   expect number(between(page, ", for ", " tile")) == tiles
 }
 
+// Rule 1, in the report's own figures.
+fn expect_areas(page: Str, plan: Plan, pattern: Pattern) {
+  var tile = 0, joints = 0, gaps = 0
+  for x in -reach..reach {
+    for y in -reach..reach {
+      if not is_floor(plan, x, y) { continue }
+
+      if not is_field(plan, x, y) {
+        gaps += 1
+      } else if tile_number(pattern, x, y) is none {
+        joints += 1
+      } else {
+        tile += 1
+      }
+    }
+  }
+
+  expect between(page, "Floor ", ".")
+    == "{tile + joints + gaps} mm2 = tile {tile} + joints {joints} + gaps {gaps}"
+}
+
+// The row names a room or a doorway that its piece is in, and says if it's too thin anywhere.
+fn expect_described(row: Row, specks: [Speck], plan: Plan, page: Str) {
+  name = if row["Room"].starts_with("door ") { row["Room"] } else { "room {row["Room"]}" }
+  space = plan.places.first_where(place => place.title() == name) else panic("there's no {name}")
+  expect specks.any(speck => space.region.any(rect => rect.has(speck.x, speck.y)))
+
+  points = Set.of(specks.map(speck => (speck.x, speck.y)))
+  var thinnest = Int.max_value()
+  for (x, y) in points {
+    for (dx, dy) in ways {
+      if points.has((x - dx, y - dy)) { continue }
+
+      var width = 1
+      while points.has((x + width * dx, y + width * dy)) { width += 1 }
+      thinnest = min(thinnest, width)
+    }
+  }
+
+  is_sliver = thinnest < plan.settings.sliver
+  expect notes(row, "sliver").join("") == if is_sliver { "of {thinnest} mm" } else { "" }
+  listed = between(page, "Slivers\n", "\n\n").replace(".", ",")
+  expect listed.count(" {row["No."]},") == Int(is_sliver)
+}
+
 fn expect_report_tiles_floor(plan: Plan) -> List<Row> {
   job = jobs.work_out(plan)
   page = report.text(job, cut_list.entries(job))
@@ -186,6 +231,7 @@ fn expect_report_tiles_floor(plan: Plan) -> List<Row> {
   for row in rows {
     specks = laid(row, face, plan.settings.grain)
     expect_factory_edges(row, specks, plan, job.pattern)
+    expect_described(row, specks, plan, page)
     for Speck { x, y, .. } in specks {
       expect is_field(plan, x, y) and tile_number(job.pattern, x, y) is not none
       expect not covered.has((x, y))
@@ -197,6 +243,7 @@ fn expect_report_tiles_floor(plan: Plan) -> List<Row> {
   whole = expect_rest_is_whole(covered, plan, job.pattern)
   expect page.contains("  {whole} laid whole, and {cut} cut into {rows.size} piece")
   expect_boxes(page, plan, whole + cut)
+  expect_areas(page, plan, job.pattern)
   rows
 }
 
