@@ -2,7 +2,7 @@ import ./floors
 import ./pieces
 import ./houses { House, Several, is_floor, is_in, tile_number }
 import ./patterns { Pattern }
-import ./plans { Tile }
+import ./plans { Plan, Tile }
 import ./reading
 
 fn start_in(places: Str) -> Start {
@@ -87,5 +87,23 @@ test "a tape from each landmark reaches the first tile's corner" (
       expect (mark.landmark.kind == :cabinet) == is_cabinet
       expect is_cabinet or regions.has(mark.landmark.region, u, v)
     }
+  }
+}
+
+// How much floor is in line with this point, going both ways.
+fn span(plan: Plan, x: Int, y: Int, dx: Int, dy: Int) -> Int {
+  var ahead = 0, behind = 0
+  while is_floor(plan, x + ahead * dx, y + ahead * dy) { ahead += 1 }
+  while is_floor(plan, x - (behind + 1) * dx, y - (behind + 1) * dy) { behind += 1 }
+  ahead + behind
+}
+
+test "no whole tile has a longer pair of lines than the first" (house: House, heading: Heading) {
+  (plan, floor) = (house.plan(), house.floor())
+  tiling = pieces.lay(house.pattern(heading, 0, 0), floor.field)
+  found = start(floor, tiling)
+  for tile in tiling.whole {
+    expect span(plan, tile.west, tile.south, 1, 0) + span(plan, tile.west, tile.south, 0, 1)
+      <= found.east_west.length + found.north_south.length
   }
 }

@@ -15,6 +15,7 @@ test "every piece is listed once, after the piece whose offcut it uses" (house: 
     parent = list[earlier - 1]
     expect earlier < entry.number and parent.tile_number == entry.tile_number
     expect parent.cut.source.rect.holds(entry.cut.source.rect)
+    expect list[earlier..index].all(other => not other.cut.source.rect.holds(entry.cut.source.rect))
     expect entry.cut.source.rect.holds(entry.cut.blank)
   }
 }

@@ -82,15 +82,17 @@ fn expect_tiles_follow_lines(job: Job, page: Str) {
   expect page.contains("Lay a whole tile north of line A and east of line B")
   (x, y) = crossing(page)
   expect job.tiling.whole.any(tile => (tile.west, tile.south) == (x, y))
-  shifts: List<Int> = if job.settings.stagger == :straight {
-    [0]
+  is_east_west = page.contains("rows that run east-west")
+  steps = if job.settings.stagger == :straight {
+    "0"
+  } else if is_east_west {
+    between(page, "Going north from line A, rows start ", " mm east of line B, and then repeat.")
   } else {
-    between(page, "rows start ", " mm").split_text(", ").map(word => number(word))
+    between(page, "Going east from line B, rows start ", " mm north of line A, and then repeat.")
   }
 
+  shifts = steps.split_text(", ").map(word => number(word))
   (size, joint) = (job.settings.tile, job.settings.joint)
-  is_east_west = page.contains("rows that run east-west")
-  expect not page.contains(if is_east_west { "Going east from" } else { "Going north from" })
   for tile in job.tiling.whole + job.tiling.pieces.map(piece => piece.tile) {
     (along, across) = if is_east_west {
       (tile.west - x, tile.south - y)
@@ -139,4 +141,30 @@ test "a first piece that's notched at its south-west corner reaches west of line
   )
   expect page.contains(" 1  wc    5,-95 ")
   expect_first_piece_follows_lines(job, page)
+}
+
+test "the layout repeats the plan's settings" (house: House) {
+  page = page_for(jobs.work_out(house.plan()))
+  tile = house.plan().settings.tile
+  style = ["laid straight", "staggered by half", "staggered by a third"][house.stagger.rows - 1]
+  expect page.contains(" {tile.length}x{tile.width} tiles, {style}, in rows")
+  expect page.contains("Joints {house.joint} mm, wall gaps {house.gap} mm, blade {house.blade} mm.")
+}
+
+test "slivers are grouped by where they're seen, with the most visible first" {
+  job = jobs.work_out(reading.read_plan("""
+    tile 100x100
+    joint 0
+    gap 0
+    box 1
+    room a 0,0 20x1000
+    door d 0,1000 20x100
+    hidden h 0,0 20x100
+    """))
+  expect between(page_for(job), "Slivers\n", "\n\n").lines().map(line => line.trim()) == [
+    "Under 33 mm, in a doorway: no. 11.",
+    "Under 33 mm, beside a doorway: no. 8, 9, 10.",
+    "Under 33 mm, along a wall: no. 2, 3, 4, 5, 6, 7.",
+    "Under 33 mm, out of sight: no. 1.",
+  ]
 }
