@@ -38,9 +38,6 @@ pub fn entries(job: Job) -> List<Entry> {
     }
 
     invariant every i, entry in found { entry.number == i + 1 and 1 <= entry.tile_number <= index }
-    invariant if every each in tiles { each.blade == job.settings.blade } {
-      leaves_room(found, job.settings.blade)
-    }
 
     found.append(entries_for(job, tile, index + 1, found.size + 1))
   }

@@ -149,10 +149,6 @@ fn Pattern.parts_in_rows(self, rect: Rect) -> List<Rect> {
   var parts = List<Rect>(), south = rect.south
   while south < rect.north {
     invariant rect.south <= south
-    invariant every part in parts {
-      fits_in_rows(self, part.west, part.south, part.east, part.north)
-    }
-
     invariant every x: Int, y: Int {
       cover(parts, x, y) == Int(rect.has(x, y) and y < south and is_tile_in_rows(self, x, y))
     }

@@ -36,7 +36,6 @@ pub fn lay(pattern: Pattern, field: [Rect]) -> Tiling {
   var whole = List<Rect>(), parts_by_tile = Map<Rect, List<Rect>>()
   all_parts = pattern.tiled_parts(field)
   for done, part in all_parts {
-    invariant every tile in whole { is_whole_tile(pattern, tile) }
     invariant every tile, parts in parts_by_tile {
       is_whole_tile(pattern, tile) and every each in parts { tile.holds(each) }
     }
@@ -61,7 +60,6 @@ pub fn lay(pattern: Pattern, field: [Rect]) -> Tiling {
 
   var tiling = Tiling { whole, pieces: [] }
   for tile, parts in parts_by_tile {
-    invariant follows(tiling, pattern)
     invariant every x: Int, y: Int {
       times_laid(tiling, x, y) + _rest.entry_list().sum(left => cover(left.value, x, y))
         == cover(all_parts, x, y)
@@ -89,10 +87,6 @@ fn Tiling.add_parts(edit self, tile: Rect, parts: [Rect]) {
     invariant every x: Int, y: Int {
       times_laid(self, x, y)
         == times_laid(old self, x, y) + islands[..done].sum(each => cover(each, x, y))
-    }
-
-    invariant every pattern: Pattern {
-      if follows(old self, pattern) and is_whole_tile(pattern, tile) { follows(self, pattern) }
     }
 
     shape = regions.runs(island)

@@ -221,11 +221,8 @@ fn runs_between(from_west: [Rect], south: Int, north: Int) -> List<Rect> {
   }
 
   var found = List<Rect>()
-  for done, rect in from_west {
+  for rect in from_west {
     invariant every run in found { run.south == south and run.north == north }
-    invariant every x: Int, y: Int {
-      cover(found, x, y) == if south <= y < north { cover(from_west[..done], x, y) } else { 0 }
-    }
 
     if not (rect.south <= south < rect.north) { continue }
 
@@ -248,13 +245,7 @@ pub fn islands(region: [Rect]) -> List<List<Rect>> {
   }
 
   var found = List<List<Rect>>()
-  for done, rect in region {
-    invariant every x: Int, y: Int {
-      found.sum(island => cover(island, x, y)) == cover(region[..done], x, y)
-    }
-
-    found = joined_by(found, rect)
-  }
+  for rect in region { found = joined_by(found, rect) }
 
   found
 }

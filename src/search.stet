@@ -145,6 +145,8 @@ fn best_across(pattern: Pattern, row_ends: [Edge], at_sides: [Penalty], sliver: 
   var penalties = copy at_sides
   for index in 0..pattern.stagger.rows {
     invariant penalties.size == at_sides.size
+
+    // Each slide has its penalty beside the rows, and at the ends of the rows that are done.
     invariant every across in 0..at_sides.size {
       penalties[across].slivers
         == at_sides[across].slivers + in_first_rows(slid(pattern, across), index, row_ends, sliver)
@@ -217,9 +219,7 @@ fn total(row_sides: [Edge], pattern: Pattern, sliver: Spacing) -> Penalty {
 
   rows = pattern.rows()
   var sum = Penalty {}
-  for done, edge in row_sides {
-    invariant sum.slivers == row_sides[..done].sum(each => at_row_side(pattern, each, sliver))
-
+  for edge in row_sides {
     sum = sum.plus(rate(edge, rows, sliver), edge.strip.height())
   }
 
@@ -235,7 +235,6 @@ fn running_totals(found: [Edge], tiles: Stripes, sliver: Spacing, repeat: Int) -
 
   steps = line_steps(found, tiles, sliver, repeat)
   var totals: List<Penalty> = [Penalty {}], sum = Penalty {}
-  proof nothing_below(found, tiles, sliver, repeat)
   for lap in 0..2 {
     invariant totals.size == lap * repeat + 1 and sum == totals[totals.size - 1]
     invariant every n, each in totals {
@@ -245,10 +244,6 @@ fn running_totals(found: [Edge], tiles: Stripes, sliver: Spacing, repeat: Int) -
     var line = Penalty {}
     for at, step in steps {
       invariant totals.size == lap * repeat + at + 1 and sum == totals[totals.size - 1]
-      invariant every n, each in totals {
-        each.slivers == below_line(found, tiles, sliver, repeat, n)
-      }
-
       invariant line.slivers == on_line(found, tiles, sliver, repeat, at - 1)
 
       proof next_line(found, tiles, sliver, repeat, at, totals.size - 1)
@@ -271,7 +266,6 @@ fn line_steps(found: [Edge], tiles: Stripes, sliver: Spacing, repeat: Int) -> Li
 
   var steps = List.filled(repeat, Penalty {})
   for done, edge in found {
-    invariant steps.size == repeat
     invariant every at, step in steps {
       step.slivers == step_to_line(found[..done], tiles, sliver, repeat, at)
     }

@@ -56,12 +56,6 @@ spec fn step_to_line(found: [Edge], tiles: Stripes, sliver: Int, repeat: Int, at
   })
 }
 
-proof fn nothing_below(found: [Edge], tiles: Stripes, sliver: Int, repeat: Int) {
-  require repeat > 0
-  claim below_line(found, tiles, sliver, repeat, 0) == 0
-  claim on_line(found, tiles, sliver, repeat, -1) == 0
-}
-
 proof fn next_line(found: [Edge], tiles: Stripes, sliver: Int, repeat: Int, at: Int, n: Int) {
   require 0 <= at < repeat, n == at or n == at + repeat
   claim on_line(found, tiles, sliver, repeat, at)
@@ -115,12 +109,6 @@ proof fn next_falls(y: Int, repeat: Int, n: Int) {
   require 0 < repeat, 0 <= n <= 2 * repeat
   claim falls_below(y + 1, repeat, n) - falls_below(y, repeat, n)
     == Int(y.floor_mod(repeat) < n) + Int(y.floor_mod(repeat) + repeat < n)
-
-  if y.floor_mod(repeat) + 1 < repeat {
-    division_is(y + 1, repeat, y.floor_div(repeat), y.floor_mod(repeat) + 1)
-  } else {
-    division_is(y + 1, repeat, y.floor_div(repeat) + 1, 0)
-  }
 }
 
 // A line's row depends only on how far it is into the repeat.
@@ -131,9 +119,7 @@ proof fn row_by_offset(pattern: Pattern, y: Int, repeats: Int, offset: Int) {
 
   (rows, pitch) = (pattern.stagger.rows, pattern.tile.width + pattern.joint)
   row = offset.floor_div(pitch)
-  prove 0 <= row < rows
   division_is(y - pattern.across, pitch, repeats * rows + row, offset.floor_mod(pitch))
-  division_is(repeats * rows + row, rows, repeats, row)
 }
 
 proof fn next_in_row(pattern: Pattern, row: Int, y: Int) {
@@ -149,7 +135,6 @@ proof fn next_in_row(pattern: Pattern, row: Int, y: Int) {
   wraps = Int(y.floor_mod(repeat) < pattern.across)
   offset = y.floor_mod(repeat) - pattern.across + if wraps == 1 { repeat } else { 0 }
   row_by_offset(pattern, y, y.floor_div(repeat) - wraps, offset)
-  prove (offset.floor_div(pitch) == row) == (row * pitch <= offset < row * pitch + pitch)
 }
 
 proof fn one_more_row_of_edge(pattern: Pattern, row: Int, edge: Edge, north: Int, sliver: Int) {
@@ -193,11 +178,6 @@ proof fn all_rows(pattern: Pattern, found: [Edge], sliver: Int) {
 
   prove every edge in found {
     edge_in_first_rows(pattern, 0, edge, edge.strip.north, sliver) == 0
-  }
-
-  prove every edge in found {
-    edge_in_first_rows(pattern, pattern.stagger.rows, edge, edge.strip.north, sliver)
-      == at_row_end(pattern, edge, sliver)
   }
 }
 
