@@ -6,7 +6,7 @@ import ./edges
 import ./floors { Floor, is_floor }
 import ./pairing { times_cut }
 import ./patterns { Pattern, is_tile }
-import ./pieces { Tiling, follows, times_laid }
+import ./pieces { Piece, Tiling, follows, times_laid }
 import ./plans { Plan, PlanError, Settings }
 import ./rects { Rect }
 import ./regions { cover, surrounds }
@@ -92,7 +92,7 @@ pub fn work_out(plan: Plan) -> Job {
 
   // Each piece is cut once, with the plan's blade and grain, from a tile that's paid for.
   claim if succeeds {
-    every piece in result.tiling.pieces {
+    every piece: Piece {
       times_cut(result.stock, piece) == result.tiling.pieces.count(each => each == piece)
     }
   }
@@ -106,6 +106,10 @@ pub fn work_out(plan: Plan) -> Job {
           :north_south => (plan.settings.tile.width, plan.settings.tile.length)
         }
     }
+  }
+
+  claim if succeeds {
+    every tile in result.stock { not tile.cuts.is_empty() }
   }
 
   claim if succeeds {
