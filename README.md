@@ -50,25 +50,30 @@ A place has a one-word name, and then either its south-west corner and size, or 
 Each millimeter of the floor's edge costs `sliver × (sliver − width) ÷ width` if the piece there is
 too thin, which includes the thin arm of a notched tile. That's multiplied by 200 in a doorway, 30
 within 300 mm of one, 20 on a wall that faces one, 10 on other walls, 3 at a cabinet and 1 in a
-hidden place. The lowest total wins, and ties go to the widest and most even cuts. Some floors have
-no position without slivers, so the report lists those that are left.
+hidden place. Where a joint runs into the edge, its width is charged like the tile to its south or
+west. The lowest total wins, and ties go to the widest and most even cuts. Some floors have no
+position without slivers, so the report lists those that are left.
 
 ## What's proved, and what's only tested
-Proved, for every run that gives an answer:
-- The floor is exactly the rooms and doorways without the cabinets. The part that's tiled is exactly
-  what's at least a wall gap from its edges. Turning a list of corners into a shape is only tested.
-- Cutting that part along the joints covers each millimeter once where the one shared pattern has
-  tile, and covers nothing else. Gathering the results into whole tiles and pieces is only tested.
-- Every piece is cut exactly once, from inside a tile of the plan's size, and at least a blade's
-  width from every other. It's only turned as the grain allows, and then has a factory edge on each
-  side that lies on a joint. Working out each piece's size and sides is only tested.
-- The boxes hold all the whole and cut tiles. For a given count of tiles and percentage of spares,
-  they're the fewest that hold both.
+The proofs start from the plan once it's been read, and stop before the report is worded. They hold
+for every run that gives an answer. That a valid plan gets one is only tested. The numbers are the
+rules in NOTES.md.
 
-Only tested, on small generated houses that a model checks a millimeter at a time: that the pattern
-has the plan's tile and joint, that no position has a lower penalty, that the starting lines are where
-the report says, and the list's numbering. Reading the plan, the report's wording and the drawing are
-tested by examples.
+| Rule | Proved | Only tested |
+|-|-|-|
+| 1, 2 | The floor is exactly the plan's rooms and doorways without its cabinets. Each millimeter that's at least a wall gap from its edges, and isn't joint, has exactly one whole tile or piece, and nothing lies anywhere else. Each is a tile of one pattern, or part of one where it lies. That pattern has the plan's tile, joint, stagger and `rows`. | Turning a list of corners into a shape. That a tile is only split where a wall or a cabinet parts it, and is listed as whole if it needs no cut. |
+| 3 | No slide of the pattern, however long, with the rows running any way that the plan allows, has a smaller penalty for slivers at the edges that were found. | Finding those edges, how far each is from the opposite one, and how plainly it's seen. How ties are broken. Which pieces are listed as slivers. |
+| 4 | Every piece is cut exactly once, at its own size, from inside a tile of the plan's size, and at least a blade's width from the others. The cut list's entries are those cuts, each once, and any two with the same tile number leave room for the blade. A piece's outer rectangle without its notches is exactly its shape. | That cuts right across can part a tile's pieces. Which piece left an offcut. The printed rows. |
+| 5 | A piece is only turned as the grain allows. It then has a factory edge on each side that's on a side of its tile in the pattern. | That its other edges meet only the wall gap. The printed rows. |
+| 6 | The boxes hold all the whole and cut tiles, and every cut tile gives a piece. For that count of tiles and the plan's spares, they're the fewest that hold both. | The printed counts. |
+| 7 | If any tile is whole, the lines cross at the south-west corner of one. | The distances from the walls, the shifts of the rows, and where the first piece goes if no tile is whole. |
+
+Most of the tests use small generated houses, which a model checks a millimeter at a time. They have
+L-shaped rooms, rooms that touch, up to three doors, a cabinet, a hidden place, and tiles that may be
+too large to lay whole. One test marks, cuts, turns, notches and lays each printed row, and then
+finishes the floor with the whole tiles. Others measure the lines from the walls that the report
+names, read each house back from a plan, and compare the drawing with the cut list. The messages
+for a plan's mistakes are tested by examples.
 
 Offcuts are paired largest piece first, which doesn't always use the fewest tiles possible.
 
