@@ -95,6 +95,13 @@ test "the drawing never replaces the plan" with scenarios {
   })
 }
 
+test "the drawing doesn't replace a plan that came on standard input" with scenarios {
+  with_tool(() => {
+    expect run_command("- --svg closet", input: closet).exit_code == 2
+    expect read_file("closet") == closet
+  })
+}
+
 test "each failure has a message and an exit code" with scenarios {
   with_tool(() => {
     expect run_command("-", input: "{closet}\ngap x") == CommandResult {
