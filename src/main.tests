@@ -1,5 +1,5 @@
 // These tests run the real main on a simulated machine.
-import server/scenarios { CommandResult, read_file, run_command }
+import server/scenarios { CommandResult, read_file, run_command, write_file }
 
 // Starting with a whole tile at the west wall would leave a sliver of 22 mm at the east.
 const closet = """
@@ -99,6 +99,30 @@ test "the drawing doesn't replace a plan that came on standard input" with scena
   with_tool(() => {
     expect run_command("- --svg closet", input: closet).exit_code == 2
     expect read_file("closet") == closet
+  })
+}
+
+test "no plan is lost to a drawing, whichever plan is read and however" with scenarios {
+  edited = closet.replace("200x200", "300x300")
+  (source, input) = each(("closet", ""), ("other", ""), ("-", closet), ("-", edited[..]))
+  target = each("closet", "./closet")
+  with_tool(() => {
+    write_file("other", edited)
+    expect run_command("{source} --svg {target}", input: input).exit_code == 2
+    expect read_file("closet") == closet
+  })
+}
+
+test "the drawing replaces a file that isn't a plan" with scenarios {
+  with_tool(() => {
+    expect run_command("closet --svg out").exit_code == 0
+    picture = read_file("out") else panic("the drawing was saved")
+    earlier: List<List<u8>> = [[], [0xff], copy picture.replace("closet", "attic").bytes]
+    for contents in earlier {
+      write_file("out", contents)
+      expect run_command("closet --svg out").exit_code == 0
+      expect read_file("out") == picture
+    }
   })
 }
 
