@@ -41,4 +41,4 @@
 - If no whole tile fits, the lines cross at the west end of the largest piece's south side. The
   report gives that piece's number, and how far it reaches west of line B.
 - Spares are rounded up to a whole tile, and the number of tiles doesn't affect the position.
-- `--svg` replaces its file, but never the plan that's named on the command line.
+- `--svg` replaces its file, unless that holds a plan, or can't be read to find out.

@@ -24,9 +24,20 @@ fn complain(exit_code: u8, message: Str) -> u8 {
 
 type WouldReplacePlan {}
 
-fn save_drawing(target: Path, plan: Path?, picture: Str) {
-  if plan is some(source) and io.is_same_file(source, target) { fail WouldReplacePlan {} }
+fn save_drawing(target: Path, picture: Str) {
+  if holds_plan(target) { fail WouldReplacePlan {} }
   io.save_or_print(target, add => add(picture))
+}
+
+// This goes by what's in the file, since a plan that's piped in has no name to compare.
+fn holds_plan(path: Path) -> Bool {
+  found = io.stat(path) else return false
+  if found.kind != :file or found.size == 0 { return false }
+
+  contents = io.read(path)
+  text = contents.utf8() else return false
+  _ = reading.read_plan(text) catch _ { return false }
+  true
 }
 
 fn main() -> u8 {
@@ -39,9 +50,9 @@ fn main() -> u8 {
 
   entries = cut_list.entries(job)
   if options.svg is some(file) {
-    save_drawing(file.path(), options.plan.path(), drawing.svg(job, entries)) catch e {
+    save_drawing(file.path(), drawing.svg(job, entries)) catch e {
       return match e {
-        WouldReplacePlan(_) => complain(2, "--svg names the plan itself")
+        WouldReplacePlan(_) => complain(2, "--svg would replace a plan")
         io.Error(reason) => complain(3, "{reason}")
       }
     }

@@ -90,7 +90,7 @@ test "the drawing numbers each piece, and escapes names" with scenarios {
 test "the drawing never replaces the plan" with scenarios {
   with_tool(() => {
     expect run_command("closet --svg ./closet")
-      == CommandResult { exit_code: 2, stderr: "tilelines: --svg names the plan itself\n" }
+      == CommandResult { exit_code: 2, stderr: "tilelines: --svg would replace a plan\n" }
     expect read_file("closet") == closet
   })
 }
