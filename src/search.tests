@@ -44,6 +44,25 @@ test "the thin cut goes where it's hidden" {
   expect cuts_for("{room}\nhidden h 870,0 50x600") == [(220, 300), (100, 300)]
 }
 
+fn sliver_count(text: Str) -> Int {
+  job = jobs.work_out(reading.read_plan(text))
+  job.tiling.pieces.count(piece => piece.thinnest() < job.settings.sliver)
+}
+
+test "a position with no slivers is found, though an edge ends in one of its joints" {
+  plan = """
+    tile 300x300
+    joint 3
+    box 8
+    pattern half
+    room a 0,0 3280x3269
+    room b 3390,-885 2847x3581
+    door d 3280,418 110x700
+    cabinet c 0,0 745x1359
+    """
+  expect sliver_count(plan) == 0
+}
+
 // A millimeter of edge, with the direction into the field and the distance to its far side.
 data Spot { x: Int, y: Int, dx: Int, dy: Int, clearance: Int, weight: Int }
 
