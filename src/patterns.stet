@@ -26,6 +26,13 @@ pub fn Stripes.start(self, index: Int) -> Int {
   @origin + index * @pitch
 }
 
+// How many millimeters from `from` up to `to` are tile, and not joint.
+pub spec fn tile_between(origin: Int, size: Int, pitch: Int, from: Int, to: Int) -> Int {
+  if pitch <= 0 { return 0 }
+
+  range_list(from, to).count(at => (at - origin).floor_mod(pitch) < size)
+}
+
 pub fn Pattern.rows(self) -> Stripes {
   Stripes { origin: @across, size: @tile.width, pitch: @tile.width + @joint }
 }

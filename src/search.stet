@@ -7,7 +7,7 @@ part proofs/search
 
 import parallel
 import ./edges { Edge, width_met }
-import ./patterns { Pattern, Stripes, row_in_repeat, row_start }
+import ./patterns { Pattern, Stripes, row_in_repeat, row_start, tile_between }
 import ./plans { Heading, Settings, Spacing }
 
 // Both parts are summed over every millimeter of edge, and weighted by how plainly it's seen.
@@ -39,7 +39,7 @@ pub spec fn is_asked_for(pattern: Pattern, settings: Settings) -> Bool {
     and (settings.heading is none or settings.heading == pattern.heading)
 }
 
-// README.md's penalty for slivers, added up a millimeter of edge at a time.
+// README.md's penalty for slivers, added up a millimeter of edge at a time. Joints cost nothing.
 pub spec fn sliver_penalty(pattern: Pattern, outline: Outline, sliver: Int) -> Int {
   if pattern.heading == :east_west {
     at_edges(pattern, outline.east_west, outline.north_south, sliver)
@@ -54,8 +54,13 @@ spec fn at_edges(pattern: Pattern, row_ends: [Edge], row_sides: [Edge], sliver: 
 }
 
 spec fn at_row_end(pattern: Pattern, edge: Edge, sliver: Int) -> Int {
-  range_list(edge.strip.south, edge.strip.north)
-    .sum(y => charge_in_row(pattern, row_in_repeat(pattern, y), edge, sliver))
+  range_list(edge.strip.south, edge.strip.north).sum(y => {
+    if is_in_row(pattern, y) {
+      charge_in_row(pattern, row_in_repeat(pattern, y), edge, sliver)
+    } else {
+      0
+    }
+  })
 }
 
 spec fn charge_in_row(pattern: Pattern, row: Int, edge: Edge, sliver: Int) -> Int {
@@ -66,7 +71,20 @@ spec fn charge_in_row(pattern: Pattern, row: Int, edge: Edge, sliver: Int) -> In
 spec fn at_row_side(pattern: Pattern, edge: Edge, sliver: Int) -> Int {
   width = pattern.tile.width
   charge(edge, pattern.across, width, width + pattern.joint, sliver)
-    * (edge.strip.north - edge.strip.south)
+    * length_beside_tile(pattern, edge)
+}
+
+// Whether a line is in a row, and not in the joint after it.
+spec fn is_in_row(pattern: Pattern, y: Int) -> Bool {
+  (y - pattern.across).floor_mod(pattern.tile.width + pattern.joint) < pattern.tile.width
+}
+
+// How much of an edge has a tile beside it, and not a joint, in the first row that's met from it.
+spec fn length_beside_tile(pattern: Pattern, edge: Edge) -> Int {
+  line = if edge.is_west { edge.strip.west + pattern.joint } else { edge.strip.east - 1 }
+  start = row_start(pattern, row_in_repeat(pattern, line))
+  length = pattern.tile.length
+  tile_between(start, length, length + pattern.joint, edge.strip.south, edge.strip.north)
 }
 
 spec fn charge(edge: Edge, origin: Int, size: Int, pitch: Int, sliver: Int) -> Int {

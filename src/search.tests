@@ -1,6 +1,6 @@
 import ./cut_list
 import ./floors
-import ./houses { House, is_field, is_in, reach }
+import ./houses { House, is_field, is_in, reach, tile_number }
 import ./jobs
 import ./pieces
 import ./plans { Kind, Plan }
@@ -130,15 +130,22 @@ fn slow_penalty(all: [Spot], pattern: Pattern, sliver: Int) -> Penalty {
     (start, size) = if forward != 0 { (along - shift, length) } else { (across, width) }
     direction = forward + sideways
 
-    var seen = 0
+    var seen = 0, last_seen = 0
     for step in 0..spot.clearance {
       at = (start + step * direction).floor_mod(size + joint)
-      if at < size { seen += 1 }
+      if at < size {
+        seen += 1
+        last_seen = step
+      }
+
       if at == if direction > 0 { size - 1 } else { 0 } { break }
     }
 
     if seen == 0 { continue }
-    if seen < sliver {
+
+    // A walk that goes along a joint meets no piece.
+    (x, y) = (spot.x + last_seen * spot.dx, spot.y + last_seen * spot.dy)
+    if seen < sliver and tile_number(pattern, x, y) is not none {
       sum.slivers += spot.weight * ((sliver * sliver - 1) / seen + 1 - sliver)
     }
 
@@ -148,20 +155,29 @@ fn slow_penalty(all: [Spot], pattern: Pattern, sliver: Int) -> Penalty {
   sum
 }
 
-fn expect_no_better(house: House, all: [Spot], chosen: Pattern) {
-  Settings { tile, joint, sliver, stagger, .. } = house.plan().settings
-  expect chosen == house.pattern(house.heading else chosen.heading, chosen.along, chosen.across)
-  lowest = slow_penalty(all, chosen, sliver)
+// Every position that the house's plan allows.
+fn positions(house: House) -> List<Pattern> {
+  Settings { tile, joint, stagger, .. } = house.plan().settings
+  var found = List<Pattern>()
   for heading in Heading.all {
     if house.heading is some(fixed) and heading != fixed { continue }
 
     base = house.pattern(heading, 0, 0)
     for along in 0..tile.length + joint {
       for across in 0..stagger.rows * (tile.width + joint) {
-        expect slow_penalty(all, Pattern { ..base, along, across }, sliver) >= lowest
+        found.push(Pattern { ..base, along, across })
       }
     }
   }
+
+  found
+}
+
+fn expect_no_better(house: House, all: [Spot], chosen: Pattern) {
+  (allowed, sliver) = (positions(house), house.plan().settings.sliver)
+  expect allowed.has(chosen)
+  lowest = slow_penalty(all, chosen, sliver)
+  for other in allowed { expect slow_penalty(all, other, sliver) >= lowest }
 }
 
 test "no position beats the one that's chosen" (house: House) {
@@ -177,12 +193,22 @@ test "no position beats a whole job's, with a doorway's real reach" (house: Hous
   expect_no_better(house, spots(house.plan(), 300), jobs.work_out(house.plan()).pattern)
 }
 
-test "with no penalty for slivers, no piece is one" (house: House) {
-  best = best_for(house.plan())
-  if best.penalty.slivers > 0 { return }
+fn has_sliver(pattern: Pattern, floor: floors.Floor, limit: Int) -> Bool {
+  pieces.lay(pattern, floor.field).pieces.any(piece => piece.thinnest() < limit)
+}
 
-  tiling = pieces.lay(best.pattern, house.floor().field)
-  expect tiling.pieces.all(piece => piece.thinnest() >= house.plan().settings.sliver)
+test "there's a penalty for slivers exactly when a piece is one" (house: House) {
+  best = best_for(house.plan())
+  expect (best.penalty.slivers > 0)
+    == has_sliver(best.pattern, house.floor(), house.plan().settings.sliver)
+}
+
+test "a job only has a sliver if every position has one" (house: House) {
+  set_time_limit(120s)
+  job = jobs.work_out(house.plan())
+  if not has_sliver(job.pattern, job.floor, job.settings.sliver) { return }
+
+  for other in positions(house) { expect has_sliver(other, job.floor, job.settings.sliver) }
 }
 
 test "a sliver is listed under the most visible place where it's too thin" (house: House) {
