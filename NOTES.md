@@ -6,9 +6,6 @@
 - **Where is a thin piece seen?** The brief doesn't say. It's taken to be worst in a doorway, then
   on the wall that faces one, then on other walls, and least at cabinets and in hidden places.
 - **Do cabinets get a wall gap?** It's assumed that they do, and that no tile goes under them.
-- **Does a joint count toward a sliver's length?** Where a joint runs into an edge, the penalty
-  charges its width like the tile to its south or west, though no piece lies there. That keeps the
-  search fast. Leaving joints out could change the choice between two positions that nearly tie.
 
 ## Rules that must always hold
 1. Every millimeter of floor is exactly one of tile, joint or wall gap. No tile overlaps another,

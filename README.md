@@ -50,9 +50,9 @@ A place has a one-word name, and then either its south-west corner and size, or 
 Each millimeter of the floor's edge costs `sliver × (sliver − width) ÷ width` if the piece there is
 too thin, which includes the thin arm of a notched tile. That's multiplied by 200 in a doorway, 30
 within 300 mm of one, 20 on a wall that faces one, 10 on other walls, 3 at a cabinet and 1 in a
-hidden place. Where a joint runs into the edge, its width is charged like the tile to its south or
-west. The lowest total wins, and ties go to the widest and most even cuts. Some floors have no
-position without slivers, so the report lists those that are left.
+hidden place. Where a joint runs into the edge, there's no piece, and so no cost. The lowest total
+wins, and ties go to the widest and most even cuts. Some floors have no position without slivers, so
+the report lists those that are left.
 
 ## What's proved, and what's only tested
 The proofs start from the plan once it's been read, and stop before the report is worded. They hold

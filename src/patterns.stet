@@ -1,4 +1,6 @@
 // One endless pattern of tiles and joints, which all the rooms share.
+part proofs/patterns
+
 import ./plans { Heading, Stagger, Spacing, Tile }
 import ./rects { Rect }
 import ./regions { cover }
@@ -31,6 +33,31 @@ pub spec fn tile_between(origin: Int, size: Int, pitch: Int, from: Int, to: Int)
   if pitch <= 0 { return 0 }
 
   range_list(from, to).count(at => (at - origin).floor_mod(pitch) < size)
+}
+
+pub fn Stripes.tile_length(self, from: Int, to: Int) -> Int {
+  require from <= to
+  claim result == tile_between(@origin, @size, @pitch, from, to)
+
+  proof count_by_stripes(@origin, @size, @pitch, from, to)
+  @tile_up_to(to) - @tile_up_to(from)
+}
+
+fn Stripes.tile_up_to(self, at: Int) -> Int {
+  claim result == from_origin(@size, @pitch, at - @origin)
+
+  @index_at(at) * @size + min((at - @origin).floor_mod(@pitch), @size)
+}
+
+// The least that `tile_length` can be, wherever the stripes start.
+pub fn Stripes.least_tile_length(self, from: Int, to: Int) -> Int {
+  require from <= to
+  claim every origin: Int { result <= tile_between(origin, @size, @pitch, from, to) } by {
+    joint_first_is_least(origin, @size, @pitch, from, to)
+  }
+
+  (length, joint) = (to - from, @pitch - @size)
+  length.floor_div(@pitch) * @size + max(length.floor_mod(@pitch) - joint, 0)
 }
 
 pub fn Pattern.rows(self) -> Stripes {

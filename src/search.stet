@@ -1,19 +1,20 @@
 // Tries every position of the pattern, a millimeter at a time, and keeps the best.
 //
-// A position is judged at the field's edges, since that's where all the cuts are. Edges that run
-// beside the rows only depend on how far the pattern is slid across. Those at the rows' ends are
-// folded onto one repeat of the pattern, where running totals give each position in a few steps.
+// A position is judged at the field's edges, since that's where all the cuts are. Those at the
+// rows' ends are folded onto one repeat of the pattern, where running totals give each position in
+// a few steps. Those beside the rows hardly depend on the slide along, so they get a lower bound
+// for each slide across, and are only added up exactly for a position that could still win.
 part proofs/search
 
 import parallel
 import ./edges { Edge, width_met }
-import ./patterns { Pattern, Stripes, row_in_repeat, row_start, tile_between }
+import ./patterns { Pattern, Stripes, division_is, row_in_repeat, row_start, tile_between }
 import ./plans { Heading, Settings, Spacing }
 
 // Both parts are summed over every millimeter of edge, and weighted by how plainly it's seen.
 // `trimming` only breaks ties, in favor of wide cuts that match at opposite walls.
 pub data Penalty {
-  slivers: i128 = 0,   // The `sliver_cost` of the piece at that edge.
+  slivers: i128 = 0,   // The `sliver_cost` of the piece there, if it isn't joint.
   trimming: i128 = 0,  // The square of how much thinner it is than a whole tile.
 }
 
@@ -23,6 +24,14 @@ fn Penalty.plus(self, other: Penalty, times: Int = 1) -> Penalty {
   Penalty {
     slivers: @slivers + other.slivers * times,
     trimming: @trimming + other.trimming * times,
+  }
+}
+
+// Adds a stretch of edge, of which `tiled` millimeters have a piece beside them.
+fn Penalty.plus_stretch(self, each_mm: Penalty, length: Int, tiled: Int) -> Penalty {
+  Penalty {
+    slivers: @slivers + each_mm.slivers * tiled,
+    trimming: @trimming + each_mm.trimming * length,
   }
 }
 
@@ -54,13 +63,13 @@ spec fn at_edges(pattern: Pattern, row_ends: [Edge], row_sides: [Edge], sliver: 
 }
 
 spec fn at_row_end(pattern: Pattern, edge: Edge, sliver: Int) -> Int {
-  range_list(edge.strip.south, edge.strip.north).sum(y => {
-    if is_in_row(pattern, y) {
-      charge_in_row(pattern, row_in_repeat(pattern, y), edge, sliver)
-    } else {
-      0
-    }
-  })
+  range_list(edge.strip.south, edge.strip.north).sum(y => charge_on_line(pattern, y, edge, sliver))
+}
+
+spec fn charge_on_line(pattern: Pattern, y: Int, edge: Edge, sliver: Int) -> Int {
+  if not is_in_row(pattern, y) { return 0 }
+
+  charge_in_row(pattern, row_in_repeat(pattern, y), edge, sliver)
 }
 
 spec fn charge_in_row(pattern: Pattern, row: Int, edge: Edge, sliver: Int) -> Int {
@@ -139,13 +148,14 @@ fn best_slide(settings: Settings, heading: Heading, outline: Outline) -> Choice 
   }
 
   repeat = base.stagger.rows * base.rows().pitch
-  at_sides = List.filled_by(repeat, across => total(row_sides, Pattern { ..base, across }, sliver))
+  least_at_sides =
+    List.filled_by(repeat, across => least_total(row_sides, Pattern { ..base, across }, sliver))
   choices = parallel.filled_by(base.row(0).pitch, along => {
-    best_across(Pattern { ..base, along }, row_ends, at_sides, sliver)
+    best_across(Pattern { ..base, along }, row_ends, row_sides, least_at_sides, sliver)
   })
 
   best = best_of(choices)
-  proof best_of_all(base, row_ends, row_sides, sliver, at_sides, choices, best)
+  proof best_of_all(base, row_ends, row_sides, sliver, choices, best)
   best
 }
 
@@ -154,64 +164,93 @@ fn unslid(settings: Settings, heading: Heading) -> Pattern {
   Pattern { tile, joint, stagger, heading, along: 0, across: 0 }
 }
 
-// `at_sides` has the penalty beside the rows for each slide across, over one repeat of the pattern.
-fn best_across(pattern: Pattern, row_ends: [Edge], at_sides: [Penalty], sliver: Spacing) -> Choice {
-  proved require at_sides.size == repeat_of(pattern)
-  claim is_best_across(result, pattern, row_ends, at_sides, sliver)
+// `least_at_sides` has the `least_total` for each slide across, over one repeat of the pattern.
+fn best_across(
+  pattern: Pattern,
+  row_ends: [Edge],
+  row_sides: [Edge],
+  least_at_sides: [Penalty],
+  sliver: Spacing,
+) -> Choice {
+  proved require least_at_sides.size == repeat_of(pattern)
+  proved require every across, least in least_at_sides {
+    least.slivers <= at_row_sides(slid(pattern, across), row_sides, sliver)
+  }
 
-  row_pitch = pattern.rows().pitch
-  var penalties = copy at_sides
+  claim is_best_across(result, pattern, repeat_of(pattern), row_ends, row_sides, sliver)
+
+  at_ends = totals_at_ends(pattern, row_ends, sliver)
+  bounds = List.filled_by(at_ends.size, across => at_ends[across].plus(least_at_sides[across]))
+  likeliest = bounds.find_min_by(bound => bound) else panic("a repeat is never empty")
+  var best = judged(Pattern { ..pattern, across: likeliest }, at_ends[likeliest], row_sides, sliver)
+  for across, bound in bounds {
+    invariant is_best_across(best, pattern, across, row_ends, row_sides, sliver)
+
+    if (bound, across) >= (best.penalty, best.pattern.across) { continue }
+
+    choice = judged(Pattern { ..pattern, across }, at_ends[across], row_sides, sliver)
+    if (choice.penalty, across) < (best.penalty, best.pattern.across) { best = choice }
+  }
+
+  best
+}
+
+fn judged(pattern: Pattern, at_ends: Penalty, row_sides: [Edge], sliver: Spacing) -> Choice {
+  Choice { pattern, penalty: at_ends.plus(total(row_sides, pattern, sliver)) }
+}
+
+// The penalty at the rows' ends for each slide across, over one repeat of the pattern.
+fn totals_at_ends(pattern: Pattern, row_ends: [Edge], sliver: Spacing) -> List<Penalty> {
+  claim result.size == repeat_of(pattern)
+  claim every across, penalty in result {
+    penalty.slivers == at_row_ends(slid(pattern, across), row_ends, sliver)
+  } by {
+    all_rows(slid(pattern, across), row_ends, sliver)
+  }
+
+  rows = pattern.rows()
+  repeat = pattern.stagger.rows * rows.pitch
+  var penalties = List.filled(repeat, Penalty {})
   for index in 0..pattern.stagger.rows {
-    invariant penalties.size == at_sides.size
-
-    // Each slide has its penalty beside the rows, and at the ends of the rows that are done.
-    invariant every across in 0..at_sides.size {
-      penalties[across].slivers
-        == at_sides[across].slivers + in_first_rows(slid(pattern, across), index, row_ends, sliver)
+    invariant penalties.size == repeat
+    invariant every across in 0..repeat {
+      penalties[across].slivers == in_first_rows(slid(pattern, across), index, row_ends, sliver)
     }
 
     tiles = pattern.row(index)
-    totals = running_totals(row_ends, tiles, sliver, at_sides.size)
-    add_row(edit penalties, totals, index * row_pitch, row_pitch)
-    prove every across in 0..at_sides.size {
-      penalties[across].slivers
-        == at_sides[across].slivers
-          + in_first_rows(slid(pattern, across), index + 1, row_ends, sliver)
+    totals = running_totals(row_ends, tiles, sliver, repeat)
+    add_row(edit penalties, totals, index * rows.pitch, rows)
+    prove every across in 0..repeat {
+      penalties[across].slivers == in_first_rows(slid(pattern, across), index + 1, row_ends, sliver)
     } by {
       one_more_row(slid(pattern, across), index, row_ends, tiles, sliver)
     }
   }
 
-  prove every across in 0..at_sides.size {
-    penalties[across].slivers
-      == at_sides[across].slivers + at_row_ends(slid(pattern, across), row_ends, sliver)
-  } by {
-    all_rows(slid(pattern, across), row_ends, sliver)
-  }
-
-  across = penalties.find_min_by(penalty => penalty) else panic("a repeat is never empty")
-  Choice { pattern: Pattern { ..pattern, across }, penalty: penalties[across] }
+  penalties
 }
 
-// Adds the row that starts `offset` after each slide. A row's joint is counted with the row.
-fn add_row(edit penalties: [Penalty], totals: [Penalty], offset: Size, row_pitch: Size) {
-  proved require penalties.size + offset + row_pitch <= totals.size
+// Adds the row that starts `offset` after each slide. Its joint only counts toward trimming.
+fn add_row(edit penalties: [Penalty], totals: [Penalty], offset: Size, rows: Stripes) {
+  proved require penalties.size + offset + rows.pitch <= totals.size
   claim every across, penalty in penalties {
     penalty.slivers
       == (old penalties)[across].slivers
-        + totals[across + offset + row_pitch].slivers
+        + totals[across + offset + rows.size].slivers
         - totals[across + offset].slivers
   }
 
   for across, edit penalty in penalties {
     start = across + offset
-    penalty = penalty.plus(totals[start + row_pitch]).plus(totals[start], -1)
+    penalty.slivers += totals[start + rows.size].slivers - totals[start].slivers
+    penalty.trimming += totals[start + rows.pitch].trimming - totals[start].trimming
   }
 }
 
 // The penalty for one millimeter of an edge.
 fn rate(edge: Edge, tiles: Stripes, sliver: Spacing) -> Penalty {
   claim result.slivers == charge(edge, tiles.origin, tiles.size, tiles.pitch, sliver)
+  claim result.slivers >= 0
 
   width = edge.tile_width(tiles) else return Penalty {}
   weight = edge.sight.weight
@@ -233,12 +272,50 @@ fn sliver_cost(width: Int, sliver: Spacing) -> Int {
 expect [100, 90, 50, 20, 1].map(width => sliver_cost(width, 100)) == [0, 12, 100, 400, 9900]
 
 fn total(row_sides: [Edge], pattern: Pattern, sliver: Spacing) -> Penalty {
-  claim result.slivers == row_sides.sum(edge => at_row_side(pattern, edge, sliver))
+  claim result.slivers == at_row_sides(pattern, row_sides, sliver)
 
   rows = pattern.rows()
   var sum = Penalty {}
-  for edge in row_sides {
-    sum = sum.plus(rate(edge, rows, sliver), edge.strip.height())
+  for done, edge in row_sides {
+    invariant sum.slivers == at_row_sides(pattern, row_sides[..done], sliver)
+
+    tiled = tiled_length(edge, pattern)
+    sum = sum.plus_stretch(rate(edge, rows, sliver), edge.strip.height(), tiled)
+  }
+
+  sum
+}
+
+fn tiled_length(row_side: Edge, pattern: Pattern) -> Int {
+  claim result == length_beside_tile(pattern, row_side)
+
+  strip = row_side.strip
+  line = if row_side.is_west { strip.west + pattern.joint } else { strip.east - 1 }
+  pattern.row(pattern.rows().index_at(line)).tile_length(strip.south, strip.north)
+}
+
+// No slide along the rows has a lower `total` than this.
+fn least_total(row_sides: [Edge], pattern: Pattern, sliver: Spacing) -> Penalty {
+  claim every along: Size {
+    result.slivers <= at_row_sides(Pattern { ..pattern, along }, row_sides, sliver)
+  }
+
+  (rows, tiles) = (pattern.rows(), pattern.row(0))
+  var sum = Penalty {}
+  for done, edge in row_sides {
+    invariant every along: Size {
+      sum.slivers <= at_row_sides(Pattern { ..pattern, along }, row_sides[..done], sliver)
+    }
+
+    tiled = tiles.least_tile_length(edge.strip.south, edge.strip.north)
+    each_mm = rate(edge, rows, sliver)
+    prove every along: Size {
+      each_mm.slivers * tiled <= at_row_side(Pattern { ..pattern, along }, edge, sliver)
+    } by {
+      prove tiled <= length_beside_tile(Pattern { ..pattern, along }, edge)
+    }
+
+    sum = sum.plus_stretch(each_mm, edge.strip.height(), tiled)
   }
 
   sum

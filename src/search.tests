@@ -155,7 +155,7 @@ fn slow_penalty(all: [Spot], pattern: Pattern, sliver: Int) -> Penalty {
   sum
 }
 
-// Every position that the house's plan allows.
+// Every position that the house's plan allows, in the order that wins a tie.
 fn positions(house: House) -> List<Pattern> {
   Settings { tile, joint, stagger, .. } = house.plan().settings
   var found = List<Pattern>()
@@ -175,9 +175,7 @@ fn positions(house: House) -> List<Pattern> {
 
 fn expect_no_better(house: House, all: [Spot], chosen: Pattern) {
   (allowed, sliver) = (positions(house), house.plan().settings.sliver)
-  expect allowed.has(chosen)
-  lowest = slow_penalty(all, chosen, sliver)
-  for other in allowed { expect slow_penalty(all, other, sliver) >= lowest }
+  expect allowed.min_by(other => slow_penalty(all, other, sliver)) == chosen
 }
 
 test "no position beats the one that's chosen" (house: House) {
@@ -191,6 +189,22 @@ test "no position beats the one that's chosen" (house: House) {
 test "no position beats a whole job's, with a doorway's real reach" (house: House) {
   set_time_limit(120s)
   expect_no_better(house, spots(house.plan(), 300), jobs.work_out(house.plan()).pattern)
+}
+
+test "any position's penalty is the model's, and is no less than its bound" (
+  house: House,
+  along: u8,
+  slide: u8,
+) {
+  (plan, floor, sliver) = (house.plan(), house.floor(), house.plan().settings.sliver)
+  across = Int(slide) % (house.stagger.rows * (house.tile.0 + house.joint))
+  pattern = house.pattern(:east_west, along, across)
+  row_ends = edges.find(floor, :east_west, house.gap, near)
+  row_sides = edges.find(floor, :north_south, house.gap, near)
+  at_sides = total(row_sides, pattern, sliver)
+  expect totals_at_ends(pattern, row_ends, sliver)[across].plus(at_sides)
+    == slow_penalty(spots(plan, near), pattern, sliver)
+  expect least_total(row_sides, Pattern { ..pattern, along: 0 }, sliver) <= at_sides
 }
 
 fn has_sliver(pattern: Pattern, floor: floors.Floor, limit: Int) -> Bool {

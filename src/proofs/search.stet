@@ -75,6 +75,10 @@ spec fn at_row_ends(pattern: Pattern, row_ends: [Edge], sliver: Int) -> Int {
   row_ends.sum(edge => at_row_end(pattern, edge, sliver))
 }
 
+spec fn at_row_sides(pattern: Pattern, row_sides: [Edge], sliver: Int) -> Int {
+  row_sides.sum(edge => at_row_side(pattern, edge, sliver))
+}
+
 // The penalty for an edge's lines below `north` that are in the first `count` rows of a repeat.
 spec fn edge_in_first_rows(
   pattern: Pattern,
@@ -85,7 +89,11 @@ spec fn edge_in_first_rows(
 ) -> Int {
   range_list(edge.strip.south, north).sum(y => {
     row = row_in_repeat(pattern, y)
-    if row < count { charge_in_row(pattern, row, edge, sliver) } else { 0 }
+    if row < count and is_in_row(pattern, y) {
+      charge_in_row(pattern, row, edge, sliver)
+    } else {
+      0
+    }
   })
 }
 
@@ -97,12 +105,8 @@ spec fn in_first_rows(pattern: Pattern, count: Int, found: [Edge], sliver: Int) 
 spec fn lines_in_row(pattern: Pattern, row: Int, y: Int) -> Int {
   pitch = pattern.tile.width + pattern.joint
   start = pattern.across + row * pitch
-  falls_below(y, repeat_of(pattern), start + pitch) - falls_below(y, repeat_of(pattern), start)
-}
-
-proof fn division_is(n: Int, divisor: Int, quotient: Int, rest: Int) {
-  require 0 <= rest < divisor, n == quotient * divisor + rest
-  claim n.floor_div(divisor) == quotient and n.floor_mod(divisor) == rest
+  falls_below(y, repeat_of(pattern), start + pattern.tile.width)
+    - falls_below(y, repeat_of(pattern), start)
 }
 
 proof fn next_falls(y: Int, repeat: Int, n: Int) {
@@ -116,6 +120,8 @@ proof fn row_by_offset(pattern: Pattern, y: Int, repeats: Int, offset: Int) {
   require y - pattern.across == repeats * repeat_of(pattern) + offset
   require 0 <= offset < repeat_of(pattern)
   claim row_in_repeat(pattern, y) == offset.floor_div(pattern.tile.width + pattern.joint)
+  claim is_in_row(pattern, y)
+    == (offset.floor_mod(pattern.tile.width + pattern.joint) < pattern.tile.width)
 
   (rows, pitch) = (pattern.stagger.rows, pattern.tile.width + pattern.joint)
   row = offset.floor_div(pitch)
@@ -125,13 +131,14 @@ proof fn row_by_offset(pattern: Pattern, y: Int, repeats: Int, offset: Int) {
 proof fn next_in_row(pattern: Pattern, row: Int, y: Int) {
   require 0 <= pattern.across < repeat_of(pattern), 0 <= row < pattern.stagger.rows
   claim lines_in_row(pattern, row, y + 1)
-    == lines_in_row(pattern, row, y) + Int(row_in_repeat(pattern, y) == row)
+    == lines_in_row(pattern, row, y)
+      + Int(row_in_repeat(pattern, y) == row and is_in_row(pattern, y))
 
   (repeat, pitch) = (repeat_of(pattern), pattern.tile.width + pattern.joint)
   start = pattern.across + row * pitch
   prove 0 <= row * pitch and row * pitch + pitch <= repeat
   next_falls(y, repeat, start)
-  next_falls(y, repeat, start + pitch)
+  next_falls(y, repeat, start + pattern.tile.width)
   wraps = Int(y.floor_mod(repeat) < pattern.across)
   offset = y.floor_mod(repeat) - pattern.across + if wraps == 1 { repeat } else { 0 }
   row_by_offset(pattern, y, y.floor_div(repeat) - wraps, offset)
@@ -162,7 +169,7 @@ proof fn one_more_row(pattern: Pattern, row: Int, found: [Edge], tiles: Stripes,
   spec start = pattern.across + row * pitch
   claim in_first_rows(pattern, row + 1, found, sliver)
     == in_first_rows(pattern, row, found, sliver)
-      + below_line(found, tiles, sliver, repeat_of(pattern), start + pitch)
+      + below_line(found, tiles, sliver, repeat_of(pattern), start + pattern.tile.width)
       - below_line(found, tiles, sliver, repeat_of(pattern), start)
 
   if found.last() is some(edge) {
@@ -183,22 +190,22 @@ proof fn all_rows(pattern: Pattern, found: [Edge], sliver: Int) {
 
 // Choosing among the slides.
 
+// Whether the choice is a slide across, with its true penalty, that none of the first `count`
+// beats.
 spec fn is_best_across(
   choice: Choice,
   pattern: Pattern,
+  count: Int,
   row_ends: [Edge],
-  at_sides: [Penalty],
+  row_sides: [Edge],
   sliver: Int,
 ) -> Bool {
-  across = choice.pattern.across
-  0 <= across < at_sides.size
-    and choice.pattern == Pattern { ..pattern, across }
-    and choice.penalty.slivers
-      == at_sides[across].slivers + at_row_ends(choice.pattern, row_ends, sliver)
-    and every other in 0..at_sides.size {
-      choice.penalty.slivers
-        <= at_sides[other].slivers
-          + at_row_ends(Pattern { ..pattern, across: other }, row_ends, sliver)
+  is_slide_of(choice.pattern, pattern)
+    and choice.penalty.slivers == at_edges(choice.pattern, row_ends, row_sides, sliver)
+    and every across: Size {
+      if across < count {
+        choice.penalty.slivers <= at_edges(slid(pattern, across), row_ends, row_sides, sliver)
+      }
     }
 }
 
@@ -235,6 +242,7 @@ proof fn whole_pitches_are_free(
 
 proof fn nearest_has_same_rows(pattern: Pattern, y: Int) {
   claim row_in_repeat(pattern, y) == row_in_repeat(nearest(pattern), y)
+  claim is_in_row(pattern, y) == is_in_row(nearest(pattern), y)
 
   (repeat, into) = (repeat_of(pattern), y - nearest(pattern).across)
   row_by_offset(nearest(pattern), y, into.floor_div(repeat), into.floor_mod(repeat))
@@ -244,6 +252,21 @@ proof fn nearest_has_same_rows(pattern: Pattern, y: Int) {
     into.floor_div(repeat) - pattern.across.floor_div(repeat),
     into.floor_mod(repeat),
   )
+}
+
+proof fn nearest_has_same_joints(pattern: Pattern, edge: Edge) {
+  claim length_beside_tile(pattern, edge) == length_beside_tile(nearest(pattern), edge)
+
+  line = if edge.is_west { edge.strip.west + pattern.joint } else { edge.strip.east - 1 }
+  nearest_has_same_rows(pattern, line)
+  (row, pitch) = (row_in_repeat(pattern, line), pattern.tile.length + pattern.joint)
+  (start, near_start) = (row_start(pattern, row), row_start(nearest(pattern), row))
+  prove every at in range_list(edge.strip.south, edge.strip.north) {
+    (at - start).floor_mod(pitch) == (at - near_start).floor_mod(pitch)
+  } by {
+    tiles = (at - near_start).floor_div(pitch) - pattern.along.floor_div(pitch)
+    division_is(at - start, pitch, tiles, (at - near_start).floor_mod(pitch))
+  }
 }
 
 proof fn nearest_costs_the_same(
@@ -260,6 +283,7 @@ proof fn nearest_costs_the_same(
   prove every edge in row_sides {
     at_row_side(pattern, edge, sliver) == at_row_side(near, edge, sliver)
   } by {
+    nearest_has_same_joints(pattern, edge)
     rows = pattern.across.floor_div(repeat_of(pattern)) * pattern.stagger.rows
     whole_pitches_are_free(edge, pattern.across, near.across, rows, tile.width, row_pitch, sliver)
   }
@@ -268,8 +292,7 @@ proof fn nearest_costs_the_same(
     at_row_end(pattern, edge, sliver) == at_row_end(near, edge, sliver)
   } by {
     prove every y in range_list(edge.strip.south, edge.strip.north) {
-      charge_in_row(pattern, row_in_repeat(pattern, y), edge, sliver)
-        == charge_in_row(near, row_in_repeat(near, y), edge, sliver)
+      charge_on_line(pattern, y, edge, sliver) == charge_on_line(near, y, edge, sliver)
     } by {
       nearest_has_same_rows(pattern, y)
       row = row_in_repeat(pattern, y)
@@ -291,17 +314,12 @@ proof fn best_of_all(
   row_ends: [Edge],
   row_sides: [Edge],
   sliver: Int,
-  at_sides: [Penalty],
   choices: [Choice],
   best: Choice,
 ) {
-  require at_sides.size == repeat_of(base), choices.size == base.tile.length + base.joint
-  require every across, penalty in at_sides {
-    penalty.slivers == row_sides.sum(edge => at_row_side(Pattern { ..base, across }, edge, sliver))
-  }
-
+  require choices.size == base.tile.length + base.joint
   require every along, choice in choices {
-    is_best_across(choice, Pattern { ..base, along }, row_ends, at_sides, sliver)
+    is_best_across(choice, Pattern { ..base, along }, repeat_of(base), row_ends, row_sides, sliver)
   }
 
   require choices.has(best),
@@ -315,8 +333,7 @@ proof fn best_of_all(
   } by {
     nearest_costs_the_same(other, row_ends, row_sides, sliver)
     near = nearest(other)
-    prove choices[near.along].penalty.slivers
-      <= at_sides[near.across].slivers + at_row_ends(near, row_ends, sliver)
-    prove at_sides[near.across].slivers == row_sides.sum(edge => at_row_side(near, edge, sliver))
+    prove near == slid(Pattern { ..base, along: near.along }, near.across)
+    prove choices[near.along].penalty.slivers <= at_edges(near, row_ends, row_sides, sliver)
   }
 }
