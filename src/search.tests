@@ -63,6 +63,12 @@ test "a position with no slivers is found, though an edge ends in one of its joi
   expect sliver_count(plan) == 0
 }
 
+test "a stagger by thirds gets a real quarter turn, where that avoids a sliver" {
+  tiles = "tile 600x600\njoint 2\nbox 8\npattern third"
+  expect sliver_count("{tiles}\nroom a 0,0 1780x2088\ncabinet c 0,0 874x1131") == 0
+  expect sliver_count("{tiles}\nroom a -2088,0 2088x1780\ncabinet c -1131,0 1131x874") == 0
+}
+
 // A millimeter of edge, with the direction into the field and the distance to its far side.
 data Spot { x: Int, y: Int, dx: Int, dy: Int, clearance: Int, weight: Int }
 
