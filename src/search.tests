@@ -6,6 +6,7 @@ import ./pieces
 import ./plans { Kind, Plan }
 import ./reading
 import ./regions
+import ./rects { Rect }
 
 // A doorway's reach is scaled down to suit the tiny houses.
 const near = 2
@@ -229,6 +230,35 @@ test "a job only has a sliver if every position has one" (house: House) {
   if not has_sliver(job.pattern, job.floor, job.settings.sliver) { return }
 
   for other in positions(house) { expect has_sliver(other, job.floor, job.settings.sliver) }
+}
+
+// The same house, drawn with another wall to the north, and perhaps seen in a mirror.
+fn redrawn(plan: Plan, quarter_turns: Int, is_mirrored: Bool) -> Plan {
+  var other = plan
+  for edit place in other.places {
+    for edit rect in place.region {
+      if is_mirrored { rect = Rect { ..rect, west: -rect.east, east: -rect.west } }
+
+      for _ in 0..quarter_turns {
+        rect = Rect { west: -rect.north, south: rect.west, east: -rect.south, north: rect.east }
+      }
+    }
+  }
+
+  if quarter_turns % 2 == 1 and plan.settings.heading is some(heading) {
+    other.settings.heading = if heading == :east_west { :north_south } else { :east_west }
+  }
+
+  other
+}
+
+test "a house is tiled equally well, whichever way round it's drawn" (house: House) {
+  lowest = best_for(house.plan()).penalty.slivers
+  for quarter_turns in 0..4 {
+    for is_mirrored in [false, true] {
+      expect best_for(redrawn(house.plan(), quarter_turns, is_mirrored)).penalty.slivers == lowest
+    }
+  }
 }
 
 test "a sliver is listed under the most visible place where it's too thin" (house: House) {
