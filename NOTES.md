@@ -24,8 +24,8 @@
   spares to 100%. `sliver` is at most the tile's shorter side.
 - If the tiled area ends inside a joint, that part of the joint lies beside the wall gap, and no tile
   is cut for it. A floor so small that it's all gap and joint is refused.
-- Staggered rows step east as they go north, or north as they go east. The mirror image isn't tried.
-  Each step is rounded down to a millimeter, and the pattern repeats exactly every two or three rows.
+- Staggered rows step east as they go north, or north as they go east, unless the mirror image is
+  better. Each shift is rounded to a millimeter, and the pattern repeats every two or three rows.
 - Where an edge is in several kinds of place, hidden comes first, then in or beside a doorway, then
   a cabinet, and then facing a doorway.
 - A side of a piece that lies on a joint line needs a factory edge, even if a wall is just beyond.

@@ -178,6 +178,7 @@ pub fn tile_number(pattern: Pattern, x: Int, y: Int) -> (Int, Int)? {
   shift = match pattern.stagger {
     :straight => 0
     :half => [0, pitch / 2][row.floor_mod(2)]
+    :third if pattern.is_mirrored => [0, 2 * pitch / 3, pitch / 3][row.floor_mod(3)]
     :third => [0, pitch / 3, 2 * pitch / 3][row.floor_mod(3)]
   }
 

@@ -12,6 +12,7 @@ pub data Pattern {
   joint: Spacing,
   stagger: Stagger,
   heading: Heading,
+  is_mirrored: Bool = false,  // Whether each row is staggered back from the last, and not forward.
   along: Int,
   across: Int,
 }
@@ -66,9 +67,12 @@ pub fn Pattern.rows(self) -> Stripes {
 
 // The tiles in one row. A stagger is rounded down from row 0, so the rounding never adds up.
 pub fn Pattern.row(self, index: Int) -> Stripes {
+  claim result.origin == row_start(self, index.floor_mod(@stagger.rows))
+
   pitch = @tile.length + @joint
-  shift = index.floor_mod(@stagger.rows) * pitch / @stagger.rows
-  Stripes { origin: @along + shift, size: @tile.length, pitch }
+  row = index.floor_mod(@stagger.rows)
+  steps = if @is_mirrored and row > 0 { @stagger.rows - row } else { row }
+  Stripes { origin: @along + steps * pitch / @stagger.rows, size: @tile.length, pitch }
 }
 
 // Swaps a rectangle between the floor's directions and the pattern's, in which rows run along x.
@@ -122,7 +126,8 @@ pub spec fn row_in_repeat(pattern: Pattern, across: Int) -> Int {
 
 // Where a tile starts in that row.
 pub spec fn row_start(pattern: Pattern, row: Int) -> Int {
-  pattern.along + row * (pattern.tile.length + pattern.joint) / pattern.stagger.rows
+  steps = (if pattern.is_mirrored { -row } else { row }).floor_mod(pattern.stagger.rows)
+  pattern.along + steps * (pattern.tile.length + pattern.joint) / pattern.stagger.rows
 }
 
 // Whether the rectangle is exactly one of the pattern's tiles.

@@ -11,6 +11,11 @@ test "thirds of an uneven pitch come back to where they began" {
   expect [-1, 0, 1, 2, 3, 3000].map(index => bricks.row(index).origin) == [9, 2, 5, 9, 2, 2]
 }
 
+test "mirrored thirds step the other way" {
+  mirrored = Pattern { ..bricks, is_mirrored: true }
+  expect [-1, 0, 1, 2, 3].map(index => mirrored.row(index).origin) == [5, 2, 9, 5, 2]
+}
+
 test "a region is cut at the joints, whichever way the rows run" {
   room = Rect.sized(-1, 3, 8, 5)
   parts = [

@@ -108,7 +108,8 @@ spec fn charge(edge: Edge, origin: Int, size: Int, pitch: Int, sliver: Int) -> I
   }
 }
 
-// A tie goes to rows that run east-west, and then to the smallest slide.
+// A tie goes to rows that run east-west, then to those that aren't mirrored, and then to the
+// smallest slide.
 pub fn best_position(settings: Settings, outline: Outline) -> Choice {
   claim is_asked_for(result.pattern, settings)
 
@@ -120,9 +121,36 @@ pub fn best_position(settings: Settings, outline: Outline) -> Choice {
     }
   }
 
-  if settings.heading is some(heading) { return best_slide(settings, heading, outline) }
+  if settings.heading is some(heading) { return best_with_heading(settings, heading, outline) }
 
-  best_of([best_slide(settings, :east_west, outline), best_slide(settings, :north_south, outline)])
+  best_of([
+    best_with_heading(settings, :east_west, outline),
+    best_with_heading(settings, :north_south, outline),
+  ])
+}
+
+// Only thirds differ from their mirror image. Since the headings are reflections of each other, it
+// takes both to give thirds a real quarter turn.
+fn best_with_heading(settings: Settings, heading: Heading, outline: Outline) -> Choice {
+  claim is_asked_for(result.pattern, Settings { ..settings, heading })
+  claim result.penalty.slivers == sliver_penalty(result.pattern, outline, settings.sliver)
+  claim every other: Pattern {
+    if is_asked_for(other, Settings { ..settings, heading }) {
+      result.penalty.slivers <= sliver_penalty(other, outline, settings.sliver)
+    }
+  } by {
+    if other.stagger != :third {
+      mirror_costs_the_same(other, outline.east_west, outline.north_south, settings.sliver)
+      mirror_costs_the_same(other, outline.north_south, outline.east_west, settings.sliver)
+      prove is_slide_of(Pattern { ..other, is_mirrored: false }, unslid(settings, heading))
+    }
+  }
+
+  base = unslid(settings, heading)
+  forward = best_slide(base, outline, settings.sliver)
+  if base.stagger != :third { return forward }
+
+  best_of([forward, best_slide(Pattern { ..base, is_mirrored: true }, outline, settings.sliver)])
 }
 
 fn best_of(choices: [Choice]) -> Choice {
@@ -132,17 +160,16 @@ fn best_of(choices: [Choice]) -> Choice {
   choices.min_by(choice => choice.penalty) else panic("there's always a position to try")
 }
 
-fn best_slide(settings: Settings, heading: Heading, outline: Outline) -> Choice {
-  claim is_slide_of(result.pattern, unslid(settings, heading))
-  claim result.penalty.slivers == sliver_penalty(result.pattern, outline, settings.sliver)
+fn best_slide(base: Pattern, outline: Outline, sliver: Spacing) -> Choice {
+  claim is_slide_of(result.pattern, base)
+  claim result.penalty.slivers == sliver_penalty(result.pattern, outline, sliver)
   claim every other: Pattern {
-    if is_slide_of(other, unslid(settings, heading)) {
-      result.penalty.slivers <= sliver_penalty(other, outline, settings.sliver)
+    if is_slide_of(other, base) {
+      result.penalty.slivers <= sliver_penalty(other, outline, sliver)
     }
   }
 
-  (base, sliver) = (unslid(settings, heading), settings.sliver)
-  (row_ends, row_sides) = match heading {
+  (row_ends, row_sides) = match base.heading {
     :east_west => (outline.east_west[..], outline.north_south[..])
     :north_south => (outline.north_south[..], outline.east_west[..])
   }

@@ -133,7 +133,8 @@ fn slow_penalty(all: [Spot], pattern: Pattern, sliver: Int) -> Penalty {
       :north_south => (spot.y - pattern.along, spot.x - pattern.across, spot.dy, spot.dx)
     }
 
-    shift = across.floor_div(width + joint).floor_mod(rows) * (length + joint) / rows
+    row = across.floor_div(width + joint)
+    shift = (if pattern.is_mirrored { -row } else { row }).floor_mod(rows) * (length + joint) / rows
     (start, size) = if forward != 0 { (along - shift, length) } else { (across, width) }
     direction = forward + sideways
 
@@ -169,10 +170,12 @@ fn positions(house: House) -> List<Pattern> {
   for heading in Heading.all {
     if house.heading is some(fixed) and heading != fixed { continue }
 
-    base = house.pattern(heading, 0, 0)
-    for along in 0..tile.length + joint {
-      for across in 0..stagger.rows * (tile.width + joint) {
-        found.push(Pattern { ..base, along, across })
+    for is_mirrored in [false, true] {
+      base = Pattern { ..house.pattern(heading, 0, 0), is_mirrored }
+      for along in 0..tile.length + joint {
+        for across in 0..stagger.rows * (tile.width + joint) {
+          found.push(Pattern { ..base, along, across })
+        }
       }
     }
   }
@@ -202,10 +205,11 @@ test "any position's penalty is the model's, and is no less than its bound" (
   house: House,
   along: u8,
   slide: u8,
+  is_mirrored: Bool,
 ) {
   (plan, floor, sliver) = (house.plan(), house.floor(), house.plan().settings.sliver)
   across = Int(slide) % (house.stagger.rows * (house.tile.0 + house.joint))
-  pattern = house.pattern(:east_west, along, across)
+  pattern = Pattern { ..house.pattern(:east_west, along, across), is_mirrored }
   row_ends = edges.find(floor, :east_west, house.gap, near)
   row_sides = edges.find(floor, :north_south, house.gap, near)
   at_sides = total(row_sides, pattern, sliver)

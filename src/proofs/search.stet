@@ -7,6 +7,7 @@ spec fn is_slide_of(pattern: Pattern, base: Pattern) -> Bool {
     and pattern.joint == base.joint
     and pattern.stagger == base.stagger
     and pattern.heading == base.heading
+    and pattern.is_mirrored == base.is_mirrored
 }
 
 spec fn slid(pattern: Pattern, across: Size) -> Pattern { Pattern { ..pattern, across } }
@@ -305,6 +306,27 @@ proof fn nearest_costs_the_same(
         pitch,
         sliver,
       )
+    }
+  }
+}
+
+proof fn mirror_costs_the_same(pattern: Pattern, row_ends: [Edge], row_sides: [Edge], sliver: Int) {
+  require pattern.stagger != :third
+
+  spec forward = Pattern { ..pattern, is_mirrored: false }
+  claim at_edges(pattern, row_ends, row_sides, sliver)
+    == at_edges(forward, row_ends, row_sides, sliver)
+
+  prove every row: Int { row_start(pattern, row) == row_start(forward, row) }
+  prove every edge in row_sides {
+    at_row_side(pattern, edge, sliver) == at_row_side(forward, edge, sliver)
+  }
+
+  prove every edge in row_ends {
+    at_row_end(pattern, edge, sliver) == at_row_end(forward, edge, sliver)
+  } by {
+    prove every y in range_list(edge.strip.south, edge.strip.north) {
+      charge_on_line(pattern, y, edge, sliver) == charge_on_line(forward, y, edge, sliver)
     }
   }
 }
