@@ -51,6 +51,7 @@ test "a mistake is reported with its line" {
   expect complaint("room a 0 9x9") == "4: expected a corner such as 0,2400, but found `0`"
   expect complaint("room a 0,0 9,1 9,9 0,9") == "4: the side from 0,0 to 9,1 isn't square"
   expect complaint("room \u{1b}a 0,0 1x1") == "4: a name can't have control characters"
+  expect complaint("room a\u{ffff} 0,0 1x1") == "4: a name can't have control characters"
   expect complaint("room a 0,0 1x1\nroom a 1,0 1x1") == "5: room a is already on line 4"
 }
 
