@@ -55,6 +55,18 @@ test "a mistake is reported with its line" {
   expect complaint("room a 0,0 1x1\nroom a 1,0 1x1") == "5: room a is already on line 4"
 }
 
+// These are the characters that XML 1.0 allows, apart from white space and those above U+FFFF.
+test "a name only has characters that a drawing can hold" {
+  for code in 0..=0xffff {
+    char = Char.of(u32(code)) else continue
+    plan = read_plan("{basics}room a{char}b 0,0 1x1") catch _ { continue }
+    expect plan.places[0].name == "a{char}b"
+    expect code is 0x21..=0xd7ff | 0xe000..=0xfffd
+  }
+
+  expect complaint("room küche-台所 0,0 1x1") == "nothing"
+}
+
 test "a house reads back as it was written" (house: House) {
   (found, expected) = (read_plan(house.text()), house.plan())
   expect found.settings == expected.settings
