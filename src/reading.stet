@@ -132,7 +132,8 @@ fn Line.place(self, kind: Kind) -> Place {
     fail @error("expected `{@keyword} NAME X,Y WIDTHxHEIGHT`, or a name and then each corner")
   }
 
-  if @values[0].chars.any(c => c.is_unsafe_to_print()) {
+  // The drawing is XML, which can't hold the last two of these, even escaped.
+  if @values[0].chars.any(c => c.is_unsafe_to_print() or c is '\u{fffe}' | '\u{ffff}') {
     fail @error("a name can't have control characters")
   }
 
