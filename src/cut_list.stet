@@ -24,6 +24,9 @@ pub fn entries(job: Job) -> List<Entry> {
   claim every piece: Piece { times_listed(result, piece) == times_cut(job.stock, piece) }
   claim every i, entry in result { entry.number == i + 1 }
 
+  // An entry has its cut's own mark and turn, so the piece gets the factory edges that it needs.
+  claim every entry in result { is_cut_from(job.stock, entry.cut) }
+
   // The list uses no more tiles than are paid for, and its pieces on one tile don't clash.
   claim every entry in result { 1 <= entry.tile_number <= job.stock.size }
   claim if every tile in job.stock { tile.blade == job.settings.blade } {
@@ -38,6 +41,7 @@ pub fn entries(job: Job) -> List<Entry> {
     }
 
     invariant every i, entry in found { entry.number == i + 1 and 1 <= entry.tile_number <= index }
+    invariant every entry in found { is_cut_from(job.stock, entry.cut) }
 
     found.append(entries_for(job, tile, index + 1, found.size + 1))
   }
@@ -47,6 +51,10 @@ pub fn entries(job: Job) -> List<Entry> {
 
 spec fn times_listed(entries: [Entry], piece: Piece) -> Int {
   entries.count(entry => entry.cut.piece == piece)
+}
+
+spec fn is_cut_from(tiles: [StockTile], cut: Cut) -> Bool {
+  any tile in tiles { tile.cuts.has(cut) }
 }
 
 spec fn leaves_room(entries: [Entry], blade: Int) -> Bool {
