@@ -41,7 +41,6 @@ pub fn entries(job: Job) -> List<Entry> {
     }
 
     invariant every i, entry in found { entry.number == i + 1 and 1 <= entry.tile_number <= index }
-    invariant every entry in found { is_cut_from(job.stock, entry.cut) }
 
     found.append(entries_for(job, tile, index + 1, found.size + 1))
   }

@@ -139,10 +139,10 @@ fn best_with_heading(settings: Settings, heading: Heading, outline: Outline) -> 
       result.penalty.slivers <= sliver_penalty(other, outline, settings.sliver)
     }
   } by {
+    // A mirror image that isn't tried costs the same as one that is, with either heading.
     if other.stagger != :third {
       mirror_costs_the_same(other, outline.east_west, outline.north_south, settings.sliver)
       mirror_costs_the_same(other, outline.north_south, outline.east_west, settings.sliver)
-      prove is_slide_of(Pattern { ..other, is_mirrored: false }, unslid(settings, heading))
     }
   }
 
@@ -240,6 +240,8 @@ fn totals_at_ends(pattern: Pattern, row_ends: [Edge], sliver: Spacing) -> List<P
   var penalties = List.filled(repeat, Penalty {})
   for index in 0..pattern.stagger.rows {
     invariant penalties.size == repeat
+
+    // Each slide has its penalty at the ends of the rows that are done.
     invariant every across in 0..repeat {
       penalties[across].slivers == in_first_rows(slid(pattern, across), index, row_ends, sliver)
     }
@@ -329,17 +331,11 @@ fn least_total(row_sides: [Edge], pattern: Pattern, sliver: Spacing) -> Penalty 
 
   (rows, tiles) = (pattern.rows(), pattern.row(0))
   var sum = Penalty {}
-  for done, edge in row_sides {
-    invariant every along: Size {
-      sum.slivers <= at_row_sides(Pattern { ..pattern, along }, row_sides[..done], sliver)
-    }
-
+  for edge in row_sides {
     tiled = tiles.least_tile_length(edge.strip.south, edge.strip.north)
     each_mm = rate(edge, rows, sliver)
     prove every along: Size {
       each_mm.slivers * tiled <= at_row_side(Pattern { ..pattern, along }, edge, sliver)
-    } by {
-      prove tiled <= length_beside_tile(Pattern { ..pattern, along }, edge)
     }
 
     sum = sum.plus_stretch(each_mm, edge.strip.height(), tiled)

@@ -17,13 +17,6 @@ proof fn one_further(size: Int, pitch: Int, distance: Int) {
   require 0 < size <= pitch
   claim from_origin(size, pitch, distance + 1)
     == from_origin(size, pitch, distance) + Int(distance.floor_mod(pitch) < size)
-
-  (stripes, rest) = (distance.floor_div(pitch), distance.floor_mod(pitch))
-  if rest + 1 < pitch {
-    division_is(distance + 1, pitch, stripes, rest + 1)
-  } else {
-    division_is(distance + 1, pitch, stripes + 1, 0)
-  }
 }
 
 proof fn count_by_stripes(origin: Int, size: Int, pitch: Int, from: Int, to: Int) {

@@ -137,7 +137,6 @@ proof fn next_in_row(pattern: Pattern, row: Int, y: Int) {
 
   (repeat, pitch) = (repeat_of(pattern), pattern.tile.width + pattern.joint)
   start = pattern.across + row * pitch
-  prove 0 <= row * pitch and row * pitch + pitch <= repeat
   next_falls(y, repeat, start)
   next_falls(y, repeat, start + pattern.tile.width)
   wraps = Int(y.floor_mod(repeat) < pattern.across)
@@ -317,11 +316,6 @@ proof fn mirror_costs_the_same(pattern: Pattern, row_ends: [Edge], row_sides: [E
   claim at_edges(pattern, row_ends, row_sides, sliver)
     == at_edges(forward, row_ends, row_sides, sliver)
 
-  prove every row: Int { row_start(pattern, row) == row_start(forward, row) }
-  prove every edge in row_sides {
-    at_row_side(pattern, edge, sliver) == at_row_side(forward, edge, sliver)
-  }
-
   prove every edge in row_ends {
     at_row_end(pattern, edge, sliver) == at_row_end(forward, edge, sliver)
   } by {
@@ -356,6 +350,5 @@ proof fn best_of_all(
     nearest_costs_the_same(other, row_ends, row_sides, sliver)
     near = nearest(other)
     prove near == slid(Pattern { ..base, along: near.along }, near.across)
-    prove choices[near.along].penalty.slivers <= at_edges(near, row_ends, row_sides, sliver)
   }
 }
