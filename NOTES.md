@@ -6,6 +6,15 @@
 - **Where is a thin piece seen?** The brief doesn't say. It's taken to be worst in a doorway, then
   on the wall that faces one, then on other walls, and least at cabinets and in hidden places.
 - **Do cabinets get a wall gap?** It's assumed that they do, and that no tile goes under them.
+- **Must the pairing use the fewest tiles?** It takes the largest piece first. On 300 generated
+  flats, trying other orders saved a tile in 19, and a box of eight in 6 of those. The brief only
+  says when an offcut may be reused, so there's no such search.
+- **May a joint widen the wall gap?** If the tiled area ends inside a joint, no tile is cut for it,
+  and the search likes such positions. With `joint 10` and `gap 5`, tiles may stop 15 mm from a wall,
+  and the report doesn't say so. It could say so, or avoid them at the price of more cuts.
+- **Is a diagonal neck a sliver?** Pieces are only measured east-west and north-south. Where two
+  corners nearly meet inside one tile, a piece with a neck of 2 mm can be reported as 299 mm at its
+  thinnest. It could be penalized, or cut as two pieces.
 
 ## Rules that must always hold
 1. Every millimeter of floor is exactly one of tile, joint or wall gap. No tile overlaps another,
@@ -14,7 +23,8 @@
 3. No other position of the pattern has a smaller penalty for slivers than the one I'm given.
 4. Every piece can really be cut: it fits in its tile, at least a blade's width from the others.
 5. A cut edge never meets a joint. Each piece has the factory edges that its spot needs.
-6. I don't run out of tiles, and I'm not told to buy a box more than I need with my spares.
+6. I don't run out of tiles, and I'm not told to buy a box more than the whole tiles, the cut list
+   and my spares need.
 7. If I snap the two lines where the report says, the cut list fits the floor.
 
 ## Other rules that a user would notice
@@ -22,8 +32,8 @@
   them, and a hidden place partly. A door with only one room is a threshold, with a gap at its end.
 - Coordinates and sizes go up to 1,000,000 mm, a tile's side, joint, gap and blade to 10,000 mm, and
   spares to 100%. `sliver` is at most the tile's shorter side.
-- If the tiled area ends inside a joint, that part of the joint lies beside the wall gap, and no tile
-  is cut for it. A floor so small that it's all gap and joint is refused.
+- A floor so small that its best position leaves it all gap and joint is refused.
+- A name can't have control characters, or the two others that XML forbids.
 - Staggered rows step east as they go north, or north as they go east, unless the mirror image is
   better. Each shift is rounded to a millimeter, and the pattern repeats every two or three rows.
 - Where an edge is in several kinds of place, hidden comes first, then in or beside a doorway, then

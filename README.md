@@ -9,7 +9,8 @@ starting lines, how many boxes to buy, and a numbered cut list that reuses offcu
     tmp/tilelines examples/flat.plan --svg tmp/flat.svg    # also draws the numbered pieces
 
 `-` reads the plan from standard input. The exit code is 1 for a mistake in the plan, 2 for a wrong
-command line or a file that can't be read, and 3 if the output can't be written.
+command line or a plan that can't be read, and 3 if the output can't be written. A closed pipe, as
+after `| head`, ends it quietly with 141.
 
 ## The plan
 Lengths are whole millimeters. x grows to the east and y to the north. `#` starts a comment.
@@ -62,19 +63,22 @@ rules in NOTES.md.
 | Rule | Proved | Only tested |
 |-|-|-|
 | 1, 2 | The floor is exactly the plan's rooms and doorways without its cabinets. Each millimeter that's at least a wall gap from its edges, and isn't joint, has exactly one whole tile or piece, and nothing lies anywhere else. Each is a tile of one pattern, or part of one where it lies. That pattern has the plan's tile, joint, stagger and `rows`. | Turning a list of corners into a shape. That a tile is only split where a wall or a cabinet parts it, and is listed as whole if it needs no cut. |
-| 3 | No slide of the pattern, however long, with the rows running any way that the plan allows, has a smaller penalty for slivers at the edges that were found. | Finding those edges, how far each is from the opposite one, and how plainly it's seen. How ties are broken. Which pieces are listed as slivers. |
+| 3 | No slide of the pattern or its mirror image, however long, with the rows running any way that the plan allows, has a smaller penalty for slivers at the edges that were found. | Finding those edges, how far each is from the opposite one, and how plainly it's seen. That there's a penalty exactly when a piece is too thin. How ties are broken. Which pieces are listed as slivers. |
 | 4 | Every piece is cut exactly once, at its own size, from inside a tile of the plan's size, and at least a blade's width from the others. The cut list's entries are those cuts, each once, and any two with the same tile number leave room for the blade. A piece's outer rectangle without its notches is exactly its shape. | That cuts right across can part a tile's pieces. Which piece left an offcut. The printed rows. |
 | 5 | A piece is only turned as the grain allows. It then has a factory edge on each side that's on a side of its tile in the pattern. | That its other edges meet only the wall gap. The printed rows. |
-| 6 | The boxes hold all the whole and cut tiles, and every cut tile gives a piece. For that count of tiles and the plan's spares, they're the fewest that hold both. | The printed counts. |
+| 6 | The boxes hold all the whole and cut tiles, and every cut tile gives a piece. For that count of tiles and the plan's spares, they're the fewest that hold both. | That an offcut is used where one fits. The printed counts. |
 | 7 | If any tile is whole, the lines cross at the south-west corner of one. | The distances from the walls, the shifts of the rows, and where the first piece goes if no tile is whole. |
 
 Most of the tests use small generated houses, which a model checks a millimeter at a time. They have
 L-shaped rooms, rooms that touch, up to three doors, a cabinet, a hidden place, and tiles that may be
 too large to lay whole. One test marks, cuts, turns, notches and lays each printed row, and then
 finishes the floor with the whole tiles. Others measure the lines from the walls that the report
-names, read each house back from a plan, and compare the drawing with the cut list. The messages
-for a plan's mistakes are tested by examples.
+names, read each house back from a plan, compare the drawing with the cut list, and check that a
+house is tiled equally well whichever way round it's drawn. The messages for a plan's mistakes are
+tested by examples, and so is the rule that `--svg` never replaces a plan.
 
 Offcuts are paired largest piece first, which doesn't always use the fewest tiles possible.
 
-A hundred rooms with 130,000 tiles take about half a second. Memory grows by about 200 bytes a tile.
+A hundred rooms with 130,000 tiles take under a second. Memory grows by about 200 bytes a tile.
+Pairing takes time by the square of the number of cut pieces: 7 seconds for 38,000. The search takes
+time by a tile's area with its joint: a second for a flat in thirds of 3200x1600.
