@@ -1,14 +1,6 @@
 # Notes
 
 ## Open questions for the owner
-- **Which turns?** The brief says that the pattern is turned, and also that everything is in whole
-  millimeters. A diagonal can't be, so rows run east-west or north-south, and nothing between.
-- **Where is a thin piece seen?** The brief doesn't say. It's taken to be worst in a doorway, then
-  on the wall that faces one, then on other walls, and least at cabinets and in hidden places.
-- **Do cabinets get a wall gap?** It's assumed that they do, and that no tile goes under them.
-- **Must the pairing use the fewest tiles?** It takes the largest piece first. On 300 generated
-  flats, trying other orders saved a tile in 19, and a box of eight in 6 of those. The brief only
-  says when an offcut may be reused, so there's no such search.
 - **May a joint widen the wall gap?** If the tiled area ends inside a joint, no tile is cut for it,
   and the search likes such positions. With `joint 10` and `gap 5`, tiles may stop 15 mm from a wall,
   and the report doesn't say so. It could say so, or avoid them at the price of more cuts.
@@ -24,10 +16,14 @@
 4. Every piece can really be cut: it fits in its tile, at least a blade's width from the others.
 5. A cut edge never meets a joint. Each piece has the factory edges that its spot needs.
 6. I don't run out of tiles, and I'm not told to buy a box more than the whole tiles, the cut list
-   and my spares need.
+   and my spares need. A piece is cut from an offcut, and not a new tile, when a larger piece's
+   unused offcut suits it.
 7. If I snap the two lines where the report says, the cut list fits the floor.
 
 ## Other rules that a user would notice
+- Rows run east-west or north-south, never diagonally.
+- Cabinets get a wall gap, and no tile goes under them.
+- Pairing needn't find the fewest tiles. In rule 6, pieces are compared by their outer rectangles.
 - Rooms and doorways may not overlap, and all must be connected. A cabinet must be wholly inside
   them, and a hidden place partly. A door with only one room is a threshold, with a gap at its end.
 - Coordinates and sizes go up to 1,000,000 mm, a tile's side, joint, gap and blade to 10,000 mm, and
