@@ -144,3 +144,13 @@ test "each failure has a message and an exit code" with scenarios {
     expect run_command("").exit_code == 2
   })
 }
+
+test "the drawing doesn't replace a plan that lacks its tile line" with scenarios {
+  unfinished = "joint 3\nbox 8\nroom hall 0,0 1200x2400\n"
+  with_tool(() => {
+    write_file("rooms.plan", unfinished)
+    expect run_command("- --svg rooms.plan", input: "tile 600x300\n{unfinished}")
+      == CommandResult { exit_code: 2, stderr: "tilelines: --svg would replace a plan\n" }
+    expect read_file("rooms.plan") == unfinished
+  })
+}
