@@ -1,5 +1,5 @@
 // These tests run the real main on a simulated machine.
-import server/scenarios { CommandResult, read_file, run_command, write_file }
+import server/scenarios { CommandResult, read_file, read_file_bytes, run_command, write_file }
 
 // Starting with a whole tile at the west wall would leave a sliver of 22 mm at the east.
 const closet = """
@@ -124,6 +124,47 @@ test "the drawing replaces a file that isn't a plan" with scenarios {
       expect read_file("out") == picture
     }
   })
+}
+
+// Whether the drawing is refused, and the file left as it was. Otherwise it has to be replaced.
+fn is_spared(contents: [u8]) -> Bool {
+  write_file("target", contents)
+  outcome = run_command("closet --svg target")
+  after = read_file_bytes("target") else panic("the file is still there")
+  if outcome.exit_code == 0 {
+    expect after.starts_with("<svg ")
+    return false
+  }
+
+  expect outcome
+    == CommandResult { exit_code: 2, stderr: "tilelines: --svg would replace a plan\n" }
+  expect after == contents
+  true
+}
+
+test "a file with a room line is spared, whatever bytes are around it" (
+  before: List<u8>,
+  rest: List<u8>,
+) with scenarios {
+  with_tool(() => { expect is_spared(concat([before, "\nroom ", rest])) })
+}
+
+test "a room line counts however it's begun and ended" with scenarios {
+  start = each("", " \t", "\u{feff}", "joint x\r\n")
+  end = each("", "\r\n", "\thall", "# to be measured")
+  with_tool(() => { expect is_spared("{start}room{end}") })
+}
+
+test "the word room doesn't make a plan unless it's first on its line" with scenarios {
+  with_tool(() => {
+    for text in ["# room a 0,0 9x9", "the room", "rooms 3", "bedroom a", "Room a", "room,area"] {
+      expect not is_spared("joint 3\n{text}\n")
+    }
+  })
+}
+
+test "a file that has a plan's settings, and no room yet, is spared" with scenarios {
+  with_tool(() => { expect is_spared("tile 600x300\njoint 3\nbox 8\n") })
 }
 
 test "each failure has a message and an exit code" with scenarios {
