@@ -7,6 +7,8 @@
 - **Is a diagonal neck a sliver?** Pieces are only measured east-west and north-south. Where two
   corners nearly meet inside one tile, a piece with a neck of 2 mm can be reported as 299 mm at its
   thinnest. It could be penalized, or cut as two pieces.
+- **Should `--svg` spare a file that has settings but no room?** One with `tile`, `joint` and `box`
+  and no mistake has always been refused. The rule about `room` lines is taken to add to that.
 
 ## Rules that must always hold
 1. Every millimeter of floor is exactly one of tile, joint or wall gap. No tile overlaps another,
@@ -19,6 +21,7 @@
    and my spares need. A piece is cut from an offcut, and not a new tile, when a larger piece's
    unused offcut suits it.
 7. If I snap the two lines where the report says, the cut list fits the floor.
+8. The drawing never replaces a file that has a `room` line, whatever else is wrong with it.
 
 ## Other rules that a user would notice
 - Rows run east-west or north-south, never diagonally.
@@ -44,4 +47,5 @@
 - If no whole tile fits, the lines cross at the west end of the largest piece's south side. The
   report gives that piece's number, and how far it reaches west of line B.
 - Spares are rounded up to a whole tile, and the number of tiles doesn't affect the position.
-- `--svg` replaces its file, unless that holds a plan, or can't be read to find out.
+- `--svg` won't replace a file that it can't read. It finds a `room` line as the plan's reader does:
+  in lower case, after a line feed or at the start, and without a comment or a byte-order mark.

@@ -12,6 +12,11 @@ starting lines, how many boxes to buy, and a numbered cut list that reuses offcu
 command line or a plan that can't be read, and 3 if the output can't be written. A closed pipe, as
 after `| head`, ends it quietly with 141.
 
+`--svg` won't replace a plan, and exits with 2. A file counts as one if any of its lines has `room`
+as its first word, whatever else is wrong with it. A file with no such line is replaced, unless it
+has all the required settings and no mistake. So a list of just doors or cabinets isn't spared, and
+nor is a plan that was saved as UTF-16.
+
 ## The plan
 Lengths are whole millimeters. x grows to the east and y to the north. `#` starts a comment.
 
@@ -75,7 +80,7 @@ too large to lay whole. One test marks, cuts, turns, notches and lays each print
 finishes the floor with the whole tiles. Others measure the lines from the walls that the report
 names, read each house back from a plan, compare the drawing with the cut list, and check that a
 house is tiled equally well whichever way round it's drawn. The messages for a plan's mistakes are
-tested by examples, and so is the rule that `--svg` never replaces a plan.
+tested by examples. That `--svg` never replaces a plan is tested by examples, and on generated files.
 
 Offcuts are paired largest piece first, which doesn't always use the fewest tiles possible.
 

@@ -34,10 +34,7 @@ fn holds_plan(path: Path) -> Bool {
   found = io.stat(path) else return false
   if found.kind != :file or found.size == 0 { return false }
 
-  contents = io.read(path)
-  text = contents.utf8() else return false
-  _ = reading.read_plan(text) catch _ { return false }
-  true
+  reading.is_plan(io.read(path))
 }
 
 fn main() -> u8 {

@@ -5,6 +5,8 @@ import ./rects { Rect }
 
 type Line { number: Int, keyword: Text, values: List<Text> }
 
+const byte_order_mark = "\u{feff}"
+
 const setting_keywords: List<Text> = [
   "tile", "joint", "box", "gap", "blade", "spare", "sliver", "pattern", "rows", "grain",
 ]
@@ -33,10 +35,22 @@ pub fn read_plan(text: Str) -> Plan {
   Plan { settings: read_settings(settings), places }
 }
 
+// Whether a file is someone's plan, finished or not. One `room` line is enough, whatever else is
+// wrong, and so are all the required settings if nothing is.
+pub fn is_plan(contents: [u8]) -> Bool {
+  for line in (contents.strip_prefix(byte_order_mark) else contents).split('\n') {
+    if line.cut('#').0.words().first() is some(word) and word == Kind.room.name { return true }
+  }
+
+  text = contents.utf8() else return false
+  _ = read_plan(text) catch _ { return false }
+  true
+}
+
 // Leaves out comments, blank lines and the byte-order mark that some editors add.
 fn lines_of(text: Str) -> List<Line> {
   var found = List<Line>()
-  for index, line in text.trim_prefix("\u{feff}").lines() {
+  for index, line in text.trim_prefix(byte_order_mark).lines() {
     words = line.cut('#').0.words().map(word => "{word}")
     keyword = words.first() else continue
     found.push(Line { number: index + 1, keyword, values: copy words[1..] })
