@@ -195,3 +195,98 @@ test "the drawing doesn't replace a plan that lacks its tile line" with scenario
     expect read_file("rooms.plan") == unfinished
   })
 }
+
+fn expect_report(plan: Str, report: Str) {
+  with_tool(() => {
+    expect run_command("-", input: plan) == CommandResult { stdout: report }
+  })
+}
+
+test "a piece with a thin neck isn't called sound" with scenarios {
+  plan = """
+    tile 600x600
+    joint 3
+    box 4
+    room a 0,0 1213x1213
+    cabinet p 0,910 890x303
+    cabinet q 910,0 303x890
+    """
+  expect_report(plan, """
+    Layout
+      600x600 tiles, laid straight, in rows that run east-west.
+      Joints 3 mm, wall gaps 5 mm, blade 2 mm.
+      Floor 932,029 mm2 = tile 902,478 + joints 5,391 + gaps 24,160.
+
+    Starting lines
+      Line A runs east-west for 910 mm, at y = 5.
+        Its west end is 5 mm north of the south wall of room a.
+        Its east end is 5 mm north of the south wall of room a.
+      Line B runs north-south for 910 mm, at x = 5.
+        Its south end is 5 mm east of the west wall of room a.
+        Its north end is 5 mm east of the west wall of room a.
+      Lay a whole tile north of line A and east of line B, with its edges on both.
+
+    To buy
+      2 boxes of 4, for 4 tiles and 1 spare (10%).
+      1 laid whole, and 3 cut into 3 pieces.
+
+    Slivers
+      Under 200 mm, at a neck: no. 3.
+
+    Cut list
+      Sizes are east-west by north-south, and positions are of south-west corners. `Lay at` is on the
+      plan, and `Size`, `Factory` and notches are of the piece as it's laid. Mark all of a tile's
+      pieces first, with the uncut tile as it would lie on the floor: each is its `Size` at `Mark at`,
+      unless a note says what size to mark. Turn a piece after it's cut. Right is clockwise.
+      No.  Room  Lay at   Size     Factory  Tile  From      Mark at  Turn  Notes
+        1  a     608,5    297x600  N-SW     1     new tile  0,0
+        2  a     5,608    600x297  -ESW     2     new tile  0,0
+        3  a     608,608  600x600  NESW     3     new tile  0,0            notch 303x287 at 297,0; notch 287x303 at 0,297; neck of 14 mm
+
+    """)
+}
+
+test "a neck that's no sliver can still be the thinnest place" with scenarios {
+  plan = """
+    tile 600x600
+    joint 3
+    box 4
+    sliver 100
+    room a 0,0 1213x1213
+    cabinet p 0,1000 850x213
+    cabinet q 1000,0 213x850
+    """
+  expect_report(plan, """
+    Layout
+      600x600 tiles, laid straight, in rows that run east-west.
+      Joints 3 mm, wall gaps 5 mm, blade 2 mm.
+      Floor 1,109,269 mm2 = tile 1,079,178 + joints 5,931 + gaps 24,160.
+
+    Starting lines
+      Line A runs east-west for 1000 mm, at y = 5.
+        Its west end is 5 mm north of the south wall of room a.
+        Its east end is 5 mm north of the south wall of room a.
+      Line B runs north-south for 1000 mm, at x = 5.
+        Its south end is 5 mm east of the west wall of room a.
+        Its north end is 5 mm east of the west wall of room a.
+      Lay a whole tile north of line A and east of line B, with its edges on both.
+
+    To buy
+      2 boxes of 4, for 4 tiles and 1 spare (10%).
+      1 laid whole, and 3 cut into 3 pieces.
+
+    Slivers
+      None under 100 mm. The thinnest piece is 197 mm.
+
+    Cut list
+      Sizes are east-west by north-south, and positions are of south-west corners. `Lay at` is on the
+      plan, and `Size`, `Factory` and notches are of the piece as it's laid. Mark all of a tile's
+      pieces first, with the uncut tile as it would lie on the floor: each is its `Size` at `Mark at`,
+      unless a note says what size to mark. Turn a piece after it's cut. Right is clockwise.
+      No.  Room  Lay at   Size     Factory  Tile  From      Mark at  Turn  Notes
+        1  a     608,5    387x600  N-SW     1     new tile  0,0
+        2  a     5,608    600x387  -ESW     2     new tile  0,0
+        3  a     608,608  600x600  NESW     3     new tile  0,0            notch 213x247 at 387,0; notch 247x213 at 0,387
+
+    """)
+}
