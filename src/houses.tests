@@ -146,6 +146,47 @@ pub fn House.pattern(self, heading: Heading, along: Int, across: Int) -> Pattern
   Pattern { tile, joint, stagger, heading, along, across }
 }
 
+pub type Posts = List<(Several, Several, Few, Few)> where it.size <= 3
+
+// One room, with cabinets that reach toward each other from two opposite corners, and small ones
+// near its middle. They may touch or overlap, so its pieces have many notches, and some have holes.
+pub data Pantry {
+  south_cabinet: (Several, Several),
+  north_cabinet: (Several, Several),
+  posts: Posts,
+  is_mirrored: Bool,
+  tile: TileWidth,
+  joint: Wall,
+  has_gap: Bool,
+  sliver: Several,
+  stagger: Stagger,
+}
+
+pub fn Pantry.plan(self) -> Plan {
+  room = Rect.sized(-10, -10, 20, 20)
+  corners: List<Rect> = [
+    Rect { ..room, east: 1 - @south_cabinet.0, north: 1 - @south_cabinet.1 },
+    Rect { ..room, west: @north_cabinet.0, south: @north_cabinet.1 },
+  ]
+  posts = @posts.map(((x, y, w, h)) => Rect.sized(x - 4, y - 4, w + 1, h + 1))
+  var places: List<Place> = [Place { kind: :room, name: "pantry", region: [room], line: 1 }]
+  for index, rect in corners + posts {
+    placed = if @is_mirrored { Rect { ..rect, west: -rect.east, east: -rect.west } } else { rect }
+    places.push(Place { kind: :cabinet, name: "c{index}", region: [placed], line: index + 2 })
+  }
+
+  settings = Settings {
+    tile: Tile { length: 24 - @tile, width: 24 - @tile },
+    joint: @joint,
+    box: 1,
+    sliver: @sliver,
+    gap: Int(@has_gap),
+    stagger: @stagger,
+  }
+
+  Plan { settings, places }
+}
+
 // The rest is a model of the floor, a point at a time, which uses none of the program's geometry.
 
 pub fn is_in(plan: Plan, kind: Kind, x: Int, y: Int) -> Bool {

@@ -1,7 +1,7 @@
 // Cuts and lays a floor from the printed report, a millimeter at a time, as a tiler would. Only the
 // pattern is taken from the job, and report.tests checks that against the starting lines.
 import ./cut_list
-import ./houses { House, between, is_field, is_floor, number, reach, tile_number }
+import ./houses { House, Pantry, between, is_field, is_floor, number, reach, tile_number }
 import ./jobs
 import ./patterns { Pattern }
 import ./plans { Grain, Plan }
@@ -193,13 +193,16 @@ fn expect_areas(page: Str, plan: Plan, pattern: Pattern) {
     == "{tile + joints + gaps} mm2 = tile {tile} + joints {joints} + gaps {gaps}"
 }
 
-// The row names a room or a doorway that its piece is in, and says if it's too thin anywhere.
-fn expect_described(row: Row, specks: [Speck], plan: Plan, page: Str) {
+// The row names a room or a doorway that its piece is in.
+fn expect_located(row: Row, specks: [Speck], plan: Plan) {
   name = if row["Room"].starts_with("door ") { row["Room"] } else { "room {row["Room"]}" }
   space = plan.places.first_where(place => place.title() == name) else panic("there's no {name}")
   expect specks.any(speck => space.region.any(rect => rect.has(speck.x, speck.y)))
+}
 
-  points = Set.of(specks.map(speck => (speck.x, speck.y)))
+type Points = Set<(Int, Int)>
+
+fn thinnest_across(points: Points) -> Int {
   var thinnest = Int.max_value()
   for (x, y) in points {
     for (dx, dy) in ways {
@@ -211,10 +214,81 @@ fn expect_described(row: Row, specks: [Speck], plan: Plan, page: Str) {
     }
   }
 
+  thinnest
+}
+
+// The four square millimeters around a corner. Opposite ones are two apart in this list.
+const quarters: List<(Int, Int)> = [(0, 0), (-1, 0), (-1, -1), (0, -1)]
+
+// Each corner that has the piece on three sides, and the side where it hasn't.
+fn inside_corners(points: Points) -> List<((Int, Int), Int)> {
+  var found = List<((Int, Int), Int)>()
+  for (x, y) in points {
+    for (dx, dy) in quarters {
+      around = quarters.map(((u, v)) => points.has((x - dx + u, y - dy + v)))
+      if around.count(has => has) == 3 and around.find(false) is some(missing) {
+        found.push_unique(((x - dx, y - dy), missing))
+      }
+    }
+  }
+
+  found
+}
+
+// The steps are fine enough to land on every millimeter line that's crossed, and between them.
+fn runs_through(points: Points, from: (Int, Int), to: (Int, Int)) -> Bool {
+  (dx, dy) = (to.0 - from.0, to.1 - from.1)
+  steps = 2 * max(dx.abs(), 1) * max(dy.abs(), 1)
+  for step in 1..steps {
+    (x, y) = (from.0 * steps + dx * step, from.1 * steps + dy * step)
+    if quarters.any(
+      ((u, v)) => not points.has(((x + u).floor_div(steps), (y + v).floor_div(steps)))
+    ) {
+      return false
+    }
+  }
+
+  true
+}
+
+fn shortest_neck(points: Points) -> Int {
+  corners = inside_corners(points)
+  var shortest = Int.max_value()
+  for (from, way) in corners {
+    for (to, other_way) in corners {
+      if other_way == way + 2 and runs_through(points, from, to) {
+        shortest = min(shortest, ((to.0 - from.0).pow(2) + (to.1 - from.1).pow(2)).isqrt())
+      }
+    }
+  }
+
+  shortest
+}
+
+// The row and the Slivers section say if the piece is too thin anywhere. Returns how thin it is.
+fn expect_measured(row: Row, specks: [Speck], plan: Plan, page: Str) -> Int {
+  points = Set.of(specks.map(speck => (speck.x, speck.y)))
+  (thinnest, neck) = (thinnest_across(points), shortest_neck(points))
+  (listed, at_necks) = between(page, "Slivers\n", "\n\n").cut_text("at a neck:")
+
   is_sliver = thinnest < plan.settings.sliver
   expect notes(row, "sliver").join("") == if is_sliver { "of {thinnest} mm" } else { "" }
-  listed = between(page, "Slivers\n", "\n\n").replace(".", ",")
-  expect listed.count(" {row["No."]},") == Int(is_sliver)
+  expect listed.replace(".", ",").count(" {row["No."]},") == Int(is_sliver)
+
+  has_neck = neck < min(thinnest, plan.settings.sliver)
+  expect notes(row, "neck").join("") == if has_neck { "of {neck} mm" } else { "" }
+  expect (at_necks else "").replace(".", ",").count(" {row["No."]},") == Int(has_neck)
+  min(thinnest, neck)
+}
+
+// The floor is only called sound if it is, and then by its thinnest piece.
+fn expect_verdict(page: Str, plan: Plan, thinnest: Int?) {
+  (section, limit) = (between(page, "Slivers\n", "\n\n"), plan.settings.sliver)
+  match thinnest {
+    none => expect section == "  None."
+    some(width) if width < limit => expect not section.contains("None")
+    some(width) => expect section == "  None under {limit} mm. The thinnest piece is {width} mm."
+  }
 }
 
 fn expect_report_tiles_floor(plan: Plan) -> List<Row> {
@@ -227,11 +301,12 @@ fn expect_report_tiles_floor(plan: Plan) -> List<Row> {
     Rect.sized(0, 0, tile.width, tile.length)
   }
 
-  var covered = Set<(Int, Int)>()
+  var covered = Set<(Int, Int)>(), widths = List<Int>()
   for row in rows {
     specks = laid(row, face, plan.settings.grain)
     expect_factory_edges(row, specks, plan, job.pattern)
-    expect_described(row, specks, plan, page)
+    expect_located(row, specks, plan)
+    widths.push(expect_measured(row, specks, plan, page))
     for Speck { x, y, .. } in specks {
       expect is_field(plan, x, y) and tile_number(job.pattern, x, y) is not none
       expect not covered.has((x, y))
@@ -239,6 +314,7 @@ fn expect_report_tiles_floor(plan: Plan) -> List<Row> {
     }
   }
 
+  expect_verdict(page, plan, widths.min())
   cut = expect_tiles_shared(rows, plan.settings.blade)
   whole = expect_rest_is_whole(covered, plan, job.pattern)
   expect page.contains("  {whole} laid whole, and {cut} cut into {rows.size} piece")
@@ -249,6 +325,10 @@ fn expect_report_tiles_floor(plan: Plan) -> List<Row> {
 
 test "cutting and laying what's printed tiles the floor, from the boxes to buy" (house: House) {
   _ = expect_report_tiles_floor(house.plan())
+}
+
+test "among crowded cabinets, every piece that's too thin is listed" (pantry: Pantry) {
+  _ = expect_report_tiles_floor(pantry.plan())
 }
 
 test "a piece that gets a quarter turn is marked with its sides swapped" {
