@@ -4,9 +4,6 @@
 - **May a joint widen the wall gap?** If the tiled area ends inside a joint, no tile is cut for it,
   and the search likes such positions. With `joint 10` and `gap 5`, tiles may stop 15 mm from a wall,
   and the report doesn't say so. It could say so, or avoid them at the price of more cuts.
-- **Is a diagonal neck a sliver?** Pieces are only measured east-west and north-south. Where two
-  corners nearly meet inside one tile, a piece with a neck of 2 mm can be reported as 299 mm at its
-  thinnest. It could be penalized, or cut as two pieces.
 - **Should `--svg` spare a file that has settings but no room?** One with `tile`, `joint` and `box`
   and no mistake has always been refused. The rule about `room` lines is taken to add to that.
 
@@ -22,6 +19,7 @@
    unused offcut suits it.
 7. If I snap the two lines where the report says, the cut list fits the floor.
 8. The drawing never replaces a file that has a `room` line, whatever else is wrong with it.
+9. Every piece that's thinner than `sliver`, square across or at a neck, is listed.
 
 ## Other rules that a user would notice
 - Rows run east-west or north-south, never diagonally.
@@ -40,6 +38,8 @@
 - A side of a piece that lies on a joint line needs a factory edge, even if a wall is just beyond.
 - A notched piece takes its whole outer rectangle from a tile, and the notch isn't reused. A tile
   that a wall splits in two makes two pieces. Pieces are never flipped over.
+- A neck is rounded down to a millimeter, and counts toward "The thinnest piece is". A `sliver of`
+  note gives the width square across. Notches that meet at a point leave no tile there, so no neck.
 - The cut list gives a piece's size as it's laid. If a quarter turn makes that differ from the size
   to mark on the tile, a note gives that one too.
 - The starting lines cross at the whole tile where they're longest together. Each end is measured

@@ -60,6 +60,11 @@ hidden place. Where a joint runs into the edge, there's no piece, and so no cost
 wins, and ties go to the widest and most even cuts. Some floors have no position without slivers, so
 the report lists those that are left.
 
+Necks are reported but not avoided. A piece's neck is the shortest line through it, diagonal or
+square, between two inside corners that point opposite ways. It counts if it's thinner than the piece
+is anywhere else. One that's under `sliver` is listed, and drawn as a sliver, but adds no penalty, and
+the piece isn't split.
+
 ## What's proved, and what's only tested
 The proofs start from the plan once it's been read, and stop before the report is worded. They hold
 for every run that gives an answer. That a valid plan gets one is only tested. The numbers are the

@@ -14,7 +14,8 @@ pub data Entry {
   offcut_of: Int?,  // The number of the piece that left its offcut, which is always lower.
   cut: Cut,
   space: Text,
-  sliver: Sight?,  // If it's a sliver, the most visible place where it's too thin.
+  sliver: Sight?,   // If it's a sliver, the most visible place where it's too thin.
+  thin_neck: Int?,  // The width of its neck, if that's under the limit for slivers.
 }
 
 // A tile's pieces are listed together. The tiles go room by room, from south to north, by where
@@ -85,6 +86,7 @@ fn entries_for(job: Job, tile: StockTile, tile_number: Int, first_number: Int) -
       cut,
       space: label(space_of(job, cut.piece)),
       sliver: sliver_sight(job, cut.piece),
+      thin_neck: thin_neck(cut.piece, job.settings.sliver),
     })
   }
 
@@ -118,4 +120,9 @@ fn thin_places(runs: [Rect], found: [Edge], limit: Int) -> List<Sight> {
   runs
     .filter(run => run.width() < limit)
     .flat_map(run => found.filter(edge => edge.strip.overlaps(run)).map(edge => edge.sight))
+}
+
+fn thin_neck(piece: Piece, limit: Int) -> Int? {
+  width = try piece.neck()
+  if width < limit { width } else { none }
 }

@@ -42,7 +42,7 @@ pub fn svg(job: Job, entries: [Entry]) -> Text {
 }
 
 fn paint(entry: Entry) -> Paint {
-  if entry.sliver is not none {
+  if entry.sliver is not none or entry.thin_neck is not none {
     :sliver
   } else if entry.offcut_of is none {
     :new_tile

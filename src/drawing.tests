@@ -1,4 +1,5 @@
 import ./houses { House, between }
+import ./reading
 
 // The rectangles of a path such as M5 -20h10v15h-10z. A picture's y grows to the south.
 fn rects_in(element: Str) -> List<Rect> {
@@ -30,4 +31,20 @@ test "the drawing has each piece and its number where it's laid, and both lines"
   expect picture.contains(" {-job.start.first.south}H")
   lines = elements.first_where(element => element.contains("H")) else panic("the lines are drawn")
   expect between(between(lines, "H", "V"), "M", " ") == "{job.start.first.west}"
+}
+
+test "a piece is painted as a sliver just when its neck is listed" {
+  (limit, color) = each((15, Paint.sliver.color), (14, Paint.new_tile.color))
+  job = jobs.work_out(reading.read_plan("""
+    tile 600x600
+    joint 3
+    box 4
+    sliver {limit}
+    room a 0,0 1213x1213
+    cabinet p 0,910 890x303
+    cabinet q 910,0 303x890
+    """))
+  entries = cut_list.entries(job)
+  expect entries[2].cut.piece.neck() == 14
+  expect svg(job, entries).contains(filled(entries[2].cut.piece.shape, color).text())
 }

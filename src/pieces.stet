@@ -122,3 +122,39 @@ pub fn Piece.thinnest(self) -> Int {
   runs = @shape + regions.runs(regions.transposed(@shape))
   runs.map(run => run.width()).min() else panic("a piece is never empty")
 }
+
+// The shortest line between two inside corners that point at each other, rounded down. It's none
+// unless that's thinner than `thinnest`. The line needn't be tested for staying in the piece,
+// since any notch in its way would make a thinner place.
+pub fn Piece.neck(self) -> Int? {
+  notches = @notches()
+  var lengths = List<Int>()
+  for dx in [1, -1] {
+    northern = @tips(notches, -dx, -1)
+    for (x, y) in @tips(notches, dx, 1) {
+      for (u, v) in northern {
+        (across, up) = (dx * (u - x) - 1, v - y - 1)
+        if across >= 0 and up >= 0 { lengths.push((across * across + up * up).isqrt()) }
+      }
+    }
+  }
+
+  shortest = try lengths.min()
+  if shortest < @thinnest() { shortest } else { none }
+}
+
+// The last point of notch in each inside corner that points this way. dx and dy are 1 or -1.
+fn Piece.tips(self, notches: [Rect], dx: Int, dy: Int) -> List<(Int, Int)> {
+  var found = List<(Int, Int)>()
+  for notch in notches {
+    x = if dx > 0 { notch.east - 1 } else { notch.west }
+    y = if dy > 0 { notch.north - 1 } else { notch.south }
+    if regions.has(@shape, x + dx, y)
+        and regions.has(@shape, x, y + dy)
+        and regions.has(@shape, x + dx, y + dy) {
+      found.push((x, y))
+    }
+  }
+
+  found
+}

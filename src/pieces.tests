@@ -27,6 +27,32 @@ test "a corner notches a tile, and a wall right across splits it" {
   expect split.map(piece => piece.thinnest()) == [30, 20]
 }
 
+// The necks of what's left of one tile.
+fn necks_without(notches: [Rect]) -> List<Int?> {
+  lay(squares, regions.subtract([Rect.sized(0, 0, 100, 100)], notches)).pieces
+    .map(piece => piece.neck())
+}
+
+test "a neck lies between corners that point opposite ways, and is rounded down" {
+  south_west = Rect.sized(0, 0, 40, 40)
+  expect necks_without([south_west, Rect.sized(47, 47, 53, 53)]) == [9]
+  expect necks_without([Rect.sized(60, 0, 40, 40), Rect.sized(0, 44, 57, 56)]) == [5]
+  expect necks_without([south_west, Rect.sized(47, 40, 53, 60)]) == [7]
+  expect necks_without([south_west, Rect.sized(70, 0, 30, 45)]) == [none]
+}
+
+test "a neck only counts if it's thinner than the piece is square across" {
+  south_west = Rect.sized(0, 0, 40, 40)
+  expect necks_without([south_west, Rect.sized(64, 72, 36, 28)]) == [40]
+  expect necks_without([south_west, Rect.sized(40, 45, 55, 55)]) == [none]
+  expect necks_without([south_west, Rect.sized(40, 45, 54, 55)]) == [5]
+}
+
+test "notches that meet at a point leave no neck there" {
+  expect necks_without([Rect.sized(0, 0, 40, 40), Rect.sized(40, 40, 60, 60)]) == [none, none]
+  expect necks_without([Rect.sized(0, 0, 40, 40), Rect.sized(40, 40, 20, 20)]) == [none]
+}
+
 test "every millimeter has the tile that the model gives it" (
   house: House,
   heading: Heading,

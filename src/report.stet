@@ -114,7 +114,8 @@ fn to_buy(job: Job) -> List<Text> {
 
 fn slivers(job: Job, entries: [Entry]) -> List<Text> {
   limit = job.settings.sliver
-  thinnest = entries.map(entry => entry.cut.piece.thinnest()).min() else return ["None."]
+  thinnest = entries.map(entry => entry.cut.piece.neck() else entry.cut.piece.thinnest()).min()
+    else return ["None."]
   if thinnest >= limit {
     return ["None under {limit} mm. The thinnest piece is {thinnest} mm."]
   }
@@ -125,6 +126,11 @@ fn slivers(job: Job, entries: [Entry]) -> List<Text> {
     if not numbers.is_empty() {
       lines.push("Under {limit} mm, {sight.text}: no. {numbers.join(", ")}.")
     }
+  }
+
+  necks = entries.filter(entry => entry.thin_neck is not none).map(entry => "{entry.number}")
+  if not necks.is_empty() {
+    lines.push("Under {limit} mm, at a neck: no. {necks.join(", ")}.")
   }
 
   lines
@@ -184,5 +190,6 @@ fn notes(entry: Entry) -> List<Text> {
   }
 
   if entry.sliver is not none { found.push("sliver of {piece.thinnest()} mm") }
+  if entry.thin_neck is some(width) { found.push("neck of {width} mm") }
   found
 }
