@@ -290,3 +290,223 @@ test "a neck that's no sliver can still be the thinnest place" with scenarios {
 
     """)
 }
+
+test "the report says where a joint widens the wall gap" with scenarios {
+  plan = """
+    tile 300x300
+    joint 10
+    box 10
+    room a 0,0 950x950
+    """
+  expect_report(plan, """
+    Layout
+      300x300 tiles, laid straight, in rows that run east-west.
+      Joints 10 mm, wall gaps 5 mm, blade 2 mm.
+      Floor 902,500 mm2 = tile 810,000 + joints 73,600 + gaps 18,900.
+      Tiles stop up to 15 mm from the north wall of room a.
+      Tiles stop up to 15 mm from the east wall of room a.
+      Tiles stop up to 15 mm from the south wall of room a.
+      Tiles stop up to 15 mm from the west wall of room a.
+
+    Starting lines
+      Line A runs east-west for 950 mm, at y = 325.
+        Its west end is 325 mm north of the south wall of room a.
+        Its east end is 325 mm north of the south wall of room a.
+      Line B runs north-south for 950 mm, at x = 325.
+        Its south end is 325 mm east of the west wall of room a.
+        Its north end is 325 mm east of the west wall of room a.
+      Lay a whole tile north of line A and east of line B, with its edges on both.
+
+    To buy
+      1 box of 10, for 9 tiles and 1 spare (10%).
+      9 laid whole, and 0 cut into 0 pieces.
+
+    Slivers
+      None.
+
+    Cut list
+      Nothing needs cutting.
+
+    """)
+}
+
+test "widened gaps at cabinets and doorways come in the plan's order" with scenarios {
+  plan = """
+    tile 300x300
+    joint 10
+    box 10
+    cabinet unit 937,0 313x620
+    room a 0,0 1250x620
+    door front 0,-314 620x314
+    """
+  expect_report(plan, """
+    Layout
+      300x300 tiles, laid straight, in rows that run east-west.
+      Joints 10 mm, wall gaps 5 mm, blade 2 mm.
+      Floor 775,620 mm2 = tile 720,000 + joints 37,010 + gaps 18,610.
+      Tiles stop up to 12 mm from cabinet unit.
+      Tiles stop up to 9 mm from the south side of door front.
+
+    Starting lines
+      Line A runs east-west for 937 mm, at y = 5.
+        Its west end is 319 mm north of the south side of door front.
+        Its east end is 5 mm north of the south wall of room a.
+      Line B runs north-south for 934 mm, at x = 315.
+        Its south end is 305 mm west of the east side of door front.
+        Its north end is 315 mm east of the west wall of room a.
+      Lay a whole tile north of line A and east of line B, with its edges on both.
+
+    To buy
+      1 box of 10, for 8 tiles and 1 spare (10%).
+      8 laid whole, and 0 cut into 0 pieces.
+
+    Slivers
+      None.
+
+    Cut list
+      Nothing needs cutting.
+
+    """)
+}
+
+test "a gap is widened even if only every other row stops short" with scenarios {
+  plan = """
+    tile 600x300
+    joint 10
+    box 10
+    pattern half
+    rows east-west
+    room a 0,0 1228x620
+    """
+  expect_report(plan, """
+    Layout
+      600x300 tiles, staggered by half, in rows that run east-west.
+      Joints 10 mm, wall gaps 5 mm, blade 2 mm.
+      Floor 761,360 mm2 = tile 719,400 + joints 23,580 + gaps 18,380.
+      Tiles stop up to 9 mm from the east wall of room a.
+      Tiles stop up to 9 mm from the west wall of room a.
+
+    Starting lines
+      Line A runs east-west for 1228 mm, at y = 315.
+        Its west end is 305 mm south of the north wall of room a.
+        Its east end is 305 mm south of the north wall of room a.
+      Line B runs north-south for 620 mm, at x = 314.
+        Its south end is 314 mm east of the west wall of room a.
+        Its north end is 314 mm east of the west wall of room a.
+      Lay a whole tile north of line A and east of line B, with its edges on both.
+      Going north from line A, rows start 0, 305 mm east of line B, and then repeat.
+
+    To buy
+      1 box of 10, for 4 tiles and 1 spare (10%).
+      3 laid whole, and 1 cut into 2 pieces.
+
+    Slivers
+      None under 100 mm. The thinnest piece is 299 mm.
+
+    Cut list
+      Sizes are east-west by north-south, and positions are of south-west corners. `Lay at` is on the
+      plan, and `Size`, `Factory` and notches are of the piece as it's laid. Mark all of a tile's
+      pieces first, with the uncut tile as it would lie on the floor: each is its `Size` at `Mark at`,
+      unless a note says what size to mark. Turn a piece after it's cut. Right is clockwise.
+      No.  Room  Lay at   Size     Factory  Tile  From         Mark at  Turn  Notes
+        1  a     5,315    299x300  NES-     1     new tile     301,0
+        2  a     924,315  299x300  N-SW     1     offcut of 1  0,0
+
+    """)
+}
+
+test "a neck may be square, and a gap of 0 may be widened" with scenarios {
+  plan = """
+    tile 600x600
+    joint 3
+    box 4
+    gap 0
+    room a 0,0 900,0 900,850 1203,850 1203,1203 0,1203
+    cabinet p 0,900 900x303
+    """
+  expect_report(plan, """
+    Layout
+      600x600 tiles, laid straight, in rows that run east-west.
+      Joints 3 mm, wall gaps 0 mm, blade 2 mm.
+      Floor 916,959 mm2 = tile 910,509 + joints 6,450 + gaps 0.
+      Tiles stop up to 3 mm from the east wall of room a.
+
+    Starting lines
+      Line A runs east-west for 900 mm, at y = 0.
+        Its west end is 0 mm north of the south wall of room a.
+        Its east end is 0 mm north of the south wall of room a.
+      Line B runs north-south for 900 mm, at x = 0.
+        Its south end is 0 mm east of the west wall of room a.
+        Its north end is 0 mm east of the west wall of room a.
+      No whole tile fits. Lay piece 1 with its south side on line A, and its west side on line B.
+
+    To buy
+      2 boxes of 4, for 4 tiles and 1 spare (10%).
+      0 laid whole, and 4 cut into 4 pieces.
+
+    Slivers
+      Under 200 mm, at a neck: no. 4.
+
+    Cut list
+      Sizes are east-west by north-south, and positions are of south-west corners. `Lay at` is on the
+      plan, and `Size`, `Factory` and notches are of the piece as it's laid. Mark all of a tile's
+      pieces first, with the uncut tile as it would lie on the floor: each is its `Size` at `Mark at`,
+      unless a note says what size to mark. Turn a piece after it's cut. Right is clockwise.
+      No.  Room  Lay at   Size     Factory  Tile  From      Mark at  Turn  Notes
+        1  a     0,0      597x600  NES-     1     new tile  3,0
+        2  a     600,0    300x600  N-SW     2     new tile  0,0
+        3  a     0,603    597x297  -ES-     3     new tile  3,0
+        4  a     600,603  600x600  NESW     4     new tile  0,0            notch 300x247 at 300,0; notch 300x303 at 0,297; neck of 50 mm
+
+    """)
+}
+
+test "a sliver with a neck is listed for both, and a gap widened by 1 mm is reported"
+    with scenarios {
+  plan = """
+    tile 600x600
+    joint 3
+    box 4
+    sliver 400
+    room a 0,0 1213x1213
+    cabinet p 0,910 890x303
+    cabinet q 910,0 303x890
+    """
+  expect_report(plan, """
+    Layout
+      600x600 tiles, laid straight, in rows that run east-west.
+      Joints 3 mm, wall gaps 5 mm, blade 2 mm.
+      Floor 932,029 mm2 = tile 901,853 + joints 6,016 + gaps 24,160.
+      Tiles stop up to 6 mm from the north wall of room a.
+      Tiles stop up to 6 mm from the east wall of room a.
+
+    Starting lines
+      Line A runs east-west for 910 mm, at y = 5.
+        Its west end is 5 mm north of the south wall of room a.
+        Its east end is 5 mm north of the south wall of room a.
+      Line B runs north-south for 910 mm, at x = 5.
+        Its south end is 5 mm east of the west wall of room a.
+        Its north end is 5 mm east of the west wall of room a.
+      No whole tile fits. Lay piece 1 with its south side on line A, and its west side on line B.
+
+    To buy
+      2 boxes of 4, for 4 tiles and 1 spare (10%).
+      0 laid whole, and 4 cut into 4 pieces.
+
+    Slivers
+      Under 400 mm, along a cabinet: no. 2, 3, 4.
+      Under 400 mm, at a neck: no. 4.
+
+    Cut list
+      Sizes are east-west by north-south, and positions are of south-west corners. `Lay at` is on the
+      plan, and `Size`, `Factory` and notches are of the piece as it's laid. Mark all of a tile's
+      pieces first, with the uncut tile as it would lie on the floor: each is its `Size` at `Mark at`,
+      unless a note says what size to mark. Turn a piece after it's cut. Right is clockwise.
+      No.  Room  Lay at   Size     Factory  Tile  From      Mark at  Turn  Notes
+        1  a     5,5      599x599  NE--     1     new tile  1,1
+        2  a     607,5    298x599  N--W     2     new tile  0,1            sliver of 298 mm
+        3  a     5,607    599x298  -ES-     3     new tile  1,0            sliver of 298 mm
+        4  a     607,607  600x600  NESW     4     new tile  0,0            notch 302x288 at 298,0; notch 288x302 at 0,298; sliver of 298 mm; neck of 14 mm
+
+    """)
+}
