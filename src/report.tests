@@ -1,8 +1,9 @@
 // These tests do what a tiler would, with only the report's words and the floor to go by.
 import ./chalk { Compass }
-import ./houses { House, between, is_floor, number }
+import ./houses { House, Pantry, between, is_field, is_floor, number, reach, tile_number }
 import ./jobs
-import ./plans { Plan }
+import ./patterns { Pattern }
+import ./plans { Place, Plan }
 import ./reading
 
 fn page_for(job: Job) -> Text { text(job, cut_list.entries(job)) }
@@ -167,4 +168,69 @@ test "slivers are grouped by where they're seen, with the most visible first" {
     "Under 33 mm, along a wall: no. 2, 3, 4, 5, 6, 7.",
     "Under 33 mm, out of sight: no. 1.",
   ]
+}
+
+// What a tape reads from the wall behind this point, if it crosses the gap and then only joint, and
+// meets a tile. One that goes farther than a joint's width is running along a joint.
+fn tape_reading(plan: Plan, pattern: Pattern, from: (Int, Int), dx: Int, dy: Int) -> Int? {
+  for length in plan.settings.gap..=plan.settings.gap + plan.settings.joint {
+    (x, y) = (from.0 + length * dx, from.1 + length * dy)
+    if not is_field(plan, x, y) { return none }
+    if tile_number(pattern, x, y) is not none { return length }
+  }
+
+  none
+}
+
+// Holds a tape to every millimeter of every wall and cabinet.
+fn expect_gaps_reported(plan: Plan) {
+  job = jobs.work_out(plan)
+  sides = [("north", 0, 1), ("east", 1, 0), ("south", 0, -1), ("west", -1, 0)]
+  var longest = Map<Text, Int>()
+  for x in -reach..reach {
+    for y in -reach..reach {
+      if not is_floor(plan, x, y) { continue }
+
+      for (side, dx, dy) in sides {
+        if is_floor(plan, x + dx, y + dy) { continue }
+
+        length = tape_reading(plan, job.pattern, (x, y), -dx, -dy) else continue
+        place = plan.places.first_where(
+          p => p.kind == :cabinet and regions.has(p.region, x + dx, y + dy)
+        )
+          else plan.places.first_where(p => p.kind != :hidden and regions.has(p.region, x, y))
+          else panic("the point is on the floor")
+        edit so_far = longest.get_or_insert(name_of(place, side), 0)
+        so_far = max(so_far, length)
+      }
+    }
+  }
+
+  var expected = List<Text>()
+  for place in plan.places {
+    for (side, _, _) in sides {
+      name = name_of(place, side)
+      if longest.get(name) is some(length) and length > plan.settings.gap {
+        expected.push_unique("  Tiles stop up to {length} mm from {name}.")
+      }
+    }
+  }
+
+  expect between(page_for(job), "Layout\n", "\n\n").lines()[3..].join("\n") == expected.join("\n")
+}
+
+fn name_of(place: Place, side: Str) -> Text {
+  match place.kind {
+    :room => "the {side} wall of room {place.name}"
+    :door => "the {side} side of door {place.name}"
+    else => "{place.kind.name} {place.name}"
+  }
+}
+
+test "the layout gives every gap that a tape finds widened, and no other" (house: House) {
+  expect_gaps_reported(house.plan())
+}
+
+test "among crowded cabinets, each widened gap is put down to the right one" (pantry: Pantry) {
+  expect_gaps_reported(pantry.plan())
 }
