@@ -1,9 +1,9 @@
 # Notes
 
 ## Open questions for the owner
-- **May a joint widen the wall gap?** If the tiled area ends inside a joint, no tile is cut for it,
-  and the search likes such positions. With `joint 10` and `gap 5`, tiles may stop 15 mm from a wall,
-  and the report doesn't say so. It could say so, or avoid them at the price of more cuts.
+- **Does a tape count if it runs along another wall's gap?** It's taken not to, since beside a long
+  wall it would read meters. So a reading is at most `gap` + `joint`, and a recess that's too narrow
+  for any tile or joint isn't reported, however deep it is.
 - **Should `--svg` spare a file that has settings but no room?** One with `tile`, `joint` and `box`
   and no mistake has always been refused. The rule about `room` lines is taken to add to that.
 
@@ -20,6 +20,7 @@
 7. If I snap the two lines where the report says, the cut list fits the floor.
 8. The drawing never replaces a file that has a `room` line, whatever else is wrong with it.
 9. Every piece that's thinner than `sliver`, square across or at a neck, is listed.
+10. Wherever a joint widens the gap, the report says so.
 
 ## Other rules that a user would notice
 - Rows run east-west or north-south, never diagonally.
@@ -30,6 +31,12 @@
 - Coordinates and sizes go up to 1,000,000 mm, a tile's side, joint, gap and blade to 10,000 mm, and
   spares to 100%. `sliver` is at most the tile's shorter side.
 - A floor so small that its best position leaves it all gap and joint is refused.
+- A gap is widened where a tape, held square to a wall, a doorway's side or a cabinet, crosses the
+  gap and some or all of one joint's width, and meets a tile or a piece. A joint that runs into the
+  wall doesn't count.
+- Each side of a room or a doorway gets one line for that, and a cabinet one in all, with the longest
+  reading. They come in the plan's order, and then north, east, south, west. A face that overlapping
+  cabinets share is the first one's.
 - A name can't have control characters, or the two others that XML forbids.
 - Staggered rows step east as they go north, or north as they go east, unless the mirror image is
   better. Each shift is rounded to a millimeter, and the pattern repeats every two or three rows.

@@ -65,6 +65,10 @@ square, between two inside corners that point opposite ways. It counts if it's t
 is anywhere else. One that's under `sliver` is listed, and drawn as a sliver, but adds no penalty, and
 the piece isn't split.
 
+If the tiled area ends inside a joint, no tile is cut for it, and the joint widens the wall gap. That
+saves cuts, so it isn't avoided either. The Layout section ends with a line for each place where it
+happens, such as `Tiles stop up to 15 mm from the north wall of room a.`
+
 ## What's proved, and what's only tested
 The proofs start from the plan once it's been read, and stop before the report is worded. They hold
 for every run that gives an answer. That a valid plan gets one is only tested. The numbers are the

@@ -4,6 +4,7 @@ import ./chalk { Start }
 import ./cutting { StockTile }
 import ./edges
 import ./floors { Floor, is_floor }
+import ./gaps { WideGap }
 import ./pairing { times_cut }
 import ./patterns { Pattern, is_tile }
 import ./pieces { Piece, Tiling, follows, times_laid }
@@ -18,6 +19,7 @@ pub data Job {
   outline: Outline,
   pattern: Pattern,
   tiling: Tiling,
+  wide_gaps: List<WideGap>,
   stock: List<StockTile>,  // The tiles that are cut.
   start: Start,
   order: Order,
@@ -129,9 +131,10 @@ pub fn work_out(plan: Plan) -> Job {
     fail PlanError { line: none, message: "the cabinets, gaps and joints leave no floor to tile" }
   }
 
+  wide_gaps = gaps.widened(floor, pattern, settings.gap)
   face = pattern.turned(Rect.sized(0, 0, settings.tile.length, settings.tile.width))
   stock = pairing.pair(tiling.pieces, face, settings.blade, settings.grain)
   start = chalk.start(floor, tiling)
   order = buying.order(tiling.whole.size + stock.size, settings.spare, settings.box)
-  Job { settings, floor, outline, pattern, tiling, stock, start, order }
+  Job { settings, floor, outline, pattern, tiling, wide_gaps, stock, start, order }
 }

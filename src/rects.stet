@@ -33,6 +33,10 @@ pub fn Rect.grown(self, dx: Size, dy: Size) -> Rect {
   Rect { west: @west - dx, south: @south - dy, east: @east + dx, north: @north + dy }
 }
 
+pub fn Rect.moved(self, dx: Int, dy: Int) -> Rect {
+  Rect { west: @west + dx, south: @south + dy, east: @east + dx, north: @north + dy }
+}
+
 // Swaps x and y, so that code written for one direction serves for the other.
 pub fn Rect.transposed(self) -> Rect {
   Rect { west: @south, south: @west, east: @north, north: @east }

@@ -1,10 +1,11 @@
 // Words a job for the tiler.
 import unicode
-import ./chalk { Line, Mark }
+import ./chalk { Compass, Line }
 import ./cut_list { Entry }
 import ./cutting
 import ./edges { Sight }
 import ./jobs { Job }
+import ./plans { Place }
 import ./rects { Rect }
 import ./regions
 
@@ -32,12 +33,17 @@ fn layout(job: Job) -> List<Text> {
 
   (surface, field, tile) =
     (regions.area(job.floor.surface), regions.area(job.floor.field), job.tiling.area())
-  [
+  var lines: List<Text> = [
     "{settings.tile.length}x{settings.tile.width} tiles, {style}, in rows that run {job.pattern.heading.text}.",
     "Joints {settings.joint} mm, wall gaps {settings.gap} mm, blade {settings.blade} mm.",
     "Floor {surface.with_commas()} mm2 = tile {tile.with_commas()}"
       + " + joints {(field - tile).with_commas()} + gaps {(surface - field).with_commas()}.",
   ]
+  for wide in job.wide_gaps {
+    lines.push("Tiles stop up to {wide.reading} mm from {landmark(wide.place, wide.side)}.")
+  }
+
+  lines
 }
 
 fn starting_lines(job: Job, entries: [Entry]) -> List<Text> {
@@ -68,19 +74,20 @@ fn chalk_line(name: Str, axis: Str, line: Line) -> List<Text> {
     "Line {name} runs {line.heading.text} for {line.length} mm, at {axis} = {line.at}.",
   ]
   for mark in line.marks {
+    from = landmark(mark.landmark, mark.side)
     lines.push(
-      "  Its {mark.end.name} end is {mark.distance} mm {mark.side.opposite.name} of {landmark(mark)}."
+      "  Its {mark.end.name} end is {mark.distance} mm {mark.side.opposite.name} of {from}."
     )
   }
 
   lines
 }
 
-fn landmark(mark: Mark) -> Text {
-  match mark.landmark.kind {
-    :room => "the {mark.side.name} wall of {mark.landmark.title()}"
-    :door => "the {mark.side.name} side of {mark.landmark.title()}"
-    :cabinet | :hidden => mark.landmark.title()
+fn landmark(place: Place, side: Compass) -> Text {
+  match place.kind {
+    :room => "the {side.name} wall of {place.title()}"
+    :door => "the {side.name} side of {place.title()}"
+    :cabinet | :hidden => place.title()
   }
 }
 
