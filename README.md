@@ -80,16 +80,20 @@ rules in NOTES.md.
 | 3 | No slide of the pattern or its mirror image, however long, with the rows running any way that the plan allows, has a smaller penalty for slivers at the edges that were found. | Finding those edges, how far each is from the opposite one, and how plainly it's seen. That there's a penalty exactly when a piece is too thin. How ties are broken. Which pieces are listed as slivers. |
 | 4 | Every piece is cut exactly once, at its own size, from inside a tile of the plan's size, and at least a blade's width from the others. The cut list's entries are those cuts, each once, and any two with the same tile number leave room for the blade. A piece's outer rectangle without its notches is exactly its shape. | That cuts right across can part a tile's pieces. Which piece left an offcut. The printed rows. |
 | 5 | A piece is only turned as the grain allows. It then has a factory edge on each side that's on a side of its tile in the pattern. | That its other edges meet only the wall gap. The printed rows. |
-| 6 | The boxes hold all the whole and cut tiles, and every cut tile gives a piece. For that count of tiles and the plan's spares, they're the fewest that hold both. | That an offcut is used where one fits. The printed counts. |
+| 6 | The boxes hold all the whole and cut tiles, and every cut tile gives a piece. For that count of tiles and the plan's spares, they're the fewest that hold both. | That a piece is cut from a larger piece's unused offcut, when one suits it. The printed counts. |
 | 7 | If any tile is whole, the lines cross at the south-west corner of one. | The distances from the walls, the shifts of the rows, and where the first piece goes if no tile is whole. |
+| 8 | Nothing. | That `--svg` spares a file with a `room` line, by examples and with generated bytes around the line. |
+| 9 | A piece's entry in the cut list has a thin neck exactly when two of its inside corners point at each other, from nearer than both `sliver` and its thinnest width square across. | That width, and the listing of pieces that are too thin by it. That the line between those corners stays in the piece, and no other neck is shorter. The printed notes and lines, and the drawing's color. |
+| 10 | Nothing. | That every widened gap is reported, and no other, by holding a tape to each millimeter of wall. |
 
 Most of the tests use small generated houses, which a model checks a millimeter at a time. They have
 L-shaped rooms, rooms that touch, up to three doors, a cabinet, a hidden place, and tiles that may be
-too large to lay whole. One test marks, cuts, turns, notches and lays each printed row, and then
+too large to lay whole. Some tests also use a room that's crowded with up to five cabinets.
+One test marks, cuts, turns, notches and lays each printed row, and then
 finishes the floor with the whole tiles. Others measure the lines from the walls that the report
 names, read each house back from a plan, compare the drawing with the cut list, and check that a
 house is tiled equally well whichever way round it's drawn. The messages for a plan's mistakes are
-tested by examples. That `--svg` never replaces a plan is tested by examples, and on generated files.
+tested by examples.
 
 Offcuts are paired largest piece first, which doesn't always use the fewest tiles possible.
 

@@ -3,7 +3,7 @@ import ./cutting { Cut, StockTile, are_apart }
 import ./edges { Edge, Sight }
 import ./jobs { Job }
 import ./pairing { times_cut }
-import ./pieces { Piece }
+import ./pieces { Piece, has_neck_under }
 import ./plans { Place }
 import ./rects { Rect }
 import ./regions
@@ -32,6 +32,12 @@ pub fn entries(job: Job) -> List<Entry> {
   claim every entry in result { 1 <= entry.tile_number <= job.stock.size }
   claim if every tile in job.stock { tile.blade == job.settings.blade } {
     leaves_room(result, job.settings.blade)
+  }
+
+  // A piece has its neck listed exactly when that's under the limit, and is its thinnest place.
+  claim every entry in result {
+    (entry.thin_neck is not none)
+      == has_neck_under(entry.cut.piece, min(job.settings.sliver, entry.cut.piece.thinnest()))
   }
 
   var found = List<Entry>()
@@ -75,6 +81,11 @@ fn entries_for(job: Job, tile: StockTile, tile_number: Int, first_number: Int) -
 
   claim every piece: Piece {
     times_listed(result, piece) == tile.cuts.count(cut => cut.piece == piece)
+  }
+
+  claim every entry in result {
+    (entry.thin_neck is not none)
+      == has_neck_under(entry.cut.piece, min(job.settings.sliver, entry.cut.piece.thinnest()))
   }
 
   var found = List<Entry>()
@@ -123,6 +134,8 @@ fn thin_places(runs: [Rect], found: [Edge], limit: Int) -> List<Sight> {
 }
 
 fn thin_neck(piece: Piece, limit: Int) -> Int? {
+  claim (result is not none) == has_neck_under(piece, min(limit, piece.thinnest()))
+
   width = try piece.neck()
   if width < limit { width } else { none }
 }

@@ -123,32 +123,124 @@ pub fn Piece.thinnest(self) -> Int {
   runs.map(run => run.width()).min() else panic("a piece is never empty")
 }
 
+// Whether this point of a notch is the tip of an inside corner that points this way.
+spec fn is_tip(piece: Piece, x: Int, y: Int, dx: Int, dy: Int) -> Bool {
+  piece.outer.west <= x < piece.outer.east
+    and piece.outer.south <= y < piece.outer.north
+    and cover(piece.shape, x, y) == 0
+    and cover(piece.shape, x + dx, y) > 0
+    and cover(piece.shape, x, y + dy) > 0
+    and cover(piece.shape, x + dx, y + dy) > 0
+}
+
+// Whether the corners at these tips point at each other, from less than `width` apart. The first
+// points north, and toward dx.
+spec fn face_within(from: (Int, Int), to: (Int, Int), dx: Int, width: Int) -> Bool {
+  (across, up) = (if dx > 0 { to.0 - from.0 - 1 } else { from.0 - to.0 - 1 }, to.1 - from.1 - 1)
+  across >= 0 and up >= 0 and width > 0 and across * across + up * up < width * width
+}
+
+pub spec fn has_neck_under(piece: Piece, width: Int) -> Bool {
+  leans_under(piece, 1, width) or leans_under(piece, -1, width)
+}
+
+spec fn leans_under(piece: Piece, dx: Int, width: Int) -> Bool {
+  any x: Int, y: Int, u: Int, v: Int {
+    is_tip(piece, x, y, dx, 1)
+      and is_tip(piece, u, v, -dx, -1)
+      and face_within((x, y), (u, v), dx, width)
+  }
+}
+
 // The shortest line between two inside corners that point at each other, rounded down. It's none
 // unless that's thinner than `thinnest`. The line needn't be tested for staying in the piece,
 // since any notch in its way would make a thinner place.
 pub fn Piece.neck(self) -> Int? {
-  notches = @notches()
-  var lengths = List<Int>()
-  for dx in [1, -1] {
-    northern = @tips(notches, -dx, -1)
-    for (x, y) in @tips(notches, dx, 1) {
-      for (u, v) in northern {
-        (across, up) = (dx * (u - x) - 1, v - y - 1)
-        if across >= 0 and up >= 0 { lengths.push((across * across + up * up).isqrt()) }
-      }
+  claim every width: Int {
+    if width <= @thinnest() {
+      has_neck_under(self, width) == (result is some(neck) and neck < width)
     }
   }
 
-  shortest = try lengths.min()
+  claim if result is some(neck) { neck < @thinnest() }
+
+  shortest = try (@crossings(1) + @crossings(-1)).min()
   if shortest < @thinnest() { shortest } else { none }
 }
 
-// The last point of notch in each inside corner that points this way. dx and dy are 1 or -1.
-fn Piece.tips(self, notches: [Rect], dx: Int, dy: Int) -> List<(Int, Int)> {
+// How far each inside corner that points north, and toward dx, is from each that points back at it.
+fn Piece.crossings(self, dx: Int) -> List<Int> {
+  proved require dx == 1 or dx == -1
+  claim every width: Int {
+    leans_under(self, dx, width) == any length in result { length < width }
+  }
+
+  (southern, northern) = (@tips(dx, 1), @tips(-dx, -1))
+  var lengths = List<Int>()
+  for i, from in southern {
+    invariant every width: Int {
+      (any length in lengths { length < width }) == any a in southern[..i] {
+        any b in northern { face_within(a, b, dx, width) }
+      }
+    }
+
+    spec before = lengths
+    for j, to in northern {
+      invariant every width: Int {
+        (any length in lengths { length < width })
+          == ((any length in before { length < width })
+            or any b in northern[..j] { face_within(from, b, dx, width) })
+      }
+
+      if crossing(from, to, dx) is some(length) { lengths.push(length) }
+    }
+  }
+
+  prove every x: Int, y: Int, u: Int, v: Int, width: Int {
+    if is_tip(self, x, y, dx, 1)
+        and is_tip(self, u, v, -dx, -1)
+        and face_within((x, y), (u, v), dx, width) {
+      any length in lengths { length < width }
+    }
+  } by {
+    prove southern.has((x, y)) and northern.has((u, v))
+    prove any b in northern { face_within((x, y), b, dx, width) }
+    prove any a in southern {
+      any b in northern { face_within(a, b, dx, width) }
+    }
+  }
+
+  lengths
+}
+
+fn crossing(from: (Int, Int), to: (Int, Int), dx: Int) -> Int? {
+  proved require dx == 1 or dx == -1
+  claim every width: Int {
+    face_within(from, to, dx, width) == (result is some(length) and length < width)
+  }
+
+  (across, up) = (dx * (to.0 - from.0) - 1, to.1 - from.1 - 1)
+  if across >= 0 and up >= 0 { (across * across + up * up).isqrt() } else { none }
+}
+
+// The last point of notch in each inside corner that points this way.
+fn Piece.tips(self, dx: Int, dy: Int) -> List<(Int, Int)> {
+  proved require (dx == 1 or dx == -1) and (dy == 1 or dy == -1)
+  claim every x: Int, y: Int { result.has((x, y)) == is_tip(self, x, y, dx, dy) }
+
+  notches = @notches()
   var found = List<(Int, Int)>()
-  for notch in notches {
+  for done, notch in notches {
+    invariant every x: Int, y: Int {
+      found.has((x, y)) == (is_tip(self, x, y, dx, dy) and cover(notches[..done], x, y) > 0)
+    }
+
     x = if dx > 0 { notch.east - 1 } else { notch.west }
     y = if dy > 0 { notch.north - 1 } else { notch.south }
+    prove every u: Int, v: Int {
+      if notch.has(u, v) { cover(notches, u, v) > 0 }
+    }
+
     if regions.has(@shape, x + dx, y)
         and regions.has(@shape, x, y + dy)
         and regions.has(@shape, x + dx, y + dy) {
