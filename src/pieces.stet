@@ -204,10 +204,6 @@ fn Piece.crossings(self, dx: Int) -> List<Int> {
     }
   } by {
     prove southern.has((x, y)) and northern.has((u, v))
-    prove any b in northern { face_within((x, y), b, dx, width) }
-    prove any a in southern {
-      any b in northern { face_within(a, b, dx, width) }
-    }
   }
 
   lengths
