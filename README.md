@@ -61,9 +61,9 @@ wins, and ties go to the widest and most even cuts. Some floors have no position
 the report lists those that are left.
 
 Necks are reported but not avoided. A piece's neck is the shortest line through it, diagonal or
-square, between two inside corners that point opposite ways. It counts if it's thinner than the piece
-is anywhere else. One that's under `sliver` is listed, and drawn as a sliver, but adds no penalty, and
-the piece isn't split.
+square, between two inside corners that point opposite ways. It counts if it's thinner than the
+piece's thinnest place square across. One that's under `sliver` is listed, and drawn as a sliver,
+but adds no penalty, and the piece isn't split.
 
 If the tiled area ends inside a joint, no tile is cut for it, and the joint widens the wall gap. That
 saves cuts, so it isn't avoided either. The Layout section ends with a line for each place where it
@@ -83,17 +83,16 @@ rules in NOTES.md.
 | 6 | The boxes hold all the whole and cut tiles, and every cut tile gives a piece. For that count of tiles and the plan's spares, they're the fewest that hold both. | That a piece is cut from a larger piece's unused offcut, when one suits it. The printed counts. |
 | 7 | If any tile is whole, the lines cross at the south-west corner of one. | The distances from the walls, the shifts of the rows, and where the first piece goes if no tile is whole. |
 | 8 | Nothing. | That `--svg` spares a file with a `room` line, by examples and with generated bytes around the line. |
-| 9 | A piece's entry in the cut list has a thin neck exactly when two of its inside corners point at each other, from nearer than both `sliver` and its thinnest width square across. | That width, and the listing of pieces that are too thin by it. That the line between those corners stays in the piece, and no other neck is shorter. The printed notes and lines, and the drawing's color. |
+| 9 | A piece's entry in the cut list has a thin neck exactly when two of its inside corners point at each other, from nearer than both `sliver` and its thinnest width square across. | Measuring square across, and the listing of pieces that are too thin that way. That the line between those corners stays in the piece, and no other neck is shorter. The printed notes and lines, and the drawing's color. |
 | 10 | Nothing. | That every widened gap is reported, and no other, by holding a tape to each millimeter of wall. |
 
 Most of the tests use small generated houses, which a model checks a millimeter at a time. They have
-L-shaped rooms, rooms that touch, up to three doors, a cabinet, a hidden place, and tiles that may be
-too large to lay whole. Some tests also use a room that's crowded with up to five cabinets.
-One test marks, cuts, turns, notches and lays each printed row, and then
-finishes the floor with the whole tiles. Others measure the lines from the walls that the report
-names, read each house back from a plan, compare the drawing with the cut list, and check that a
-house is tiled equally well whichever way round it's drawn. The messages for a plan's mistakes are
-tested by examples.
+L-shaped rooms, rooms that touch, up to three doors, a cabinet, a hidden place, and tiles that may
+be too large to lay whole. Some tests also use a room that's crowded with up to five cabinets. One
+test marks, cuts, turns, notches and lays each printed row, and then finishes the floor with the
+whole tiles. Others measure the lines from the walls that the report names, read each house back
+from a plan, compare the drawing with the cut list, and check that a house is tiled equally well
+whichever way round it's drawn. The messages for a plan's mistakes are tested by examples.
 
 Offcuts are paired largest piece first, which doesn't always use the fewest tiles possible.
 
