@@ -1,17 +1,18 @@
 # Notes
 
 ## Open questions for the owner
-- **Does a tape count if it runs along another wall's gap?** It's taken not to, since beside a long
-  wall it would read meters. So a reading is at most `gap` + `joint`, and a recess that's too narrow
-  for any tile or joint isn't reported, however deep it is.
-- **Should `--svg` spare a file that has settings but no room?** One with `tile`, `joint` and `box`
-  and no mistake has always been refused. The rule about `room` lines is taken to add to that.
+- **What are the "without" numbers if the plan would be refused without its alignments?** That takes
+  a floor so small that its best position is all gap and joint. The aligned plan isn't refused for
+  it, and both numbers are 0, since that position lays nothing.
+- **Does half a millimeter break a tie for `either`?** It's taken not to. The tile and the joint are
+  compared by how far off they are once that's rounded down.
 
 ## Rules that must always hold
 1. Every millimeter of floor is exactly one of tile, joint or wall gap. No tile overlaps another,
    and none is in a wall, under a cabinet or in the gap.
 2. The pattern runs unbroken through every doorway: all the rooms share one set of joints.
-3. No other position of the pattern has a smaller penalty for slivers than the one I'm given.
+3. No other position that keeps my alignments has a smaller penalty for slivers than the one I'm
+   given.
 4. Every piece can really be cut: it fits in its tile, at least a blade's width from the others.
 5. A cut edge never meets a joint. Each piece has the factory edges that its spot needs.
 6. I don't run out of tiles, and I'm not told to buy a box more than the whole tiles, the cut list
@@ -21,6 +22,9 @@
 8. The drawing never replaces a file that has a `room` line, whatever else is wrong with it.
 9. Every piece that's thinner than `sliver`, square across or at a neck, is listed.
 10. Wherever a joint widens the gap, the report says so.
+11. The position keeps every alignment, and I'm refused for a clash only when no position does. The
+    line that's named is the first that can't be kept together with those above it.
+12. A plan without alignments gets no Alignment section, and only `rows` limits its position.
 
 ## Other rules that a user would notice
 - Rows run east-west or north-south, never diagonally.
@@ -30,10 +34,16 @@
   them, and a hidden place partly. A door with only one room is a threshold, with a gap at its end.
 - Coordinates and sizes go up to 1,000,000 mm, a tile's side, joint, gap and blade to 10,000 mm, and
   spares to 100%. `sliver` is at most the tile's shorter side.
-- A floor so small that its best position leaves it all gap and joint is refused.
+- A floor so small that its best position leaves it all gap and joint is refused. With alignments,
+  that's the best position that keeps them.
+- The point of a `laid` is a coordinate, with the same limit. The report repeats it as plain numbers,
+  and writes the counts of thin pieces and boxes with commas, as it does the other counts.
+- A mistake in a place or a setting is reported before one in an alignment's words, and a clash only
+  if the floor has no mistake.
 - A gap is widened where a tape, held square to a wall, a doorway's side or a cabinet, crosses the
   gap and some or all of one joint's width, and meets a tile or a piece. A joint that runs into the
-  wall doesn't count.
+  wall doesn't count, and nor does a tape that runs along another wall's gap. So a reading is at most
+  `gap` + `joint`, and a recess that's too narrow for any tile or joint isn't reported.
 - Each side of a room or a doorway gets one line for that, and a cabinet one in all, with the longest
   reading. They come in the plan's order, and then north, east, south, west. A face that overlapping
   cabinets share is the first one's.
@@ -54,5 +64,6 @@
 - If no whole tile fits, the lines cross at the west end of the largest piece's south side. The
   report gives that piece's number, and how far it reaches west of line B.
 - Spares are rounded up to a whole tile, and the number of tiles doesn't affect the position.
+- `--svg` spares a file of settings alone, if it has `tile`, `joint` and `box` and no mistake.
 - `--svg` won't replace a file that it can't read. It finds a `room` line as the plan's reader does:
   in lower case, after a line feed or at the start, and without a comment or a byte-order mark.
