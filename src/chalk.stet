@@ -1,16 +1,9 @@
 // Chooses the first tile, and says how to snap the two lines that cross at its south-west corner.
 import ./floors { Floor }
 import ./pieces { Tiling }
-import ./plans { Heading, Place }
+import ./plans { Compass, Heading, Place }
 import ./rects { Rect }
 import ./regions
-
-pub table Compass | dx: Int | dy: Int | opposite: Compass {
-  north           | 0       | 1       | :south
-  east            | 1       | 0       | :west
-  south           | 0       | -1      | :north
-  west            | -1      | 0       | :east
-}
 
 // One end of a line. It's `distance` from the nearest wall or cabinet, which lies to its `side`.
 pub data Mark {

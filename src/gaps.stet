@@ -1,8 +1,7 @@
 // Finds where a joint lies along a wall or a cabinet, and so widens the gap there.
-import ./chalk { Compass }
 import ./floors { Floor, rects_of }
 import ./patterns { Pattern }
-import ./plans { Place }
+import ./plans { Compass, Place }
 import ./rects { Rect }
 import ./regions
 

@@ -23,6 +23,13 @@ pub table Heading | text: Str {
   north_south     | "north-south"
 }
 
+pub table Compass | dx: Int | dy: Int | opposite: Compass {
+  north           | 0       | 1       | :south
+  east            | 1       | 0       | :west
+  south           | 0       | -1      | :north
+  west            | -1      | 0       | :east
+}
+
 // How a tile's face limits the turning of an offcut.
 pub table Grain | text: Str {
   plain         | "plain"

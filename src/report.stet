@@ -1,11 +1,11 @@
 // Words a job for the tiler.
 import unicode
-import ./chalk { Compass, Line }
+import ./chalk { Line }
 import ./cut_list { Entry }
 import ./cutting
 import ./edges { Sight }
 import ./jobs { Job }
-import ./plans { Place }
+import ./plans { Compass, Place }
 import ./rects { Rect }
 import ./regions
 

@@ -1,5 +1,4 @@
 // These tests do what a tiler would, with only the report's words and the floor to go by.
-import ./chalk { Compass }
 import ./houses { House, Pantry, between, is_field, is_floor, number, reach, tile_number }
 import ./jobs
 import ./patterns { Pattern }
