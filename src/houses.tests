@@ -216,17 +216,21 @@ pub fn tile_number(pattern: Pattern, x: Int, y: Int) -> (Int, Int)? {
   (along, across) = if pattern.heading == :east_west { (x, y) } else { (y, x) }
   (pitch, row_pitch) = (pattern.tile.length + pattern.joint, pattern.tile.width + pattern.joint)
   row = (across - pattern.across).floor_div(row_pitch)
-  shift = match pattern.stagger {
+  shift = row_shift(pattern, row)
+  if (across - pattern.across).floor_mod(row_pitch) >= pattern.tile.width { return none }
+  if (along - pattern.along - shift).floor_mod(pitch) >= pattern.tile.length { return none }
+
+  (row, (along - pattern.along - shift).floor_div(pitch))
+}
+
+pub fn row_shift(pattern: Pattern, row: Int) -> Int {
+  pitch = pattern.tile.length + pattern.joint
+  match pattern.stagger {
     :straight => 0
     :half => [0, pitch / 2][row.floor_mod(2)]
     :third if pattern.is_mirrored => [0, 2 * pitch / 3, pitch / 3][row.floor_mod(3)]
     :third => [0, pitch / 3, 2 * pitch / 3][row.floor_mod(3)]
   }
-
-  if (across - pattern.across).floor_mod(row_pitch) >= pattern.tile.width { return none }
-  if (along - pattern.along - shift).floor_mod(pitch) >= pattern.tile.length { return none }
-
-  (row, (along - pattern.along - shift).floor_div(pitch))
 }
 
 // These read a report.

@@ -59,6 +59,22 @@ pub data Place { kind: Kind, name: Text, region: List<Rect>, line: Int }
 
 pub fn Place.title(self) -> Text { "{@kind.name} {@name}" }
 
+pub type Axis = x | y
+
+// What's centered: the middle of a tile, of a joint, or of either one.
+pub type Middle = tile | joint | either
+
+// A room, a door or a cabinet, as an alignment sees it.
+pub data Anchor { kind: Kind, name: Text, outer: Rect }
+
+pub type Wish =
+  | center(Middle, Axis, Anchor)
+  | full(Compass, Anchor)  // Tiles start uncut, one wall gap from this side.
+  | laid(x: Int, y: Int)   // A tile has its south-west corner here.
+
+// The pattern may be up to `tolerance` off what's wished for.
+pub data Alignment { wish: Wish, tolerance: Spacing = 0, line: Int }
+
 pub data Plan { settings: Settings, places: List<Place> }
 
 // A mistake in the plan. It has no line if it's about the plan as a whole.
