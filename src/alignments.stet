@@ -1,9 +1,77 @@
-// How far a position of the pattern is from what the plan's alignments wish for.
+// How far a position of the pattern is from what an alignment wishes for, and which ones keep it.
 //
 // Each row of the pattern's repeat is measured by itself, along it and across it. The first measure
-// depends only on the slide along the rows, and the second only on the slide across them.
+// depends only on the slide along the rows, and the second only on the slide across them. So the
+// slides that keep an alignment are a few rectangles, which are found without trying every pair.
 import ./patterns { Pattern, Stripes }
-import ./plans { Anchor, Axis, Compass, Middle, Spacing, Wish }
+import ./plans { Alignment, Anchor, Axis, Compass, Middle, Spacing, Wish }
+import ./rects { Rect }
+import ./regions
+
+// The slides of one pattern that keep the first `kept` alignments, where none keeps the next too.
+// They're a region of one repeat, with the slide along as its x, and the slide across as its y.
+pub data Slides { kept: Size, region: List<Rect> }
+
+pub fn slides_keeping(alignments: [Alignment], base: Pattern, gap: Spacing) -> Slides {
+  var region: List<Rect> = [one_repeat(base)]
+  for kept, alignment in alignments {
+    rest = regions.subtract(region, slides_breaking(alignment, base, gap))
+    if rest.is_empty() { return Slides { kept, region } }
+
+    region = rest
+  }
+
+  Slides { kept: alignments.size, region }
+}
+
+fn one_repeat(base: Pattern) -> Rect {
+  Rect.sized(0, 0, base.tile.length + base.joint, base.stagger.rows * base.rows().pitch)
+}
+
+// An alignment is broken unless some row keeps it.
+fn slides_breaking(alignment: Alignment, base: Pattern, gap: Spacing) -> List<Rect> {
+  var breaking: List<Rect> = [one_repeat(base)]
+  for row in 0..base.stagger.rows {
+    breaking = regions.subtract(breaking, slides_in_row(alignment, base, row, gap))
+  }
+
+  breaking
+}
+
+// The slides at which this row of the repeat keeps the alignment.
+fn slides_in_row(alignment: Alignment, base: Pattern, row: Int, gap: Spacing) -> List<Rect> {
+  (wish, tolerance, all) = (alignment.wish, alignment.tolerance, one_repeat(base))
+  too_far_along = List.filled_by(all.east, along => {
+    off_along(wish, Pattern { ..base, along }, row, gap) > tolerance
+  })
+
+  too_far_across = List.filled_by(all.north, across => {
+    distance = off_across(wish, Pattern { ..base, across }, row, gap) else return true
+    distance > tolerance
+  })
+
+  holes = bars(too_far_along, all.north) + regions.transposed(bars(too_far_across, all.east))
+  regions.subtract([all], holes)
+}
+
+// The region from y = 0 up to `height`, at each x that's marked.
+fn bars(is_marked: [Bool], height: Int) -> List<Rect> {
+  require height > 0
+
+  var found = List<Rect>(), west = 0
+  for x, marked in is_marked {
+    if marked { continue }
+
+    if west < x { found.push(Rect { west, south: 0, east: x, north: height }) }
+    west = x + 1
+  }
+
+  if west < is_marked.size {
+    found.push(Rect { west, south: 0, east: is_marked.size, north: height })
+  }
+
+  found
+}
 
 // In whole millimeters, rounded down.
 pub fn distance_off(wish: Wish, pattern: Pattern, gap: Spacing) -> Int {

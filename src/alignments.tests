@@ -1,7 +1,7 @@
 import ./houses { House }
 import ./plans { Heading, Tile }
 import ./rects { Rect }
-import ./wishes { Coordinate, Request, slow_distance }
+import ./wishes { Coordinate, Request, Requests, alignments_for, slow_distance, slow_kept }
 
 // Its rows start at y = 0 and 303, and their tiles at x = 0 and 301.
 const bricks = Pattern {
@@ -50,4 +50,26 @@ test "any position is as far off as the model finds" (
   pattern = Pattern { ..house.pattern(heading, along, across), is_mirrored }
   wish = request.alignment(house, 1).wish
   expect distance_off(wish, pattern, house.gap) == slow_distance(wish, pattern, house.gap)
+}
+
+test "the slides are exactly those that keep the most alignments, from the first on" (
+  house: House,
+  requests: Requests,
+  heading: Heading,
+  is_mirrored: Bool,
+) {
+  base = Pattern { ..house.pattern(heading, 0, 0), is_mirrored }
+  wanted = alignments_for(house, requests)
+  slides = slides_keeping(wanted, base, house.gap)
+  var count = 0
+  for along in 0..base.tile.length + base.joint {
+    for across in 0..base.stagger.rows * (base.tile.width + base.joint) {
+      kept = slow_kept(wanted, Pattern { ..base, along, across }, house.gap)
+      expect kept <= slides.kept
+      expect regions.has(slides.region, along, across) == (kept == slides.kept)
+      count += Int(kept == slides.kept)
+    }
+  }
+
+  expect count > 0 and count == regions.area(slides.region)
 }

@@ -13,6 +13,8 @@ pub type Request =
   | full(side: Compass, place: Several)
   | laid(x: Coordinate, y: Coordinate, tolerance: Several)
 
+pub type Requests = List<Request> where it.size <= 4
+
 fn anchor_in(house: House, number: Several) -> Anchor {
   places = house.plan().places.filter(place => place.kind != :hidden)
   place = places[number % places.size]
@@ -29,6 +31,12 @@ pub fn Request.alignment(self, house: House, line: Int) -> Alignment {
     :full(side, place) => Alignment { wish: :full(side, anchor_in(house, place)), line }
     :laid(x, y, tolerance) => Alignment { wish: :laid(x, y), tolerance, line }
   }
+}
+
+// They follow the house's own lines in a plan.
+pub fn alignments_for(house: House, requests: Requests) -> List<Alignment> {
+  first_line = house.text().lines().size + 1
+  List.filled_by(requests.size, i => requests[i].alignment(house, first_line + i))
 }
 
 // The tiles of the endless pattern that are within `count` rows and columns of a point.
@@ -113,4 +121,10 @@ pub fn slow_distance(wish: Wish, pattern: Pattern, gap: Int) -> Int {
   }
 
   distances.min() else panic("the pattern is endless")
+}
+
+// How many of the alignments a position keeps, before the first that it breaks.
+pub fn slow_kept(alignments: [Alignment], pattern: Pattern, gap: Int) -> Int {
+  alignments.find_where(each => slow_distance(each.wish, pattern, gap) > each.tolerance)
+    else alignments.size
 }
