@@ -3,10 +3,79 @@
 // Each row of the pattern's repeat is measured by itself, along it and across it. The first measure
 // depends only on the slide along the rows, and the second only on the slide across them. So the
 // slides that keep an alignment are a few rectangles, which are found without trying every pair.
-import ./patterns { Pattern, Stripes }
+import ./patterns { Pattern, Stripes, row_in_repeat, row_start }
 import ./plans { Alignment, Anchor, Axis, Compass, Middle, Spacing, Wish }
 import ./rects { Rect }
 import ./regions
+
+pub spec fn keeps(pattern: Pattern, alignments: [Alignment], gap: Int) -> Bool {
+  every alignment in alignments {
+    how_far_off(alignment.wish, pattern, gap) <= alignment.tolerance
+  }
+}
+
+// README.md's measure, in whole millimeters.
+pub spec fn how_far_off(wish: Wish, pattern: Pattern, gap: Int) -> Int {
+  match wish {
+    :center(middle, axis, anchor) => how_far_off_center(middle, axis, anchor.outer, pattern)
+    :full(side, anchor) => how_far_off_full(side, anchor, pattern, gap)
+    :laid(x, y) => min(
+      to_corner(pattern, 0, x, y),
+      min(to_corner(pattern, 1, x, y), to_corner(pattern, 2, x, y)),
+    )
+  }
+}
+
+spec fn how_far_off_center(middle: Middle, axis: Axis, place: Rect, pattern: Pattern) -> Int {
+  (start, size) = tile_met(pattern, axis, place)
+  twice_middle = if axis == :x { place.west + place.east } else { place.south + place.north }
+  twice_pitch = 2 * (size + pattern.joint)
+  to_tile = apart(twice_middle, 2 * start + size, twice_pitch) / 2
+  to_joint = apart(twice_middle, 2 * (start + size) + pattern.joint, twice_pitch) / 2
+  match middle {
+    :tile => to_tile
+    :joint => to_joint
+    :either => min(to_tile, to_joint)
+  }
+}
+
+spec fn how_far_off_full(side: Compass, anchor: Anchor, pattern: Pattern, gap: Int) -> Int {
+  (place, is_outside) = (anchor.outer, anchor.kind == :cabinet)
+  (start, size) = tile_met(pattern, if side is :east | :west { :x } else { :y }, place)
+  wanted = match side {
+    :north => if is_outside { place.north + gap } else { place.north - gap - size }
+    :east => if is_outside { place.east + gap } else { place.east - gap - size }
+    :south => if is_outside { place.south - gap - size } else { place.south + gap }
+    :west => if is_outside { place.west - gap - size } else { place.west + gap }
+  }
+
+  apart(wanted, start, size + pattern.joint)
+}
+
+// The start and the size of a tile, as it's met by going along the axis through a place's middle.
+spec fn tile_met(pattern: Pattern, axis: Axis, place: Rect) -> (Int, Int) {
+  if (axis == :x) != (pattern.heading == :east_west) { return (pattern.across, pattern.tile.width) }
+
+  twice_middle = if axis == :x { place.south + place.north } else { place.west + place.east }
+  (row_start(pattern, row_in_repeat(pattern, twice_middle.floor_div(2))), pattern.tile.length)
+}
+
+// How far a point is from the nearest south-west corner in this row, or in one that repeats it.
+spec fn to_corner(pattern: Pattern, row: Int, x: Int, y: Int) -> Int {
+  (along, across) = if pattern.heading == :east_west { (x, y) } else { (y, x) }
+  (rows, row_pitch) = (pattern.stagger.rows, pattern.tile.width + pattern.joint)
+  max(
+    apart(along, row_start(pattern, row.floor_mod(rows)), pattern.tile.length + pattern.joint),
+    apart(across, pattern.across + row.floor_mod(rows) * row_pitch, rows * row_pitch),
+  )
+}
+
+// How far `at` is from the nearest of some lines, which are `period` apart and include `line`.
+spec fn apart(at: Int, line: Int, period: Int) -> Int {
+  if period <= 0 { return 0 }
+
+  min((at - line).floor_mod(period), (line - at).floor_mod(period))
+}
 
 // The slides of one pattern that keep the first `kept` alignments, where none keeps the next too.
 // They're a region of one repeat, with the slide along as its x, and the slide across as its y.

@@ -1,4 +1,5 @@
 // Works a plan through, from its rooms to the boxes to buy.
+import ./alignments { keeps }
 import ./buying { Order }
 import ./chalk { Start }
 import ./cutting { StockTile }
@@ -45,6 +46,7 @@ pub fn work_out(plan: Plan) -> Job {
   }
 
   claim if succeeds { is_asked_for(result.pattern, plan.settings) }
+  claim if succeeds { keeps(result.pattern, plan.alignments, plan.settings.gap) }
 
   // No position that the plan allows has a smaller penalty for slivers, at this floor's edges.
   claim if succeeds {
@@ -54,7 +56,7 @@ pub fn work_out(plan: Plan) -> Job {
 
   claim if succeeds {
     every other: Pattern {
-      if is_asked_for(other, plan.settings) {
+      if is_asked_for(other, plan.settings) and keeps(other, plan.alignments, plan.settings.gap) {
         sliver_penalty(result.pattern, result.outline, plan.settings.sliver)
           <= sliver_penalty(other, result.outline, plan.settings.sliver)
       }
@@ -125,7 +127,7 @@ pub fn work_out(plan: Plan) -> Job {
     north_south: edges.find(floor, :north_south, settings.gap),
   }
 
-  pattern = search.best_position(settings, outline).pattern
+  pattern = search.best_position(settings, plan.alignments, outline).pattern
   tiling = pieces.lay(pattern, floor.field)
   if tiling.whole.is_empty() and tiling.pieces.is_empty() {
     fail PlanError { line: none, message: "the cabinets, gaps and joints leave no floor to tile" }

@@ -75,7 +75,7 @@ pub type Wish =
 // The pattern may be up to `tolerance` off what's wished for.
 pub data Alignment { wish: Wish, tolerance: Spacing = 0, line: Int }
 
-pub data Plan { settings: Settings, places: List<Place> }
+pub data Plan { settings: Settings, places: List<Place>, alignments: List<Alignment> = [] }
 
 // A mistake in the plan. It has no line if it's about the plan as a whole.
 pub data PlanError { line: Int?, message: Text }

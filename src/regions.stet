@@ -9,6 +9,18 @@ pub spec fn cover(region: [Rect], x: Int, y: Int) -> Int {
 pub fn has(region: [Rect], x: Int, y: Int) -> Bool { region.any(rect => rect.has(x, y)) }
 pub fn area(region: [Rect]) -> Int { region.sum(rect => rect.area()) }
 
+// The y of each point that the region has at this x.
+pub fn column(region: [Rect], x: Int) -> List<Int> {
+  var found = List<Int>()
+  for rect in region {
+    if rect.west <= x < rect.east {
+      found.append(List.filled_by(rect.height(), i => rect.south + i))
+    }
+  }
+
+  found
+}
+
 pub fn transposed(region: [Rect]) -> List<Rect> {
   claim every x: Int, y: Int { cover(result, x, y) == cover(region, y, x) }
   claim result.size == region.size

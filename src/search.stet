@@ -1,4 +1,4 @@
-// Tries every position of the pattern, a millimeter at a time, and keeps the best.
+// Tries every position that keeps the alignments, a millimeter at a time, and chooses the best.
 //
 // A position is judged at the field's edges, since that's where all the cuts are. Those at the
 // rows' ends are folded onto one repeat of the pattern, where running totals give each position in
@@ -7,9 +7,12 @@
 part proofs/search
 
 import parallel
+import ./alignments { keeps, slides_keeping }
 import ./edges { Edge, width_met }
 import ./patterns { Pattern, Stripes, division_is, row_in_repeat, row_start, tile_between }
-import ./plans { Heading, Settings, Spacing }
+import ./plans { Alignment, Heading, PlanError, Settings, Spacing }
+import ./rects { Rect }
+import ./regions { cover }
 
 // Both parts are summed over every millimeter of edge, and weighted by how plainly it's seen.
 // `trimming` only breaks ties, in favor of wide cuts that match at opposite walls.
@@ -46,6 +49,10 @@ pub spec fn is_asked_for(pattern: Pattern, settings: Settings) -> Bool {
     and pattern.joint == settings.joint
     and pattern.stagger == settings.stagger
     and (settings.heading is none or settings.heading == pattern.heading)
+}
+
+pub spec fn is_allowed(pattern: Pattern, settings: Settings, wanted: [Alignment]) -> Bool {
+  is_asked_for(pattern, settings) and keeps(pattern, wanted, settings.gap)
 }
 
 // README.md's penalty for slivers, added up a millimeter of edge at a time. Joints cost nothing.
@@ -110,47 +117,52 @@ spec fn charge(edge: Edge, origin: Int, size: Int, pitch: Int, sliver: Int) -> I
 
 // A tie goes to rows that run east-west, then to those that aren't mirrored, and then to the
 // smallest slide.
-pub fn best_position(settings: Settings, outline: Outline) -> Choice {
-  claim is_asked_for(result.pattern, settings)
+pub fn best_position(settings: Settings, wanted: [Alignment], outline: Outline) -> Choice {
+  claim if succeeds { is_allowed(result.pattern, settings, wanted) }
 
   // No slide is better, however far it goes.
-  claim every other: Pattern {
-    if is_asked_for(other, settings) {
-      sliver_penalty(result.pattern, outline, settings.sliver)
-        <= sliver_penalty(other, outline, settings.sliver)
+  claim if succeeds {
+    every other: Pattern {
+      if is_allowed(other, settings, wanted) {
+        sliver_penalty(result.pattern, outline, settings.sliver)
+          <= sliver_penalty(other, outline, settings.sliver)
+      }
     }
   }
 
-  if settings.heading is some(heading) { return best_with_heading(settings, heading, outline) }
+  bases = unslid_patterns(settings)
+  slides = bases.map(base => slides_keeping(wanted, base, settings.gap))
+  var choices = List<Choice>()
+  for i, base in bases {
+    if slides[i].kept == wanted.size {
+      choices.push(best_slide(base, slides[i].region, outline, settings.sliver))
+    }
+  }
 
-  best_of([
-    best_with_heading(settings, :east_west, outline),
-    best_with_heading(settings, :north_south, outline),
-  ])
+  if choices.is_empty() {
+    kept = slides.map(each => each.kept).max() else panic("there's always a pattern to slide")
+    fail PlanError {
+      line: wanted[kept].line,
+      message: "no position of the pattern keeps both this alignment and those above it",
+    }
+  }
+
+  best_of(choices)
 }
 
 // Only thirds differ from their mirror image. Since the headings are reflections of each other, it
 // takes both to give thirds a real quarter turn.
-fn best_with_heading(settings: Settings, heading: Heading, outline: Outline) -> Choice {
-  claim is_asked_for(result.pattern, Settings { ..settings, heading })
-  claim result.penalty.slivers == sliver_penalty(result.pattern, outline, settings.sliver)
-  claim every other: Pattern {
-    if is_asked_for(other, Settings { ..settings, heading }) {
-      result.penalty.slivers <= sliver_penalty(other, outline, settings.sliver)
-    }
-  } by {
-    // A mirror image that isn't tried costs the same as one that is, with either heading.
-    if other.stagger != :third {
-      mirror_costs_the_same(other, outline.east_west, outline.north_south, settings.sliver)
-      mirror_costs_the_same(other, outline.north_south, outline.east_west, settings.sliver)
-    }
+fn unslid_patterns(settings: Settings) -> List<Pattern> {
+  var found = List<Pattern>()
+  for heading in Heading.all {
+    if settings.heading is some(fixed) and heading != fixed { continue }
+
+    base = unslid(settings, heading)
+    found.push(base)
+    if base.stagger == :third { found.push(Pattern { ..base, is_mirrored: true }) }
   }
 
-  base = unslid(settings, heading)
-  forward = best_slide(base, outline, settings.sliver)
-  if base.stagger != :third { return forward }
-
-  best_of([forward, best_slide(Pattern { ..base, is_mirrored: true }, outline, settings.sliver)])
+  found
 }
 
 fn best_of(choices: [Choice]) -> Choice {
@@ -160,11 +172,13 @@ fn best_of(choices: [Choice]) -> Choice {
   choices.min_by(choice => choice.penalty) else panic("there's always a position to try")
 }
 
-fn best_slide(base: Pattern, outline: Outline, sliver: Spacing) -> Choice {
+// The best in a region of `alignments.Slides`.
+fn best_slide(base: Pattern, region: [Rect], outline: Outline, sliver: Spacing) -> Choice {
   claim is_slide_of(result.pattern, base)
+  claim cover(region, result.pattern.along, result.pattern.across) > 0
   claim result.penalty.slivers == sliver_penalty(result.pattern, outline, sliver)
   claim every other: Pattern {
-    if is_slide_of(other, base) {
+    if is_slide_of(other, base) and cover(region, nearest(other).along, nearest(other).across) > 0 {
       result.penalty.slivers <= sliver_penalty(other, outline, sliver)
     }
   }
@@ -178,12 +192,11 @@ fn best_slide(base: Pattern, outline: Outline, sliver: Spacing) -> Choice {
   least_at_sides =
     List.filled_by(repeat, across => least_total(row_sides, Pattern { ..base, across }, sliver))
   choices = parallel.filled_by(base.row(0).pitch, along => {
-    best_across(Pattern { ..base, along }, row_ends, row_sides, least_at_sides, sliver)
+    slides = regions.column(region, along)
+    best_across(Pattern { ..base, along }, slides, row_ends, row_sides, least_at_sides, sliver)
   })
 
-  best = best_of(choices)
-  proof best_of_all(base, row_ends, row_sides, sliver, choices, best)
-  best
+  best_of(choices.filter_map(choice => choice))
 }
 
 fn unslid(settings: Settings, heading: Heading) -> Pattern {
@@ -191,29 +204,38 @@ fn unslid(settings: Settings, heading: Heading) -> Pattern {
   Pattern { tile, joint, stagger, heading, along: 0, across: 0 }
 }
 
-// `least_at_sides` has the `least_total` for each slide across, over one repeat of the pattern.
+// The best of these slides across, if there are any. `least_at_sides` has the `least_total` for
+// every slide across, over one repeat of the pattern.
 fn best_across(
   pattern: Pattern,
+  slides: [Int],
   row_ends: [Edge],
   row_sides: [Edge],
   least_at_sides: [Penalty],
   sliver: Spacing,
-) -> Choice {
+) -> Choice? {
   proved require least_at_sides.size == repeat_of(pattern)
   proved require every across, least in least_at_sides {
     least.slivers <= at_row_sides(slid(pattern, across), row_sides, sliver)
   }
 
-  claim is_best_across(result, pattern, repeat_of(pattern), row_ends, row_sides, sliver)
+  claim (result is none) == slides.is_empty()
+  claim if result is some(best) {
+    slides.has(best.pattern.across)
+      and is_best_across(best, pattern, slides, row_ends, row_sides, sliver)
+  }
+
+  if slides.is_empty() { return none }
 
   at_ends = totals_at_ends(pattern, row_ends, sliver)
-  bounds = List.filled_by(at_ends.size, across => at_ends[across].plus(least_at_sides[across]))
-  likeliest = bounds.find_min_by(bound => bound) else panic("a repeat is never empty")
+  bounds = slides.map(across => at_ends[across].plus(least_at_sides[across]))
+  likeliest = slides[bounds.find_min_by(bound => bound) else panic("there's a slide")]
   var best = judged(Pattern { ..pattern, across: likeliest }, at_ends[likeliest], row_sides, sliver)
-  for across, bound in bounds {
-    invariant is_best_across(best, pattern, across, row_ends, row_sides, sliver)
+  for done, across in slides {
+    invariant slides.has(best.pattern.across)
+    invariant is_best_across(best, pattern, slides[..done], row_ends, row_sides, sliver)
 
-    if (bound, across) >= (best.penalty, best.pattern.across) { continue }
+    if (bounds[done], across) >= (best.penalty, best.pattern.across) { continue }
 
     choice = judged(Pattern { ..pattern, across }, at_ends[across], row_sides, sliver)
     if (choice.penalty, across) < (best.penalty, best.pattern.across) { best = choice }

@@ -6,7 +6,7 @@ import ./pieces
 import ./plans { Kind, Plan }
 import ./reading
 import ./regions
-import ./rects { Rect }
+import ./wishes { Requests, alignments_for, slow_kept }
 
 // A doorway's reach is scaled down to suit the tiny houses.
 const near = 2
@@ -14,7 +14,7 @@ const near = 2
 fn best_for(plan: Plan) -> Choice {
   gap = plan.settings.gap
   floor = floors.build(plan.places, gap)
-  best_position(plan.settings, Outline {
+  best_position(plan.settings, plan.alignments, Outline {
     east_west: edges.find(floor, :east_west, gap, near),
     north_south: edges.find(floor, :north_south, gap, near),
   })
@@ -199,6 +199,25 @@ test "no position beats the one that's chosen" (house: House) {
 test "no position beats a whole job's, with a doorway's real reach" (house: House) {
   set_time_limit(120s)
   expect_no_better(house, spots(house.plan(), 300), jobs.work_out(house.plan()).pattern)
+}
+
+test "the best position that keeps the alignments wins, or the first clash is named" (
+  house: House,
+  requests: Requests,
+) {
+  set_time_limit(120s)
+  wanted = alignments_for(house, requests)
+  (plan, everywhere) = (Plan { ..house.plan(), alignments: wanted }, positions(house))
+  most =
+    everywhere.map(other => slow_kept(wanted, other, house.gap)).max() else panic("no position")
+  best = best_for(plan) catch e {
+    expect most < wanted.size and e.line == wanted[most].line
+    return
+  }
+
+  all = spots(plan, near)
+  allowed = everywhere.filter(other => slow_kept(wanted, other, house.gap) == wanted.size)
+  expect allowed.min_by(other => slow_penalty(all, other, plan.settings.sliver)) == best.pattern
 }
 
 test "any position's penalty is the model's, and is no less than its bound" (

@@ -190,22 +190,20 @@ proof fn all_rows(pattern: Pattern, found: [Edge], sliver: Int) {
 
 // Choosing among the slides.
 
-// Whether the choice is a slide across, with its true penalty, that none of the first `count`
-// beats.
+// Whether the choice is a slide across, with its true penalty, that none of these slides beats.
 spec fn is_best_across(
   choice: Choice,
   pattern: Pattern,
-  count: Int,
+  slides: [Int],
   row_ends: [Edge],
   row_sides: [Edge],
   sliver: Int,
 ) -> Bool {
   is_slide_of(choice.pattern, pattern)
+    and choice.pattern.along == pattern.along
     and choice.penalty.slivers == at_edges(choice.pattern, row_ends, row_sides, sliver)
-    and every across: Size {
-      if across < count {
-        choice.penalty.slivers <= at_edges(slid(pattern, across), row_ends, row_sides, sliver)
-      }
+    and every across in slides {
+      choice.penalty.slivers <= at_edges(Pattern { ..pattern, across }, row_ends, row_sides, sliver)
     }
 }
 
@@ -322,33 +320,5 @@ proof fn mirror_costs_the_same(pattern: Pattern, row_ends: [Edge], row_sides: [E
     prove every y in range_list(edge.strip.south, edge.strip.north) {
       charge_on_line(pattern, y, edge, sliver) == charge_on_line(forward, y, edge, sliver)
     }
-  }
-}
-
-proof fn best_of_all(
-  base: Pattern,
-  row_ends: [Edge],
-  row_sides: [Edge],
-  sliver: Int,
-  choices: [Choice],
-  best: Choice,
-) {
-  require choices.size == base.tile.length + base.joint
-  require every along, choice in choices {
-    is_best_across(choice, Pattern { ..base, along }, repeat_of(base), row_ends, row_sides, sliver)
-  }
-
-  require choices.has(best),
-    every choice in choices { best.penalty.slivers <= choice.penalty.slivers }
-  claim is_slide_of(best.pattern, base)
-  claim best.penalty.slivers == at_edges(best.pattern, row_ends, row_sides, sliver)
-  claim every other: Pattern {
-    if is_slide_of(other, base) {
-      best.penalty.slivers <= at_edges(other, row_ends, row_sides, sliver)
-    }
-  } by {
-    nearest_costs_the_same(other, row_ends, row_sides, sliver)
-    near = nearest(other)
-    prove near == slid(Pattern { ..base, along: near.along }, near.across)
   }
 }
