@@ -510,3 +510,39 @@ test "a sliver with a neck is listed for both, and a gap widened by 1 mm is repo
 
     """)
 }
+
+fn expect_mistake(plan: Str, message: Str) {
+  with_tool(() => {
+    expect run_command("-", input: plan)
+      == CommandResult { exit_code: 1, stderr: "tilelines: {message}\n" }
+  })
+}
+
+test "the first alignment that clashes with those above it is named" with scenarios {
+  plan = """
+    tile 300x300
+    joint 3
+    box 10
+    room a 0,0 1000x1000
+    full west room a
+    full south room a
+    full east room a
+    center joint y room a
+    """
+  expect_mistake(
+    plan,
+    "line 7: no position of the pattern keeps both this alignment and those above it",
+  )
+}
+
+test "an alignment has to name a place of the right kind" with scenarios {
+  plan = """
+    tile 300x300
+    joint 3
+    box 10
+    room back 0,0 1000x1000
+    center tile x room back
+    center tile y door back
+    """
+  expect_mistake(plan, "line 6: the plan has no door back")
+}

@@ -1,7 +1,11 @@
 // Reads a plan file, whose lines are each a keyword and its values. README.md has the format.
 import ./outlines { Corner, OutlineError }
-import ./plans { Grain, Heading, Kind, Place, Plan, PlanError, Settings, Stagger, Tile }
+import ./plans {
+  Alignment, Anchor, Axis, Compass, Grain, Heading, Kind, Middle, Place, Plan, PlanError, Settings,
+  Spacing, Stagger, Tile, Wish,
+}
 import ./rects { Rect }
+import ./regions
 
 type Line { number: Int, keyword: Text, values: List<Text> }
 
@@ -11,8 +15,10 @@ const setting_keywords: List<Text> = [
   "tile", "joint", "box", "gap", "blade", "spare", "sliver", "pattern", "rows", "grain",
 ]
 
+const alignment_keywords: List<Text> = ["center", "full", "laid"]
+
 pub fn read_plan(text: Str) -> Plan {
-  var settings = Map<Text, Line>(), places = List<Place>()
+  var settings = Map<Text, Line>(), places = List<Place>(), alignments = List<Line>()
   for line in lines_of(text) {
     if Kind.from_name(line.keyword) is some(kind) {
       place = line.place(kind)
@@ -22,8 +28,11 @@ pub fn read_plan(text: Str) -> Plan {
       }
 
       places.push(place)
+    } else if alignment_keywords.has(line.keyword) {
+      alignments.push(line)  // Its place may be on a later line.
     } else if not setting_keywords.has(line.keyword) {
-      known = (Kind.all.map(kind => "{kind.name}") + setting_keywords).join(", ")
+      known =
+        (Kind.all.map(kind => "{kind.name}") + setting_keywords + alignment_keywords).join(", ")
       fail line.error("`{line.keyword}` isn't one of {known}")
     } else if settings.get(line.keyword) is some(twin) {
       fail line.error("{line.keyword} is already on line {twin.number}")
@@ -32,7 +41,11 @@ pub fn read_plan(text: Str) -> Plan {
     }
   }
 
-  Plan { settings: read_settings(settings), places }
+  Plan {
+    settings: read_settings(settings),
+    places,
+    alignments: alignments.map(line => line.alignment(places)),
+  }
 }
 
 // Whether a file is someone's plan, finished or not. One `room` line is enough, whatever else is
@@ -163,6 +176,64 @@ fn Line.shape(self, words: [Text]) -> List<Rect> {
 
   corners = words.map(word => @corner(word))
   outlines.fill(corners) catch problem { fail @error(describe(problem)) }
+}
+
+fn Line.alignment(self, places: [Place]) -> Alignment {
+  match @keyword {
+    "center" => @center(places)
+    "full" => @full(places)
+    else => @laid()
+  }
+}
+
+fn Line.center(self, places: [Place]) -> Alignment {
+  usage = "`center tile|joint|either x|y room|door|cabinet NAME`, which may end with `within N`"
+  if @values is [first, second, kind, name, ..]
+      and Middle.from_name(first) is some(middle)
+      and Axis.from_name(second) is some(axis)
+      and @tolerance(@values[4..]) is some(tolerance) {
+    wish: Wish = :center(middle, axis, @anchor(kind, name, places))
+    return Alignment { wish, tolerance, line: @number }
+  }
+
+  fail @error("expected {usage}")
+}
+
+fn Line.full(self, places: [Place]) -> Alignment {
+  if @values is [word, kind, name] and Compass.from_name(word) is some(side) {
+    return Alignment { wish: :full(side, @anchor(kind, name, places)), line: @number }
+  }
+
+  fail @error("expected `full north|east|south|west room|door|cabinet NAME`")
+}
+
+fn Line.laid(self) -> Alignment {
+  if @values is [point, ..] and @tolerance(@values[1..]) is some(tolerance) {
+    corner = @corner(point)
+    return Alignment { wish: :laid(corner.x, corner.y), tolerance, line: @number }
+  }
+
+  fail @error("expected `laid X,Y`, which may end with `within N`")
+}
+
+// It's none if the line's last words are anything but `within N`, or nothing.
+fn Line.tolerance(self, words: [Text]) -> Spacing? {
+  match words {
+    [] => 0
+    ["within", number] => @whole_number(number, 0, plans.max_tile_side)
+    else => none
+  }
+}
+
+fn Line.anchor(self, word: Str, name: Str, places: [Place]) -> Anchor {
+  kind = Kind.from_name(word)
+  if kind is none or kind == :hidden {
+    fail @error("expected room, door or cabinet, but found `{word}`")
+  }
+
+  place = places.first_where(place => place.kind == kind and place.name == name)
+    else fail @error("the plan has no {word} {name}")
+  Anchor { kind: place.kind, name, outer: regions.bounds(place.region) }
 }
 
 fn describe(problem: OutlineError) -> Text {

@@ -1,5 +1,5 @@
 import ./houses { House }
-import ./regions
+import ./wishes { Requests, alignments_for, text_with }
 
 const basics = "tile 300x600\njoint 3\nbox 8\n"
 
@@ -72,6 +72,54 @@ test "a house reads back as it was written" (house: House) {
   expect found.settings == expected.settings
   expect found.places
     == expected.places.map(place => Place { ..place, region: regions.runs(place.region) })
+}
+
+test "alignments read back as they were written" (house: House, requests: Requests) {
+  wanted = alignments_for(house, requests)
+  expect read_plan(text_with(house, wanted)).alignments == wanted
+}
+
+test "an alignment may come before its place, whatever that's called" {
+  plan = read_plan(
+    "center either y door within within 10000\n{basics}room within 0,0 9x9\ndoor within 9,1 2x3"
+  )
+  door = Anchor { kind: :door, name: "within", outer: Rect.sized(9, 1, 2, 3) }
+  expect plan.alignments
+    == [Alignment { wish: :center(:either, :y, door), tolerance: 10_000, line: 1 }]
+}
+
+test "a wrongly formed alignment is reported with its line" {
+  line = each(
+    "center",
+    "center tile x room",
+    "center tiles x room a",
+    "center tile z room a",
+    "center x tile room a",
+    "center tile x room a 5",
+    "center tile x room a within",
+    "center tile x room a within 5 mm",
+    "full",
+    "full south a",
+    "full up room a",
+    "full south room a within 0",
+    "laid",
+    "laid 1 2",
+    "laid 1,2 3,4",
+    "laid 1,2 about 3",
+  )
+  expect complaint("{line}\nroom a 0,0 9x9").starts_with("4: expected `{line.cut(' ').0} ")
+}
+
+test "an alignment's numbers and place are checked" {
+  expect complaint("laid 1,2 within 0") == "nothing"
+  expect complaint("laid 1,2 within -1")
+    == "4: expected a whole number from 0 to 10000, but found `-1`"
+  expect complaint("laid 1,2 within 10001")
+    == "4: expected a whole number from 0 to 10000, but found `10001`"
+  expect complaint("laid 12") == "4: expected a corner such as 0,2400, but found `12`"
+  expect complaint("full west door a\nroom a 0,0 9x9") == "4: the plan has no door a"
+  expect complaint("full west hidden a\nhidden a 0,0 9x9")
+    == "4: expected room, door or cabinet, but found `hidden`"
 }
 
 type Coordinate = Int where -2 <= it <= 2

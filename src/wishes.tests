@@ -39,6 +39,22 @@ pub fn alignments_for(house: House, requests: Requests) -> List<Alignment> {
   List.filled_by(requests.size, i => requests[i].alignment(house, first_line + i))
 }
 
+// The house's plan as someone would write it, with these alignments last.
+pub fn text_with(house: House, alignments: [Alignment]) -> Text {
+  var text = house.text()
+  for alignment in alignments {
+    text.add(match alignment.wish {
+      :center(middle, axis, on) => "\ncenter {middle.name} {axis.name} {on.kind.name} {on.name}"
+      :full(side, on) => "\nfull {side.name} {on.kind.name} {on.name}"
+      :laid(x, y) => "\nlaid {x},{y}"
+    })
+
+    if alignment.tolerance > 0 { text.add(" within {alignment.tolerance}") }
+  }
+
+  text
+}
+
 // The tiles of the endless pattern that are within `count` rows and columns of a point.
 fn tiles_around(pattern: Pattern, x: Int, y: Int, count: Int) -> List<Rect> {
   (along, across) = if pattern.heading == :east_west { (x, y) } else { (y, x) }
