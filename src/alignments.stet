@@ -153,6 +153,12 @@ pub fn distance_off(wish: Wish, pattern: Pattern, gap: Spacing) -> Int {
   distances.min() else panic("every wish goes by some row")
 }
 
+// Which of the two counts for `either`.
+pub fn nearer_middle(axis: Axis, anchor: Anchor, pattern: Pattern, gap: Spacing) -> Middle {
+  to_tile = distance_off(:center(:tile, axis, anchor), pattern, gap)
+  if distance_off(:center(:joint, axis, anchor), pattern, gap) < to_tile { :joint } else { :tile }
+}
+
 fn off_along(wish: Wish, pattern: Pattern, row: Int, gap: Spacing) -> Int {
   off_stripes(wish, if pattern.heading == :east_west { :x } else { :y }, pattern.row(row), gap)
 }

@@ -73,3 +73,11 @@ test "the slides are exactly those that keep the most alignments, from the first
 
   expect count > 0 and count == regions.area(slides.region)
 }
+
+test "`either` names the nearer middle, and the tile if they're as far off once that's rounded" {
+  close = Pattern { ..bricks, joint: 1 }  // The middles are at x = 300 and 600.5.
+
+  // From x = 450.5, they're 150.5 and 150 mm away.
+  expect [900, 901, 902].map(east => nearer_middle(:x, room(0, 0, east, 9), close, 5))
+    == [:tile, :tile, :joint]
+}

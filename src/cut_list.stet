@@ -18,6 +18,8 @@ pub data Entry {
   thin_neck: Int?,  // The width of its neck, if that's under the limit for slivers.
 }
 
+pub fn Entry.is_thin(self) -> Bool { @sliver is not none or @thin_neck is not none }
+
 // A tile's pieces are listed together. The tiles go room by room, from south to north, by where
 // their first pieces lie.
 pub fn entries(job: Job) -> List<Entry> {

@@ -42,13 +42,7 @@ pub fn svg(job: Job, entries: [Entry]) -> Text {
 }
 
 fn paint(entry: Entry) -> Paint {
-  if entry.sliver is not none or entry.thin_neck is not none {
-    :sliver
-  } else if entry.offcut_of is none {
-    :new_tile
-  } else {
-    :offcut
-  }
+  if entry.is_thin() { :sliver } else if entry.offcut_of is none { :new_tile } else { :offcut }
 }
 
 fn path(region: [Rect]) -> Text {

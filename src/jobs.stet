@@ -9,13 +9,14 @@ import ./gaps { WideGap }
 import ./pairing { times_cut }
 import ./patterns { Pattern, is_tile }
 import ./pieces { Piece, Tiling, follows, times_laid }
-import ./plans { Plan, PlanError, Settings }
+import ./plans { Alignment, Plan, PlanError, Settings }
 import ./rects { Rect }
 import ./regions { cover, surrounds }
 import ./search { Outline, is_asked_for, sliver_penalty }
 
 pub data Job {
   settings: Settings,
+  alignments: List<Alignment>,
   floor: Floor,
   outline: Outline,
   pattern: Pattern,
@@ -28,7 +29,9 @@ pub data Job {
 
 pub fn work_out(plan: Plan) -> Job {
   claim if succeeds {
-    result.settings == plan.settings and result.floor.places == plan.places
+    result.settings == plan.settings
+      and result.alignments == plan.alignments
+      and result.floor.places == plan.places
   }
 
   // The floor, its wall gap and its pattern are the plan's own.
@@ -138,5 +141,16 @@ pub fn work_out(plan: Plan) -> Job {
   stock = pairing.pair(tiling.pieces, face, settings.blade, settings.grain)
   start = chalk.start(floor, tiling)
   order = buying.order(tiling.whole.size + stock.size, settings.spare, settings.box)
-  Job { settings, floor, outline, pattern, tiling, wide_gaps, stock, start, order }
+  Job {
+    settings,
+    alignments: plan.alignments,
+    floor,
+    outline,
+    pattern,
+    tiling,
+    wide_gaps,
+    stock,
+    start,
+    order,
+  }
 }

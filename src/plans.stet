@@ -67,6 +67,8 @@ pub type Middle = tile | joint | either
 // A room, a door or a cabinet, as an alignment sees it.
 pub data Anchor { kind: Kind, name: Text, outer: Rect }
 
+pub fn Anchor.title(self) -> Text { "{@kind.name} {@name}" }
+
 pub type Wish =
   | center(Middle, Axis, Anchor)
   | full(Compass, Anchor)  // Tiles start uncut, one wall gap from this side.

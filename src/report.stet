@@ -1,22 +1,27 @@
 // Words a job for the tiler.
 import unicode
+import ./alignments
 import ./chalk { Line }
+import ./costs
 import ./cut_list { Entry }
 import ./cutting
 import ./edges { Sight }
 import ./jobs { Job }
-import ./plans { Compass, Place }
+import ./plans { Compass, Place, Wish }
 import ./rects { Rect }
 import ./regions
 
 pub fn text(job: Job, entries: [Entry]) -> Text {
-  [
-    section("Layout", layout(job)),
+  var sections: List<Text> = [section("Layout", layout(job))]
+  if not job.alignments.is_empty() { sections.push(section("Alignment", alignment(job, entries))) }
+
+  sections.append([
     section("Starting lines", starting_lines(job, entries)),
     section("To buy", to_buy(job)),
     section("Slivers", slivers(job, entries)),
     section("Cut list", cuts(entries)),
-  ].join("\n")
+  ])
+  sections.join("\n")
 }
 
 fn section(title: Str, lines: [Text]) -> Text {
@@ -44,6 +49,36 @@ fn layout(job: Job) -> List<Text> {
   }
 
   lines
+}
+
+fn alignment(job: Job, entries: [Entry]) -> List<Text> {
+  var lines = job.alignments.map(each => {
+    off = alignments.distance_off(each.wish, job.pattern, job.settings.gap)
+    granted(job, each.wish) + if off > 0 { ", {off} mm off." } else { "." }
+  })
+
+  (cost, free) = (costs.of(job, entries), costs.without_alignments(job))
+  lines.push(
+    "Thin pieces: {cost.thin_pieces.with_commas()}, or {free.thin_pieces.with_commas()} without"
+      + " alignment. Boxes: {cost.boxes.with_commas()}, or {free.boxes.with_commas()} without."
+  )
+  lines
+}
+
+fn granted(job: Job, wish: Wish) -> Text {
+  match wish {
+    :center(middle, axis, anchor) => {
+      centered = if middle == :either {
+        alignments.nearer_middle(axis, anchor, job.pattern, job.settings.gap)
+      } else {
+        middle
+      }
+
+      "A {centered.name} is centered in {axis.name} on {anchor.title()}"
+    }
+    :full(side, anchor) => "Tiles start full at the {side.name} side of {anchor.title()}"
+    :laid(x, y) => "A tile's south-west corner is at {x},{y}"
+  }
 }
 
 fn starting_lines(job: Job, entries: [Entry]) -> List<Text> {

@@ -4,6 +4,7 @@ import ./jobs
 import ./patterns { Pattern }
 import ./plans { Place, Plan }
 import ./reading
+import ./wishes { Requests, alignments_for, slow_distance, text_with }
 
 fn page_for(job: Job) -> Text { text(job, cut_list.entries(job)) }
 
@@ -232,4 +233,71 @@ test "the layout gives every gap that a tape finds widened, and no other" (house
 
 test "among crowded cabinets, each widened gap is put down to the right one" (pantry: Pantry) {
   expect_gaps_reported(pantry.plan())
+}
+
+// How many pieces the Slivers section lists, and how many boxes there are to buy.
+fn printed_cost(page: Str) -> (Int, Int) {
+  var listed = Set<Int>()
+  for line in between(page, "Slivers\n", "\n\n").lines() {
+    numbers = line.cut_text(": no. ").1 else continue
+    listed.extend(numbers.trim_suffix(".").split_text(", ").map(word => number(word)))
+  }
+
+  (listed.size, number(between(page, "To buy\n  ", " box")))
+}
+
+fn expected_line(wish: Wish, pattern: Pattern, gap: Int) -> Text {
+  off = slow_distance(wish, pattern, gap)
+  words = match wish {
+    :center(middle, axis, on) => {
+      is_tile = middle != :joint and slow_distance(:center(:tile, axis, on), pattern, gap) == off
+      "A {if is_tile { "tile" } else { "joint" }} is centered in {axis.name} on {on.kind.name} {on.name}"
+    }
+    :full(side, on) => "Tiles start full at the {side.name} side of {on.kind.name} {on.name}"
+    :laid(x, y) => "A tile's south-west corner is at {x},{y}"
+  }
+
+  if off == 0 { "  {words}." } else { "  {words}, {off} mm off." }
+}
+
+test "the report says how each alignment is kept, and what the plan costs without them" (
+  house: House,
+  requests: Requests,
+) {
+  (wanted, free) = (alignments_for(house, requests), page_for(jobs.work_out(house.plan())))
+  expect not free.contains("Alignment")
+  if wanted.is_empty() { return }
+
+  // The search's own tests check when that's a clash.
+  job = jobs.work_out(reading.read_plan(text_with(house, wanted))) catch e {
+    expect wanted.any(each => each.line == e.line)
+    return
+  }
+
+  page = page_for(job)
+  ((thin, boxes), (free_thin, free_boxes)) = (printed_cost(page), printed_cost(free))
+  var lines = wanted.map(each => expected_line(each.wish, job.pattern, house.gap))
+  lines.push(
+    "  Thin pieces: {thin}, or {free_thin} without alignment. Boxes: {boxes}, or {free_boxes} without."
+  )
+  expect between(page, ".\n\nAlignment\n", "\n\nStarting lines\n") == lines.join("\n")
+  if job.tiling.whole.is_empty() {
+    expect_first_piece_follows_lines(job, page)
+  } else {
+    expect_tiles_follow_lines(job, page)
+  }
+}
+
+test "a piece that's thin at a neck is counted, and just once if it's a sliver too" {
+  floor = "room a 0,0 1213x1213\ncabinet p 0,910 890x303\ncabinet q 910,0 303x890"
+  (limit, count) = each((200, 1), (400, 3))
+  plan = reading.read_plan("tile 600x600\njoint 3\nbox 4\nsliver {limit}\n{floor}\nlaid 5,5")
+  expect page_for(jobs.work_out(plan)).contains("Thin pieces: {count}, or {count} without")
+}
+
+test "an alignment can put tile on a floor that would be all joint without it" {
+  plan = "tile 300x300\njoint 3\nbox 4\nroom a 0,0 12x12"
+  expect jobs.work_out(reading.read_plan(plan)) fails plans.PlanError { line: none, .. }
+  expect page_for(jobs.work_out(reading.read_plan("{plan}\nlaid 5,5")))
+    .contains("Thin pieces: 1, or 0 without alignment. Boxes: 1, or 0 without.")
 }
