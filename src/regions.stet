@@ -11,10 +11,19 @@ pub fn area(region: [Rect]) -> Int { region.sum(rect => rect.area()) }
 
 // The y of each point that the region has at this x.
 pub fn column(region: [Rect], x: Int) -> List<Int> {
+  claim every y: Int { result.has(y) == (cover(region, x, y) > 0) }
+
   var found = List<Int>()
-  for rect in region {
-    if rect.west <= x < rect.east {
-      found.append(List.filled_by(rect.height(), i => rect.south + i))
+  for done, rect in region {
+    invariant every y: Int { found.has(y) == (cover(region[..done], x, y) > 0) }
+
+    if not (rect.west <= x < rect.east) { continue }
+
+    spec before = found
+    for next in rect.south..rect.north {
+      invariant every y: Int { found.has(y) == (before.has(y) or rect.south <= y < next) }
+
+      found.push(next)
     }
   }
 

@@ -7,7 +7,9 @@
 part proofs/search
 
 import parallel
-import ./alignments { keeps, slides_keeping }
+import ./alignments {
+  Slides, are_exact, how_far_off, is_in_repeat, keeps, slide_keeps, slides_keeping,
+}
 import ./edges { Edge, width_met }
 import ./patterns { Pattern, Stripes, division_is, row_in_repeat, row_start, tile_between }
 import ./plans { Alignment, Heading, PlanError, Settings, Spacing }
@@ -53,6 +55,12 @@ pub spec fn is_asked_for(pattern: Pattern, settings: Settings) -> Bool {
 
 pub spec fn is_allowed(pattern: Pattern, settings: Settings, wanted: [Alignment]) -> Bool {
   is_asked_for(pattern, settings) and keeps(pattern, wanted, settings.gap)
+}
+
+pub spec fn is_first_clash(index: Int, settings: Settings, wanted: [Alignment]) -> Bool {
+  0 <= index < wanted.size
+    and (any pattern: Pattern { is_allowed(pattern, settings, wanted[..index]) })
+    and (every pattern: Pattern { not is_allowed(pattern, settings, wanted[..index + 1]) })
 }
 
 // README.md's penalty for slivers, added up a millimeter of edge at a time. Joints cost nothing.
@@ -130,39 +138,82 @@ pub fn best_position(settings: Settings, wanted: [Alignment], outline: Outline) 
     }
   }
 
-  bases = unslid_patterns(settings)
-  slides = bases.map(base => slides_keeping(wanted, base, settings.gap))
-  var choices = List<Choice>()
-  for i, base in bases {
-    if slides[i].kept == wanted.size {
-      choices.push(best_slide(base, slides[i].region, outline, settings.sliver))
+  // A line is only refused if no position keeps it with those above, though one keeps just those.
+  claim if fails PlanError(error) {
+    any i, alignment in wanted {
+      error.line == alignment.line and is_first_clash(i, settings, wanted)
     }
   }
 
-  if choices.is_empty() {
-    kept = slides.map(each => each.kept).max() else panic("there's always a pattern to slide")
+  options = slides_to_try(settings, wanted)
+  most = options.max_by(slides => slides.kept) else panic("there's always a pattern to slide")
+  proof no_position_is_missed(options, most, settings, wanted)
+  if most.kept < wanted.size {
     fail PlanError {
-      line: wanted[kept].line,
+      line: wanted[most.kept].line,
       message: "no position of the pattern keeps both this alignment and those above it",
     }
   }
 
-  best_of(choices)
+  var choices = List<Choice>()
+  for done, slides in options {
+    invariant every choice in choices {
+      is_allowed(choice.pattern, settings, wanted)
+        and choice.penalty.slivers == sliver_penalty(choice.pattern, outline, settings.sliver)
+    }
+
+    invariant every earlier in options[..done] {
+      if earlier.kept == wanted.size {
+        any choice in choices { is_unbeaten(choice, earlier, outline, settings.sliver) }
+      }
+    }
+
+    if slides.kept < wanted.size { continue }
+
+    choice = best_slide(slides, outline, settings.sliver)
+    proof only_allowed_are_among(choice.pattern, slides, settings, wanted)
+    choices.push(choice)
+  }
+
+  best = best_of(choices)
+  proof best_of_options(options, choices, best, settings, wanted, outline)
+  best
+}
+
+fn slides_to_try(settings: Settings, wanted: [Alignment]) -> List<Slides> {
+  claim every slides in result {
+    is_asked_for(slides.base, settings) and are_exact(slides, wanted, settings.gap)
+  }
+
+  claim every other: Pattern {
+    if is_asked_for(other, settings) {
+      any slides in result { is_slide_of(as_tried(other), slides.base) }
+    }
+  }
+
+  match settings.heading {
+    some(heading) => slides_with_heading(settings, heading, wanted)
+    none => slides_with_heading(settings, :east_west, wanted)
+      + slides_with_heading(settings, :north_south, wanted)
+  }
 }
 
 // Only thirds differ from their mirror image. Since the headings are reflections of each other, it
 // takes both to give thirds a real quarter turn.
-fn unslid_patterns(settings: Settings) -> List<Pattern> {
-  var found = List<Pattern>()
-  for heading in Heading.all {
-    if settings.heading is some(fixed) and heading != fixed { continue }
-
-    base = unslid(settings, heading)
-    found.push(base)
-    if base.stagger == :third { found.push(Pattern { ..base, is_mirrored: true }) }
+fn slides_with_heading(settings: Settings, heading: Heading, wanted: [Alignment]) -> List<Slides> {
+  claim every slides in result {
+    is_asked_for(slides.base, Settings { ..settings, heading })
+      and are_exact(slides, wanted, settings.gap)
   }
 
-  found
+  claim any slides in result { not slides.base.is_mirrored }
+  claim settings.stagger != :third or any slides in result { slides.base.is_mirrored }
+
+  base = unslid(settings, heading)
+  forward = slides_keeping(wanted, base, settings.gap)
+  if base.stagger != :third { return [forward] }
+
+  [forward, slides_keeping(wanted, Pattern { ..base, is_mirrored: true }, settings.gap)]
 }
 
 fn best_of(choices: [Choice]) -> Choice {
@@ -172,17 +223,16 @@ fn best_of(choices: [Choice]) -> Choice {
   choices.min_by(choice => choice.penalty) else panic("there's always a position to try")
 }
 
-// The best in a region of `alignments.Slides`.
-fn best_slide(base: Pattern, region: [Rect], outline: Outline, sliver: Spacing) -> Choice {
-  claim is_slide_of(result.pattern, base)
-  claim cover(region, result.pattern.along, result.pattern.across) > 0
-  claim result.penalty.slivers == sliver_penalty(result.pattern, outline, sliver)
-  claim every other: Pattern {
-    if is_slide_of(other, base) and cover(region, nearest(other).along, nearest(other).across) > 0 {
-      result.penalty.slivers <= sliver_penalty(other, outline, sliver)
-    }
+fn best_slide(slides: Slides, outline: Outline, sliver: Spacing) -> Choice {
+  proved require every along: Int, across: Int {
+    if cover(slides.region, along, across) > 0 { is_in_repeat(slides.base, along, across) }
   }
 
+  claim is_among(result.pattern, slides)
+  claim result.penalty.slivers == sliver_penalty(result.pattern, outline, sliver)
+  claim is_unbeaten(result, slides, outline, sliver)
+
+  base = slides.base
   (row_ends, row_sides) = match base.heading {
     :east_west => (outline.east_west[..], outline.north_south[..])
     :north_south => (outline.north_south[..], outline.east_west[..])
@@ -192,11 +242,24 @@ fn best_slide(base: Pattern, region: [Rect], outline: Outline, sliver: Spacing) 
   least_at_sides =
     List.filled_by(repeat, across => least_total(row_sides, Pattern { ..base, across }, sliver))
   choices = parallel.filled_by(base.row(0).pitch, along => {
-    slides = regions.column(region, along)
-    best_across(Pattern { ..base, along }, slides, row_ends, row_sides, least_at_sides, sliver)
+    column = regions.column(slides.region, along)
+    choice =
+      best_across(Pattern { ..base, along }, column, row_ends, row_sides, least_at_sides, sliver)
+    prove is_best_along(choice, along, slides, row_ends, row_sides, sliver) by {
+      prove every other: Pattern {
+        if is_among(other, slides) and other.along == along {
+          column.has(other.across) and other == Pattern { ..base, along, across: other.across }
+        }
+      }
+    }
+
+    choice
   })
 
-  best_of(choices.filter_map(choice => choice))
+  found = choices.filter_map(choice => choice)
+  best = best_of(found)
+  proof best_of_all(slides, row_ends, row_sides, sliver, choices, found, best)
+  best
 }
 
 fn unslid(settings: Settings, heading: Heading) -> Pattern {
@@ -214,6 +277,7 @@ fn best_across(
   least_at_sides: [Penalty],
   sliver: Spacing,
 ) -> Choice? {
+  proved require every across in slides { 0 <= across < repeat_of(pattern) }
   proved require least_at_sides.size == repeat_of(pattern)
   proved require every across, least in least_at_sides {
     least.slivers <= at_row_sides(slid(pattern, across), row_sides, sliver)

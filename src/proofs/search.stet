@@ -322,3 +322,220 @@ proof fn mirror_costs_the_same(pattern: Pattern, row_ends: [Edge], row_sides: [E
     }
   }
 }
+
+spec fn is_among(pattern: Pattern, slides: Slides) -> Bool {
+  is_slide_of(pattern, slides.base) and cover(slides.region, pattern.along, pattern.across) > 0
+}
+
+spec fn is_unbeaten(choice: Choice, slides: Slides, outline: Outline, sliver: Int) -> Bool {
+  every other: Pattern {
+    if is_among(other, slides) {
+      choice.penalty.slivers <= sliver_penalty(other, outline, sliver)
+    }
+  }
+}
+
+// Whether the choice is the best at this slide along the rows, or is none if there's no position.
+spec fn is_best_along(
+  choice: Choice?,
+  along: Int,
+  slides: Slides,
+  row_ends: [Edge],
+  row_sides: [Edge],
+  sliver: Int,
+) -> Bool {
+  (if choice is some(best) {
+    is_among(best.pattern, slides)
+      and best.penalty.slivers == at_edges(best.pattern, row_ends, row_sides, sliver)
+  })
+    and every other: Pattern {
+      if is_among(other, slides) and other.along == along {
+        choice is some(best)
+          and best.penalty.slivers <= at_edges(other, row_ends, row_sides, sliver)
+      }
+    }
+}
+
+proof fn best_of_all(
+  slides: Slides,
+  row_ends: [Edge],
+  row_sides: [Edge],
+  sliver: Int,
+  choices: [Choice?],
+  found: [Choice],
+  best: Choice,
+) {
+  require every along: Int, across: Int {
+    if cover(slides.region, along, across) > 0 { 0 <= along < choices.size }
+  }
+
+  require every along, choice in choices {
+    is_best_along(choice, along, slides, row_ends, row_sides, sliver)
+  }
+
+  require found == choices.filter_map(choice => choice)
+  require found.has(best), every choice in found { best.penalty.slivers <= choice.penalty.slivers }
+  claim is_among(best.pattern, slides)
+  claim best.penalty.slivers == at_edges(best.pattern, row_ends, row_sides, sliver)
+  claim every other: Pattern {
+    if is_among(other, slides) {
+      best.penalty.slivers <= at_edges(other, row_ends, row_sides, sliver)
+    }
+  } by {
+    if is_among(other, slides) {
+      prove choices[other.along] is some(choice) and found.has(choice)
+    }
+  }
+}
+
+proof fn only_allowed_are_among(
+  pattern: Pattern,
+  slides: Slides,
+  settings: Settings,
+  wanted: [Alignment],
+) {
+  require is_asked_for(slides.base, settings),
+    are_exact(slides, wanted, settings.gap),
+    slides.kept == wanted.size
+  claim if is_among(pattern, slides) { is_allowed(pattern, settings, wanted) }
+}
+
+// The same position as the search meets it: in the first repeat, and only mirrored if that matters.
+spec fn as_tried(pattern: Pattern) -> Pattern {
+  Pattern { ..nearest(pattern), is_mirrored: pattern.is_mirrored and pattern.stagger == :third }
+}
+
+proof fn tried_costs_the_same(pattern: Pattern, outline: Outline, sliver: Int) {
+  claim sliver_penalty(pattern, outline, sliver)
+    == sliver_penalty(as_tried(pattern), outline, sliver)
+
+  nearest_costs_the_same(pattern, outline.east_west, outline.north_south, sliver)
+  nearest_costs_the_same(pattern, outline.north_south, outline.east_west, sliver)
+  if pattern.stagger != :third {
+    mirror_costs_the_same(nearest(pattern), outline.east_west, outline.north_south, sliver)
+    mirror_costs_the_same(nearest(pattern), outline.north_south, outline.east_west, sliver)
+  }
+}
+
+proof fn tried_keeps_the_same(pattern: Pattern, wanted: [Alignment], gap: Int) {
+  claim keeps(pattern, wanted, gap) == keeps(as_tried(pattern), wanted, gap)
+
+  prove every alignment in wanted {
+    how_far_off(alignment.wish, pattern, gap) == how_far_off(alignment.wish, as_tried(pattern), gap)
+  } by {
+    tiles = pattern.along.floor_div(pattern.tile.length + pattern.joint)
+    repeats = pattern.across.floor_div(repeat_of(pattern))
+    alignments.whole_repeats_are_no_nearer(
+      alignment.wish,
+      pattern,
+      as_tried(pattern),
+      tiles,
+      repeats,
+      gap,
+    )
+  }
+}
+
+// `most` keeps as many alignments as any position does.
+proof fn no_position_is_missed(
+  options: [Slides],
+  most: Slides,
+  settings: Settings,
+  wanted: [Alignment],
+) {
+  require options.has(most)
+  require every slides in options {
+    is_asked_for(slides.base, settings)
+      and are_exact(slides, wanted, settings.gap)
+      and slides.kept <= most.kept
+  }
+
+  require every other: Pattern {
+    if is_asked_for(other, settings) {
+      any slides in options { is_slide_of(as_tried(other), slides.base) }
+    }
+  }
+
+  claim if most.kept < wanted.size { is_first_clash(most.kept, settings, wanted) }
+  claim every other: Pattern {
+    if is_allowed(other, settings, wanted) {
+      any slides in options {
+        slides.kept == wanted.size and is_among(as_tried(other), slides)
+      }
+    }
+  } by {
+    if is_allowed(other, settings, wanted) {
+      is_found(other, options, wanted, wanted.size, settings.gap)
+    }
+  }
+
+  if most.kept < wanted.size {
+    corner = most.region[0]
+    prove cover(most.region, corner.west, corner.south) > 0
+    prove is_allowed(
+      Pattern { ..most.base, along: corner.west, across: corner.south },
+      settings,
+      wanted[..most.kept],
+    )
+    prove every other: Pattern { not is_allowed(other, settings, wanted[..most.kept + 1]) } by {
+      if is_allowed(other, settings, wanted[..most.kept + 1]) {
+        is_found(other, options, wanted, most.kept + 1, settings.gap)
+      }
+    }
+  }
+}
+
+// A position that keeps the first `count` alignments is among slides that keep as many.
+proof fn is_found(pattern: Pattern, options: [Slides], wanted: [Alignment], count: Int, gap: Int) {
+  require 0 <= count <= wanted.size, keeps(pattern, wanted[..count], gap)
+  require every slides in options { are_exact(slides, wanted, gap) }
+  claim every slides in options {
+    if is_slide_of(as_tried(pattern), slides.base) {
+      slides.kept > count or (slides.kept == count and is_among(as_tried(pattern), slides))
+    }
+  } by {
+    tried = as_tried(pattern)
+    tried_keeps_the_same(pattern, wanted[..count], gap)
+    if is_slide_of(tried, slides.base) {
+      prove slide_keeps(
+        slides.base,
+        tried.along,
+        tried.across,
+        wanted[..min(slides.kept + 1, count)],
+        gap,
+      )
+    }
+  }
+}
+
+proof fn best_of_options(
+  options: [Slides],
+  choices: [Choice],
+  best: Choice,
+  settings: Settings,
+  wanted: [Alignment],
+  outline: Outline,
+) {
+  require every other: Pattern {
+    if is_allowed(other, settings, wanted) {
+      any slides in options {
+        slides.kept == wanted.size and is_among(as_tried(other), slides)
+      }
+    }
+  }
+
+  require every slides in options {
+    if slides.kept == wanted.size {
+      any choice in choices { is_unbeaten(choice, slides, outline, settings.sliver) }
+    }
+  }
+
+  require every choice in choices { best.penalty.slivers <= choice.penalty.slivers }
+  claim every other: Pattern {
+    if is_allowed(other, settings, wanted) {
+      best.penalty.slivers <= sliver_penalty(other, outline, settings.sliver)
+    }
+  } by {
+    tried_costs_the_same(other, outline, settings.sliver)
+  }
+}
