@@ -3,9 +3,9 @@
 // Each row of the pattern's repeat is measured by itself, along it and across it. The first measure
 // depends only on the slide along the rows, and the second only on the slide across them. So the
 // slides that keep an alignment are a few rectangles, which are found without trying every pair.
-part proofs/alignments
+part proofs/alignments, proofs/nearest_tile
 
-import ./patterns { division_is, Pattern, Stripes, row_in_repeat, row_start }
+import ./patterns { division_is, is_corner, Pattern, Stripes, row_in_repeat, row_start }
 import ./plans { Alignment, Anchor, Axis, Compass, Middle, Spacing, Wish }
 import ./rects { Rect }
 import ./regions { cover }

@@ -12,7 +12,7 @@ import ./pieces { Piece, Tiling, follows, times_laid }
 import ./plans { Alignment, Plan, PlanError, Settings }
 import ./rects { Rect }
 import ./regions { cover, surrounds }
-import ./search { Outline, is_asked_for, sliver_penalty }
+import ./search { Outline, is_asked_for, is_first_clash, sliver_penalty }
 
 pub data Job {
   settings: Settings,
@@ -64,6 +64,15 @@ pub fn work_out(plan: Plan) -> Job {
           <= sliver_penalty(other, result.outline, plan.settings.sliver)
       }
     }
+  }
+
+  // If a line is refused, and it isn't a place's, then it's the first alignment that clashes.
+  claim if fails PlanError(error) {
+    error.line is none
+      or (any place in plan.places { error.line == place.line })
+      or (any i, alignment in plan.alignments {
+        error.line == alignment.line and is_first_clash(i, plan.settings, plan.alignments)
+      })
   }
 
   // One tile or piece lies on each point of the field that isn't joint, and nothing lies elsewhere.

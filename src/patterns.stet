@@ -142,6 +142,12 @@ pub spec fn is_whole_tile(pattern: Pattern, rect: Rect) -> Bool {
   }
 }
 
+// Whether one of the pattern's tiles has its south-west corner here.
+pub spec fn is_corner(pattern: Pattern, x: Int, y: Int) -> Bool {
+  (if pattern.heading == :east_west { into_tile(pattern, x, y) } else { into_tile(pattern, y, x) })
+    == (0, 0)
+}
+
 // Whether the rectangle has no joint in it or through it, even one of no width.
 pub spec fn is_in_one_tile(pattern: Pattern, rect: Rect) -> Bool {
   if pattern.heading == :east_west {
