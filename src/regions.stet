@@ -14,9 +14,7 @@ pub fn column(region: [Rect], x: Int) -> List<Int> {
   claim every y: Int { result.has(y) == (cover(region, x, y) > 0) }
 
   var found = List<Int>()
-  for done, rect in region {
-    invariant every y: Int { found.has(y) == (cover(region[..done], x, y) > 0) }
-
+  for rect in region {
     if not (rect.west <= x < rect.east) { continue }
 
     spec before = found

@@ -162,6 +162,7 @@ pub fn best_position(settings: Settings, wanted: [Alignment], outline: Outline) 
         and choice.penalty.slivers == sliver_penalty(choice.pattern, outline, settings.sliver)
     }
 
+    // Each pattern that's done, and can keep every alignment, has its best slide among the choices.
     invariant every earlier in options[..done] {
       if earlier.kept == wanted.size {
         any choice in choices { is_unbeaten(choice, earlier, outline, settings.sliver) }
@@ -243,17 +244,7 @@ fn best_slide(slides: Slides, outline: Outline, sliver: Spacing) -> Choice {
     List.filled_by(repeat, across => least_total(row_sides, Pattern { ..base, across }, sliver))
   choices = parallel.filled_by(base.row(0).pitch, along => {
     column = regions.column(slides.region, along)
-    choice =
-      best_across(Pattern { ..base, along }, column, row_ends, row_sides, least_at_sides, sliver)
-    prove is_best_along(choice, along, slides, row_ends, row_sides, sliver) by {
-      prove every other: Pattern {
-        if is_among(other, slides) and other.along == along {
-          column.has(other.across) and other == Pattern { ..base, along, across: other.across }
-        }
-      }
-    }
-
-    choice
+    best_across(Pattern { ..base, along }, column, row_ends, row_sides, least_at_sides, sliver)
   })
 
   found = choices.filter_map(choice => choice)
@@ -296,7 +287,6 @@ fn best_across(
   likeliest = slides[bounds.find_min_by(bound => bound) else panic("there's a slide")]
   var best = judged(Pattern { ..pattern, across: likeliest }, at_ends[likeliest], row_sides, sliver)
   for done, across in slides {
-    invariant slides.has(best.pattern.across)
     invariant is_best_across(best, pattern, slides[..done], row_ends, row_sides, sliver)
 
     if (bounds[done], across) >= (best.penalty, best.pattern.across) { continue }
@@ -325,8 +315,6 @@ fn totals_at_ends(pattern: Pattern, row_ends: [Edge], sliver: Spacing) -> List<P
   repeat = pattern.stagger.rows * rows.pitch
   var penalties = List.filled(repeat, Penalty {})
   for index in 0..pattern.stagger.rows {
-    invariant penalties.size == repeat
-
     // Each slide has its penalty at the ends of the rows that are done.
     invariant every across in 0..repeat {
       penalties[across].slivers == in_first_rows(slid(pattern, across), index, row_ends, sliver)

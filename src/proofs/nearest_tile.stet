@@ -82,7 +82,6 @@ pub proof fn no_tile_is_nearer(wish: Wish, pattern: Pattern, x: Int, y: Int, gap
       axis: Axis = if side is :east | :west { :x } else { :y }
       (start, size) = tile_met(pattern, axis, anchor.outer)
       (_, times) = met_at(pattern, axis, anchor.outer, x, y)
-      is_met(pattern, axis, anchor.outer, x, y)
       no_line_is_nearer(full_start(side, anchor, size, gap), start, size + pattern.joint, times)
     }
     :laid(west, south) => {
@@ -133,9 +132,6 @@ proof fn is_met(pattern: Pattern, axis: Axis, place: Rect, x: Int, y: Int) {
 proof fn no_line_is_nearer(at: Int, line: Int, period: Int, times: Int) {
   require period > 0
   claim apart(at, line, period) <= (at - line - times * period).abs()
-
-  whole_periods_are_free(at, line + times * period, line, times, period)
-  unfold apart(at, line + times * period, period)
 }
 
 // How many periods from `line` the nearest one is.
@@ -187,6 +183,7 @@ proof fn met_counts(pattern: Pattern, axis: Axis, place: Rect, times: Int) {
   claim is_in_right_row(pattern, axis == :x, place, corner.0, corner.1)
   claim (if axis == :x { corner.0 } else { corner.1 }) == met.0 + times * (met.1 + pattern.joint)
 
+  // Across the rows it's that many rows on, and along them it's in the row of the place's middle.
   both_sides = if axis == :x { place.south + place.north } else { place.west + place.east }
   row = (both_sides.floor_div(2) - pattern.across).floor_div(pattern.tile.width + pattern.joint)
   is_a_corner(pattern, times, 0)

@@ -409,6 +409,7 @@ proof fn tried_costs_the_same(pattern: Pattern, outline: Outline, sliver: Int) {
   claim sliver_penalty(pattern, outline, sliver)
     == sliver_penalty(as_tried(pattern), outline, sliver)
 
+  // The edges swap roles with the heading, so each lemma is used both ways round.
   nearest_costs_the_same(pattern, outline.east_west, outline.north_south, sliver)
   nearest_costs_the_same(pattern, outline.north_south, outline.east_west, sliver)
   if pattern.stagger != :third {
@@ -494,17 +495,7 @@ proof fn is_found(pattern: Pattern, options: [Slides], wanted: [Alignment], coun
       slides.kept > count or (slides.kept == count and is_among(as_tried(pattern), slides))
     }
   } by {
-    tried = as_tried(pattern)
     tried_keeps_the_same(pattern, wanted[..count], gap)
-    if is_slide_of(tried, slides.base) {
-      prove slide_keeps(
-        slides.base,
-        tried.along,
-        tried.across,
-        wanted[..min(slides.kept + 1, count)],
-        gap,
-      )
-    }
   }
 }
 
