@@ -5,7 +5,7 @@
 // slides that keep an alignment are a few rectangles, which are found without trying every pair.
 part proofs/alignments, proofs/nearest_tile
 
-import ./patterns { division_is, is_corner, Pattern, Stripes, row_in_repeat, row_start }
+import ./patterns { Pattern, Stripes, division_is, is_corner, row_in_repeat, row_start }
 import ./plans { Alignment, Anchor, Axis, Compass, Middle, Spacing, Wish }
 import ./rects { Rect }
 import ./regions { cover }

@@ -4,7 +4,7 @@ import ./jobs
 import ./patterns { Pattern }
 import ./plans { Place, Plan }
 import ./reading
-import ./wishes { Requests, alignments_for, slow_distance, text_with }
+import ./wishes { Coordinate, Requests, alignments_for, laid_at, slow_distance, text_with }
 
 fn page_for(job: Job) -> Text { text(job, cut_list.entries(job)) }
 
@@ -233,6 +233,14 @@ test "the layout gives every gap that a tape finds widened, and no other" (house
 
 test "among crowded cabinets, each widened gap is put down to the right one" (pantry: Pantry) {
   expect_gaps_reported(pantry.plan())
+}
+
+test "widened gaps are reported wherever laid tile puts the pattern" (
+  house: House,
+  x: Coordinate,
+  y: Coordinate,
+) {
+  expect_gaps_reported(laid_at(house.plan(), x, y))
 }
 
 // How many pieces the Slivers section lists, and how many boxes there are to buy.

@@ -6,7 +6,7 @@ import ./pieces
 import ./plans { Kind, Plan }
 import ./reading
 import ./regions
-import ./wishes { Requests, alignments_for, slow_kept }
+import ./wishes { Request, Requests, alignments_for, slow_kept }
 
 // A doorway's reach is scaled down to suit the tiny houses.
 const near = 2
@@ -201,12 +201,7 @@ test "no position beats a whole job's, with a doorway's real reach" (house: Hous
   expect_no_better(house, spots(house.plan(), 300), jobs.work_out(house.plan()).pattern)
 }
 
-test "the best position that keeps the alignments wins, or the first clash is named" (
-  house: House,
-  requests: Requests,
-) {
-  set_time_limit(120s)
-  wanted = alignments_for(house, requests)
+fn expect_best_or_first_clash(house: House, wanted: [Alignment]) {
   (plan, everywhere) = (Plan { ..house.plan(), alignments: wanted }, positions(house))
   most =
     everywhere.map(other => slow_kept(wanted, other, house.gap)).max() else panic("no position")
@@ -218,6 +213,24 @@ test "the best position that keeps the alignments wins, or the first clash is na
   all = spots(plan, near)
   allowed = everywhere.filter(other => slow_kept(wanted, other, house.gap) == wanted.size)
   expect allowed.min_by(other => slow_penalty(all, other, plan.settings.sliver)) == best.pattern
+}
+
+test "the best position that keeps the alignments wins, or the first clash is named" (
+  house: House,
+  requests: Requests,
+) {
+  set_time_limit(120s)
+  expect_best_or_first_clash(house, alignments_for(house, requests))
+}
+
+// Those tolerances are large for such small tiles, so this is where most of the clashes are.
+test "the first clash is named among many exact alignments" (
+  house: House,
+  requests: (Request, Request, Request, Request),
+) {
+  set_time_limit(120s)
+  wanted = alignments_for(house, [requests.0, requests.1, requests.2, requests.3])
+  expect_best_or_first_clash(house, wanted.map(each => Alignment { ..each, tolerance: 0 }))
 }
 
 test "any position's penalty is the model's, and is no less than its bound" (

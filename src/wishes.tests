@@ -1,7 +1,7 @@
 // Generated alignments for the tiny houses, and a model that judges them a tile at a time.
-import ./houses { Few, House, Several, row_shift }
+import ./houses { House, Several, row_shift }
 import ./patterns { Pattern }
-import ./plans { Alignment, Anchor, Axis, Compass, Middle, Wish }
+import ./plans { Alignment, Anchor, Axis, Compass, Middle, Plan, Wish }
 import ./rects { Rect }
 import ./regions
 
@@ -143,4 +143,9 @@ pub fn slow_distance(wish: Wish, pattern: Pattern, gap: Int) -> Int {
 pub fn slow_kept(alignments: [Alignment], pattern: Pattern, gap: Int) -> Int {
   alignments.find_where(each => slow_distance(each.wish, pattern, gap) > each.tolerance)
     else alignments.size
+}
+
+// The plan with a tile's corner fixed, which can put its pattern anywhere.
+pub fn laid_at(plan: Plan, x: Int, y: Int) -> Plan {
+  Plan { ..plan, alignments: [Alignment { wish: :laid(x, y), line: 99 }] }
 }

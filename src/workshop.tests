@@ -8,6 +8,7 @@ import ./plans { Grain, Plan }
 import ./reading
 import ./rects { Rect }
 import ./report
+import ./wishes { Coordinate, laid_at }
 
 // A row of the cut list, by its column headings.
 type Row = Map<Text, Text>
@@ -329,6 +330,16 @@ test "cutting and laying what's printed tiles the floor, from the boxes to buy" 
 
 test "among crowded cabinets, every piece that's too thin is listed" (pantry: Pantry) {
   _ = expect_report_tiles_floor(pantry.plan())
+}
+
+test "the report tiles the floor wherever laid tile puts the pattern" (
+  house: House,
+  pantry: Pantry,
+  x: Coordinate,
+  y: Coordinate,
+) {
+  _ = expect_report_tiles_floor(laid_at(house.plan(), x, y))
+  _ = expect_report_tiles_floor(laid_at(pantry.plan(), x, y))
 }
 
 test "a piece that gets a quarter turn is marked with its sides swapped" {

@@ -32,3 +32,27 @@ echo 'room r00 0,0 1x1' | cat block.plan - | "$PROGRAM" - > out 2> err || code=$
 [ "$code" = 1 ]
 [ ! -s out ]
 grep -q 'room r00 is already on line 6' err
+
+# Any number of alignments can be kept: two that fix the position, and 2,000 that allow any.
+awk 'BEGIN {
+  print "full south room r00\ncenter joint x door n45"
+  for (i = 0; i < 1000; i++) {
+    printf "center either y room r%02d within 26\n", i % 100
+    printf "laid %d,%d within 51\n", 1000000 - 1999 * i, 1777 * i - 1000000
+  }
+}' | cat block.plan - > aligned.plan
+"$PROGRAM" aligned.plan > aligned
+[ "$(grep -c ' is centered in y on room r' aligned)" = 1000 ]
+[ "$(grep -c 'south-west corner is at ' aligned)" = 1000 ]
+grep -q '^  A joint is centered in x on door n45\.$' aligned
+
+# The boxes "without" are those of the first report.
+boxes=$(sed -n 's/^  \([0-9,]*\) boxes of 50.*/\1/p' report)
+grep -q "^  Thin pieces: .*, or $boxes without\.$" aligned
+
+# A clash after them all is put down to its own line.
+code=0
+echo 'laid 0,0' | cat aligned.plan - | "$PROGRAM" - > out 2> err || code=$?
+[ "$code" = 1 ]
+[ ! -s out ]
+grep -q "line $(($(wc -l < aligned.plan) + 1)): no position" err
