@@ -36,14 +36,14 @@
   spares to 100%. `sliver` is at most the tile's shorter side.
 - A floor so small that its best position leaves it all gap and joint is refused. With alignments,
   that's the best position that keeps them.
-- The point of a `laid` is a coordinate, with the same limit. The report repeats it as plain numbers,
-  and writes the counts of thin pieces and boxes with commas, as it does the other counts.
+- The point of a `laid` is a coordinate, with the same limit. The report repeats it as plain
+  numbers, and writes the counts of thin pieces and boxes with commas, like its other counts.
 - A mistake in a place or a setting is reported before one in an alignment's words, and a clash only
   if the floor has no mistake.
 - A gap is widened where a tape, held square to a wall, a doorway's side or a cabinet, crosses the
   gap and some or all of one joint's width, and meets a tile or a piece. A joint that runs into the
-  wall doesn't count, and nor does a tape that runs along another wall's gap. So a reading is at most
-  `gap` + `joint`, and a recess that's too narrow for any tile or joint isn't reported.
+  wall doesn't count, and nor does a tape that runs along another wall's gap. So a reading is at
+  most `gap` + `joint`, and a recess that's too narrow for any tile or joint isn't reported.
 - Each side of a room or a doorway gets one line for that, and a cabinet one in all, with the longest
   reading. They come in the plan's order, and then north, east, south, west. A face that overlapping
   cabinets share is the first one's.

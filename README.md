@@ -52,13 +52,49 @@ A place has a one-word name, and then either its south-west corner and size, or 
 | `spare` | 10 | The percentage of extra tiles to buy. |
 | `grain` | `lengthwise` | An offcut may get a half turn. `plain` also allows quarter turns, and `one-way` none. |
 
+## Alignments
+To center the pattern, start it with full tiles or match tile that's already laid, add any number of
+these lines, anywhere in the plan:
+
+    center joint x door front
+    center either y room hall within 20
+    full south door front
+    laid 1200,-303
+
+| Line | What it asks for |
+|-|-|
+| `center` | The middle of a `tile`, of a `joint` or of `either` has the same `x`, or `y`, as the place's middle. |
+| `full` | Tiles start uncut one wall gap from the place's `north`, `east`, `south` or `west` side: inside a room or door, and outside a cabinet. |
+| `laid` | A tile has its south-west corner at this point, which may be off the floor. To match staggered tile, give `rows` and a second `laid` in the next row. |
+
+The place is a `room`, `door` or `cabinet`, and its sides and middle are those of its outer
+rectangle. The lines speak of the endless pattern, even where a wall cuts it. Along staggered rows,
+`center` and `full` go by the row that holds the place's middle, rounded down. The joint north or
+east of a row counts as part of it.
+
+`center` and `laid` may end with `within N`, from 0 to 10,000, which lets them be up to N mm off.
+That's the distance to the nearest such middle, rounded down, so half a millimeter counts as none.
+For `laid` it's the larger of the x and y distances, to the corner that makes this least.
+
+If no position keeps every alignment, that's a mistake in the plan, and the message names the first
+line that can't be kept together with those above it. Otherwise a section follows Layout:
+
+    Alignment
+      A joint is centered in x on door front.
+      A tile is centered in y on room hall, 12 mm off.
+      Thin pieces: 3, or 0 without alignment. Boxes: 14, or 13 without.
+
+For `either` it names the nearer of tile and joint, and the tile in a tie. The last line counts the
+pieces that Slivers lists and the boxes to buy, and what the same plan gets with no alignments.
+
 ## How a position is chosen
 Each millimeter of the floor's edge costs `sliver × (sliver − width) ÷ width` if the piece there is
 too thin, which includes the thin arm of a notched tile. That's multiplied by 200 in a doorway, 30
 within 300 mm of one, 20 on a wall that faces one, 10 on other walls, 3 at a cabinet and 1 in a
-hidden place. Where a joint runs into the edge, there's no piece, and so no cost. The lowest total
-wins, and ties go to the widest and most even cuts. Some floors have no position without slivers, so
-the report lists those that are left.
+hidden place. Where a joint runs into the edge, there's no piece, and so no cost. Of the positions
+that keep the alignments and `rows`, the lowest total wins, and ties go to the widest and most even
+cuts. Being less far off an alignment earns nothing. Some floors have no position without slivers,
+so the report lists those that are left.
 
 Necks are reported but not avoided. A piece's neck is the shortest line through it, diagonal or
 square, between two inside corners that point opposite ways. It counts if it's thinner than the
@@ -77,7 +113,7 @@ rules in NOTES.md.
 | Rule | Proved | Only tested |
 |-|-|-|
 | 1, 2 | The floor is exactly the plan's rooms and doorways without its cabinets. Each millimeter that's at least a wall gap from its edges, and isn't joint, has exactly one whole tile or piece, and nothing lies anywhere else. Each is a tile of one pattern, or part of one where it lies. That pattern has the plan's tile, joint, stagger and `rows`. | Turning a list of corners into a shape. That a tile is only split where a wall or a cabinet parts it, and is listed as whole if it needs no cut. |
-| 3 | No slide of the pattern or its mirror image, however long, with the rows running any way that the plan allows, has a smaller penalty for slivers at the edges that were found. | Finding those edges, how far each is from the opposite one, and how plainly it's seen. That there's a penalty exactly when a piece is too thin. How ties are broken. Which pieces are listed as slivers. |
+| 3 | No slide of the pattern or its mirror image, however long, with the rows running any way that the plan allows, keeps the alignments and has a smaller penalty for slivers at the edges that were found. | Finding those edges, how far each is from the opposite one, and how plainly it's seen. That there's a penalty exactly when a piece is too thin. How ties are broken. Which pieces are listed as slivers. |
 | 4 | Every piece is cut exactly once, at its own size, from inside a tile of the plan's size, and at least a blade's width from the others. The cut list's entries are those cuts, each once, and any two with the same tile number leave room for the blade. A piece's outer rectangle without its notches is exactly its shape. | That cuts right across can part a tile's pieces. Which piece left an offcut. The printed rows. |
 | 5 | A piece is only turned as the grain allows. It then has a factory edge on each side that's on a side of its tile in the pattern. | That its other edges meet only the wall gap. The printed rows. |
 | 6 | The boxes hold all the whole and cut tiles, and every cut tile gives a piece. For that count of tiles and the plan's spares, they're the fewest that hold both. | That a piece is cut from a larger piece's unused offcut, when one suits it. The printed counts. |
@@ -85,17 +121,22 @@ rules in NOTES.md.
 | 8 | Nothing. | That `--svg` spares a file with a `room` line, by examples and with generated bytes around the line. |
 | 9 | A piece's entry in the cut list has a thin neck exactly when two of its inside corners point at each other, from nearer than both `sliver` and its thinnest width square across. | Measuring square across, and the listing of pieces that are too thin that way. That the line between those corners stays in the piece, and no other neck is shorter. The printed notes and lines, and the drawing's color. |
 | 10 | Nothing. | That every widened gap is reported, and no other, by holding a tape to each millimeter of wall. |
+| 11 | The position is within each alignment's tolerance. An alignment is only refused if no position keeps it with those above it, and some position keeps just those. How far off one is, as it's worked out for the report too, is the distance to the nearest of the pattern's tiles or joints that counts. | Reading the lines, and finding a place's outer rectangle. The printed section, with which middle `either` names and the numbers in its last line. |
+| 12 | Nothing beyond rule 3. | That there's no such section, and the whole report for some plans. |
 
 Most of the tests use small generated houses, which a model checks a millimeter at a time. They have
 L-shaped rooms, rooms that touch, up to three doors, a cabinet, a hidden place, and tiles that may
-be too large to lay whole. Some tests also use a room that's crowded with up to five cabinets. One
-test marks, cuts, turns, notches and lays each printed row, and then finishes the floor with the
-whole tiles. Others measure the lines from the walls that the report names, read each house back
-from a plan, compare the drawing with the cut list, and check that a house is tiled equally well
-whichever way round it's drawn. The messages for a plan's mistakes are tested by examples.
+be too large to lay whole. Some tests also use a room that's crowded with up to five cabinets, and
+some add up to four alignments, which a model judges a tile at a time at every position. One test
+marks, cuts, turns, notches and lays each printed row, and then finishes the floor with the whole
+tiles. Others measure the lines from the walls that the report names, read each house back from a
+plan, compare the drawing with the cut list, and check that a house is tiled equally well whichever
+way round it's drawn. The messages for a plan's mistakes are tested by examples.
 
 Offcuts are paired largest piece first, which doesn't always use the fewest tiles possible.
 
 A hundred rooms with 130,000 tiles take under a second. Memory grows by about 200 bytes a tile.
 Pairing takes time by the square of the number of cut pieces: 7 seconds for 38,000. The search takes
-time by a tile's area with its joint: a second for a flat in thirds of 3200x1600.
+time by a tile's area with its joint: a second for a flat in thirds of 3200x1600. A plan with
+alignments is also worked out without them, so it takes up to about twice as long, and 10,000
+alignments add about 3 seconds with 600x300 tiles in thirds.
