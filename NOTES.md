@@ -1,11 +1,9 @@
 # Notes
 
 ## Open questions for the owner
-- **What are the "without" numbers if the plan would be refused without its alignments?** That takes
-  a floor so small that its best position is all gap and joint. The aligned plan isn't refused for
-  it, and both numbers are 0, since that position lays nothing.
-- **Does half a millimeter break a tie for `either`?** It's taken not to. The tile and the joint are
-  compared by how far off they are once that's rounded down.
+- **What if the tile has no room for all of `oversize`?** A piece of 595 mm can't be marked at 605 on
+  a tile of 600. Rule 4 wins, so it's marked at the tile's full 600, and gets the 5 mm that there is.
+  Its row gives that size, with no warning that the extra is less than was asked for.
 
 ## Rules that must always hold
 1. Every millimeter of floor is exactly one of tile, joint or wall gap. No tile overlaps another,
@@ -25,17 +23,23 @@
 11. The position keeps every alignment, and I'm refused for a clash only when no position does. The
     line that's named is the first that can't be kept together with those above it.
 12. A plan without alignments gets no Alignment section, and only `rows` limits its position.
+13. Once they're trimmed, the pieces are those that I'd get without `oversize`, in the same spots.
+14. A plan with `oversize 0` gets the same report as one with no `oversize`: nothing is marked larger
+    than it's laid, and Layout doesn't mention it.
 
 ## Other rules that a user would notice
 - Rows run east-west or north-south, never diagonally.
 - Cabinets get a wall gap, and no tile goes under them.
-- Pairing needn't find the fewest tiles. In rule 6, pieces are compared by their outer rectangles.
+- Pairing needn't find the fewest tiles. In rule 6, pieces are compared by their outer rectangles once
+  they're trimmed, but an offcut only suits a piece if it holds the size to mark.
 - Rooms and doorways may not overlap, and all must be connected. A cabinet must be wholly inside
   them, and a hidden place partly. A door with only one room is a threshold, with a gap at its end.
 - Coordinates and sizes go up to 1,000,000 mm, a tile's side, joint, gap and blade to 10,000 mm, and
   spares to 100%. `sliver` is at most the tile's shorter side.
 - A floor so small that its best position leaves it all gap and joint is refused. With alignments,
-  that's the best position that keeps them.
+  that's the best position that keeps them. If it would only be refused without them, both "without"
+  numbers are 0.
+- Half a millimeter doesn't break a tie for `either`.
 - The point of a `laid` is a coordinate, with the same limit. The report repeats it as plain
   numbers, and writes the counts of thin pieces and boxes with commas, like its other counts.
 - A mistake in a place or a setting is reported before one in an alignment's words, and a clash only
@@ -57,8 +61,12 @@
   that a wall splits in two makes two pieces. Pieces are never flipped over.
 - A neck is rounded down to a millimeter, and counts toward "The thinnest piece is". A `sliver of`
   note gives the width square across. Notches that meet at a point leave no tile there, so no neck.
-- The cut list gives a piece's size as it's laid. If a quarter turn makes that differ from the size
-  to mark on the tile, a note gives that one too.
+- The cut list gives a piece's size as it's laid. If a quarter turn or `oversize` makes that differ
+  from the size to mark on the tile, the first note gives that one too.
+- `oversize`, from 0 to 100 mm, is added on each side of a piece that needs no factory edge, and not
+  in notches. A piece only gets less if no turn that the grain allows fits it all on a new tile, and
+  never so that it fits an offcut. It then stops at the tile's own length or width, as it's laid.
+- The boxes "without" alignments are for the same `oversize`.
 - The starting lines cross at the whole tile where they're longest together. Each end is measured
   from the nearest wall or cabinet itself, and not from the gap.
 - If no whole tile fits, the lines cross at the west end of the largest piece's south side. The
