@@ -3,7 +3,7 @@
 // The tile lies on the bench as whole tiles lie on the floor, with its south-west corner at 0,0. A
 // side of an offcut is a factory edge if it's on a side of the tile.
 import ./pieces { Piece }
-import ./plans { Grain }
+import ./plans { Grain, Oversize }
 import ./rects { Rect }
 
 // How a piece is turned between the bench and the floor. It's never flipped over.
@@ -33,12 +33,24 @@ pub fn factory_edges(part: Rect, tile: Rect) -> Sides {
   }
 }
 
+// The width and height to cut a piece to, as it's laid: with the extra on each side that needs no
+// factory edge. A piece has to fit in its tile, so one that's nearly whole gets what there is.
+fn untrimmed_size(piece: Piece, oversize: Oversize, grain: Grain) -> (Int, Int) {
+  require piece.tile.holds(piece.outer)
+
+  (tile, factory) = (piece.tile, factory_edges(piece.outer, piece.tile))
+  width = piece.outer.width() + oversize * (Int(not factory.west) + Int(not factory.east))
+  height = piece.outer.height() + oversize * (Int(not factory.south) + Int(not factory.north))
+  fits_turned = allows(grain, :right) and width <= tile.height() and height <= tile.width()
+  if fits_turned { (width, height) } else { (min(width, tile.width()), min(height, tile.height())) }
+}
+
 // What a spot on the floor asks of an offcut, as it lies on the bench.
 data Need { width: Int, height: Int, factory: Sides }
 
-fn need_of(piece: Piece, turn: Turn) -> Need {
+fn need_of(piece: Piece, size: (Int, Int), turn: Turn) -> Need {
   Sides { north, east, south, west } = factory_edges(piece.outer, piece.tile)
-  (width, height) = (piece.outer.width(), piece.outer.height())
+  (width, height) = size
   match turn {
     :straight => Need { width, height, factory: Sides { north, east, south, west } }
     :half => Need {
@@ -62,17 +74,21 @@ fn need_of(piece: Piece, turn: Turn) -> Need {
 // `left_by` is the position, in its tile's cuts, of the cut that made it. A new tile has none.
 pub data Offcut { rect: Rect, left_by: Int? }
 
+// `blank` is what's marked on the tile, before it's trimmed or notched.
 pub data Cut { piece: Piece, source: Offcut, blank: Rect, turn: Turn }
 
 pub type StockTile {
   pub readonly face: Rect,
   pub readonly blade: Size,
   pub readonly grain: Grain,
+  pub readonly oversize: Oversize,
   pub readonly cuts: List<Cut>,
   pub readonly offcuts: List<Offcut>,
 }
   // Every piece is inside the tile, and suits its spot once it's turned as the grain allows.
-  claim every cut in @cuts { @face.holds(cut.blank) and suits(cut, @face) }
+  claim every cut in @cuts {
+    @face.holds(cut.blank) and suits(cut, @face, @oversize, @grain)
+  }
   claim every cut in @cuts {
     if @grain == :one_way { cut.turn == :straight }
   }
@@ -109,9 +125,28 @@ spec fn margin(part: Rect, tile: Rect, side: Int) -> Int {
   }
 }
 
-// Once it's turned, the blank is the piece's size, and has a factory edge on every side where the
+// What's asked for on one side of a piece, clockwise from the north.
+spec fn extra(piece: Piece, side: Int, oversize: Int) -> Int {
+  if margin(piece.outer, piece.tile, side) == 0 { 0 } else { oversize }
+}
+
+// The piece with all of its extra, if a new tile holds that, and otherwise with as much as it
+// holds.
+spec fn size_to_cut(piece: Piece, oversize: Int, grain: Grain) -> (Int, Int) {
+  (spot, tile) = (piece.outer, piece.tile)
+  width = extra(piece, 3, oversize) + (spot.east - spot.west) + extra(piece, 1, oversize)
+  height = extra(piece, 2, oversize) + (spot.north - spot.south) + extra(piece, 0, oversize)
+  (across, up) = (tile.east - tile.west, tile.north - tile.south)
+  if (width <= across and height <= up) or (grain == :plain and height <= across and width <= up) {
+    (width, height)
+  } else {
+    (min(width, across), min(height, up))
+  }
+}
+
+// Once it's turned, the blank is the size to cut, and has a factory edge on every side where the
 // piece lies on one of the pattern's joints.
-spec fn suits(cut: Cut, face: Rect) -> Bool {
+spec fn suits(cut: Cut, face: Rect, oversize: Int, grain: Grain) -> Bool {
   quarters = match cut.turn {
     :straight => 0
     :right => 1
@@ -121,28 +156,36 @@ spec fn suits(cut: Cut, face: Rect) -> Bool {
 
   (blank, spot) = (cut.blank, cut.piece.outer)
   (width, height) = (blank.east - blank.west, blank.north - blank.south)
-  (spot.east - spot.west, spot.north - spot.south)
+  size_to_cut(cut.piece, oversize, grain)
       == (if quarters % 2 == 0 { (width, height) } else { (height, width) })
     and every side in 0..4 {
       if margin(spot, cut.piece.tile, side) == 0 { margin(blank, face, side - quarters) == 0 }
     }
 }
 
-pub fn StockTile.new(face: Rect, blade: Size, grain: Grain) -> StockTile {
-  StockTile { face, blade, grain, cuts: [], offcuts: [Offcut { rect: face, left_by: none }] }
+pub fn StockTile.new(face: Rect, blade: Size, grain: Grain, oversize: Oversize) -> StockTile {
+  StockTile {
+    face,
+    blade,
+    grain,
+    oversize,
+    cuts: [],
+    offcuts: [Offcut { rect: face, left_by: none }],
+  }
 }
 
 // How the piece could be cut from one of the offcuts, turned as little as it can be.
 pub fn StockTile.placement(self, offcut: Rect, piece: Piece) -> (Rect, Turn)? {
   claim if result is some((blank, turn)) {
-    offcut.holds(blank)
-      and allows(@grain, turn)
-      and every source: Offcut { suits(Cut { piece, source, blank, turn }, @face) }
+    offcut.holds(blank) and allows(@grain, turn) and every source: Offcut {
+      suits(Cut { piece, source, blank, turn }, @face, @oversize, @grain)
+    }
   }
 
+  size = untrimmed_size(piece, @oversize, @grain)
   for turn in Turn.all {
     if not allows(@grain, turn) { continue }
-    if mark_out(offcut, @face, need_of(piece, turn)) is some(blank) { return (blank, turn) }
+    if mark_out(offcut, @face, need_of(piece, size, turn)) is some(blank) { return (blank, turn) }
   }
 
   none

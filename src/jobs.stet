@@ -106,7 +106,7 @@ pub fn work_out(plan: Plan) -> Job {
     )
   }
 
-  // Each piece is cut once, with the plan's blade and grain, from a tile that's paid for.
+  // Each piece is cut once, with the plan's blade, grain and oversize, from a tile that's paid for.
   claim if succeeds {
     every piece: Piece {
       times_cut(result.stock, piece) == result.tiling.pieces.count(each => each == piece)
@@ -117,6 +117,7 @@ pub fn work_out(plan: Plan) -> Job {
     every tile in result.stock {
       tile.blade == plan.settings.blade
         and tile.grain == plan.settings.grain
+        and tile.oversize == plan.settings.oversize
         and (tile.face.width(), tile.face.height()) == match result.pattern.heading {
           :east_west => (plan.settings.tile.length, plan.settings.tile.width)
           :north_south => (plan.settings.tile.width, plan.settings.tile.length)
@@ -147,7 +148,7 @@ pub fn work_out(plan: Plan) -> Job {
 
   wide_gaps = gaps.widened(floor, pattern, settings.gap)
   face = pattern.turned(Rect.sized(0, 0, settings.tile.length, settings.tile.width))
-  stock = pairing.pair(tiling.pieces, face, settings.blade, settings.grain)
+  stock = pairing.pair(tiling.pieces, face, settings.blade, settings.grain, settings.oversize)
   start = chalk.start(floor, tiling)
   order = buying.order(tiling.whole.size + stock.size, settings.spare, settings.box)
   Job {

@@ -1,7 +1,7 @@
 // Pairs cut pieces with offcuts, so that few tiles have to be cut.
 import ./cutting { StockTile }
 import ./pieces { Piece }
-import ./plans { Grain }
+import ./plans { Grain, Oversize }
 import ./rects { Rect }
 
 pub spec fn times_cut(tiles: [StockTile], piece: Piece) -> Int {
@@ -10,13 +10,19 @@ pub spec fn times_cut(tiles: [StockTile], piece: Piece) -> Int {
 
 // The largest pieces are cut first, each from the smallest offcut that suits it, or else from a
 // new tile. That's quick and usually good, but isn't always the fewest tiles.
-pub fn pair(pieces: [Piece], face: Rect, blade: Size, grain: Grain) -> List<StockTile> {
+pub fn pair(
+  pieces: [Piece],
+  face: Rect,
+  blade: Size,
+  grain: Grain,
+  oversize: Oversize,
+) -> List<StockTile> {
   claim every piece: Piece {
     times_cut(result, piece) == pieces.count(each => each == piece)
   }
 
   claim every tile in result {
-    tile.face == face and tile.blade == blade and tile.grain == grain
+    tile.face == face and tile.blade == blade and tile.grain == grain and tile.oversize == oversize
   }
 
   claim every tile in result { not tile.cuts.is_empty() }
@@ -31,7 +37,7 @@ pub fn pair(pieces: [Piece], face: Rect, blade: Size, grain: Grain) -> List<Stoc
     if smallest_offcut(tiles, piece) is some((tile, offcut)) {
       tiles[tile].cut(offcut, piece)
     } else {
-      var tile = StockTile.new(face, blade, grain)
+      var tile = StockTile.new(face, blade, grain, oversize)
       tile.cut(0, piece)
       tiles.push(tile)
     }

@@ -9,9 +9,10 @@ fn strip(row: Int, width: Int) -> Piece {
   Piece { tile: Rect.sized(0, 300 * row, 300, 300), outer, shape: [outer] }
 }
 
-fn paired(widths: [Int], blade: Size) -> List<List<Int>> {
+fn paired(widths: [Int], blade: Size, oversize: Oversize = 0) -> List<List<Int>> {
   strips = List.filled_by(widths.size, row => strip(row, widths[row]))
-  pair(strips, face, blade, :lengthwise).map(tile => tile.cuts.map(cut => cut.blank.width()))
+  pair(strips, face, blade, :lengthwise, oversize)
+    .map(tile => tile.cuts.map(cut => cut.blank.width()))
 }
 
 test "a wide piece is paired with the widest that fits beside it" {
@@ -23,6 +24,11 @@ test "two halves only come from one tile if the blade has no width" {
   expect paired([150, 150], 1) == [[150], [150]]
 }
 
+test "two pieces only share a tile if it has room for their extra too" {
+  expect paired([180, 98], 2, oversize: 10) == [[190, 108]]
+  expect paired([180, 99], 2, oversize: 10) == [[190], [109]]
+}
+
 test "a tile has only two factory ends to give" {
   expect paired([20, 20, 20], 2) == [[20, 20], [20]]
 }
@@ -32,11 +38,17 @@ test "no tile is opened for a piece that an earlier tile still has room for" (
   along: Several,
   across: Several,
   blade: Few,
+  oversize: Few,
 ) {
   pattern = house.pattern(:east_west, along, across)
   needed = pieces.lay(pattern, house.floor().field).pieces
-  tiles =
-    pair(needed, Rect.sized(0, 0, pattern.tile.length, pattern.tile.width), blade, house.grain)
+  tiles = pair(
+    needed,
+    Rect.sized(0, 0, pattern.tile.length, pattern.tile.width),
+    blade,
+    house.grain,
+    oversize,
+  )
   expect tiles.sum(tile => tile.cuts.size) == needed.size
   for i, tile in tiles {
     for earlier in tiles[..i] {

@@ -10,6 +10,7 @@ pub type TileSide = Int where 1 <= it <= max_tile_side
 pub type Spacing = Int where 0 <= it <= max_tile_side
 pub type BoxSize = Int where it >= 1
 pub type Percent = Int where 0 <= it <= 100
+pub type Oversize = Int where 0 <= it <= 100
 
 // The pattern repeats after this many rows.
 pub table Stagger | rows: Int {
@@ -47,6 +48,7 @@ pub data Settings {
   sliver: Spacing,  // A piece that's thinner than this is penalized.
   gap: Spacing = 5,
   blade: Spacing = 2,
+  oversize: Oversize = 0,  // Extra tile on each cut side of a piece, to trim as it's laid.
   spare: Percent = 10,
   stagger: Stagger = :straight,
   heading: Heading? = none,  // With none, both are tried.
