@@ -12,7 +12,7 @@ type Line { number: Int, keyword: Text, values: List<Text> }
 const byte_order_mark = "\u{feff}"
 
 const setting_keywords: List<Text> = [
-  "tile", "joint", "box", "gap", "blade", "spare", "sliver", "pattern", "rows", "grain",
+  "tile", "joint", "box", "gap", "blade", "oversize", "spare", "sliver", "pattern", "rows", "grain",
 ]
 
 const alignment_keywords: List<Text> = ["center", "full", "laid"]
@@ -87,6 +87,7 @@ fn read_settings(lines: Map<Text, Line>) -> Settings {
 
   if lines.get("gap") is some(line) { settings.gap = line.amount(0, plans.max_tile_side) }
   if lines.get("blade") is some(line) { settings.blade = line.amount(0, plans.max_tile_side) }
+  if lines.get("oversize") is some(line) { settings.oversize = line.amount(0, 100) }
   if lines.get("spare") is some(line) { settings.spare = line.amount(0, 100) }
   if lines.get("pattern") is some(line) {
     settings.stagger = line.choice(Stagger.all, s => "{s.name}")

@@ -29,6 +29,18 @@ test "every setting is read" {
   }
 }
 
+test "oversize is a whole number from 0 to 100, given once" {
+  expect read_plan(basics).settings.oversize == 0
+  amount = each(0, 1, 100)
+  expect read_plan("{basics}oversize {amount}").settings.oversize == amount
+
+  word = each("-1", "101", "2.5", "10mm")
+  expect complaint("oversize {word}")
+    == "4: expected a whole number from 0 to 100, but found `{word}`"
+  expect complaint("oversize") == "4: oversize takes one value, with no spaces or unit"
+  expect complaint("oversize 0\noversize 0") == "5: oversize is already on line 4"
+}
+
 test "a place is a rectangle or an outline, among comments and blank lines" {
   plan = read_plan("\u{feff}{basics}\r\n# Rooms\nroom a -5,0 10x20 # ok\r\ndoor a 5,0 9,0 9,4 5,4")
   expect plan.places == [

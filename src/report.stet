@@ -38,9 +38,10 @@ fn layout(job: Job) -> List<Text> {
 
   (surface, field, tile) =
     (regions.area(job.floor.surface), regions.area(job.floor.field), job.tiling.area())
+  oversize = if settings.oversize > 0 { ", oversize {settings.oversize} mm" } else { "" }
   var lines: List<Text> = [
     "{settings.tile.length}x{settings.tile.width} tiles, {style}, in rows that run {job.pattern.heading.text}.",
-    "Joints {settings.joint} mm, wall gaps {settings.gap} mm, blade {settings.blade} mm.",
+    "Joints {settings.joint} mm, wall gaps {settings.gap} mm, blade {settings.blade} mm{oversize}.",
     "Floor {surface.with_commas()} mm2 = tile {tile.with_commas()}"
       + " + joints {(field - tile).with_commas()} + gaps {(surface - field).with_commas()}.",
   ]
@@ -223,8 +224,8 @@ fn notes(entry: Entry) -> List<Text> {
   (piece, blank) = (entry.cut.piece, entry.cut.blank)
   var found = List<Text>()
 
-  // A quarter turn swaps the sides, so the piece's own size would be the wrong one to mark.
-  if blank.width() != piece.outer.width() { found.push("mark {size(blank)}") }
+  // With oversize or a quarter turn, the piece's own size would be the wrong one to mark.
+  if size(blank) != size(piece.outer) { found.push("mark {size(blank)}") }
 
   for notch in piece.notches() {
     (x, y) = (notch.west - piece.outer.west, notch.south - piece.outer.south)
