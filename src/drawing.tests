@@ -1,4 +1,4 @@
-import ./houses { House, between }
+import ./houses { House, Few, between, with_oversize }
 import ./reading
 
 // The rectangles of a path such as M5 -20h10v15h-10z. A picture's y grows to the south.
@@ -9,8 +9,11 @@ fn rects_in(element: Str) -> List<Rect> {
   })
 }
 
-test "the drawing has each piece and its number where it's laid, and both lines" (house: House) {
-  job = jobs.work_out(house.plan())
+test "the drawing has each piece and its number where it's laid, and both lines" (
+  house: House,
+  oversize: Few,
+) {
+  job = jobs.work_out(with_oversize(house.plan(), oversize))
   entries = cut_list.entries(job)
   picture = svg(job, entries)
   elements = picture.lines()

@@ -1,7 +1,7 @@
 // Tiny generated houses, small enough for a test to visit every millimeter.
 import ./floors { Floor }
 import ./patterns { Pattern }
-import ./plans { Grain, Heading, Kind, Percent, Place, Plan, Settings, Stagger, Tile }
+import ./plans { Grain, Heading, Kind, Oversize, Percent, Place, Plan, Settings, Stagger, Tile }
 import ./rects { Rect }
 
 pub type Few = Int where 0 <= it <= 2
@@ -185,6 +185,10 @@ pub fn Pantry.plan(self) -> Plan {
   }
 
   Plan { settings, places }
+}
+
+pub fn with_oversize(plan: Plan, oversize: Oversize) -> Plan {
+  Plan { ..plan, settings: Settings { ..plan.settings, oversize } }
 }
 
 // The rest is a model of the floor, a point at a time, which uses none of the program's geometry.

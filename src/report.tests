@@ -309,3 +309,11 @@ test "an alignment can put tile on a floor that would be all joint without it" {
   expect page_for(jobs.work_out(reading.read_plan("{plan}\nlaid 5,5")))
     .contains("Thin pieces: 1, or 0 without alignment. Boxes: 1, or 0 without.")
 }
+
+// The two pieces only share a tile if they're cut to size, and the alignment changes nothing.
+test "the boxes without alignments are for the same oversize" {
+  plan = "tile 300x300\njoint 0\ngap 0\nbox 1\nspare 0\nroom a 0,0 145x600\nfull south room a"
+  (oversize, boxes) = each((0, 1), (10, 2))
+  expect page_for(jobs.work_out(reading.read_plan("{plan}\noversize {oversize}")))
+    .contains("Boxes: {boxes}, or {boxes} without.")
+}

@@ -1,10 +1,12 @@
 // Cuts and lays a floor from the printed report, a millimeter at a time, as a tiler would. Only the
 // pattern is taken from the job, and report.tests checks that against the starting lines.
 import ./cut_list
-import ./houses { House, Pantry, between, is_field, is_floor, number, reach, tile_number }
+import ./houses {
+  House, Pantry, Several, between, is_field, is_floor, number, reach, tile_number, with_oversize,
+}
 import ./jobs
 import ./patterns { Pattern }
-import ./plans { Grain, Plan }
+import ./plans { Grain, Oversize, Plan, Settings }
 import ./reading
 import ./rects { Rect }
 import ./report
@@ -45,7 +47,9 @@ fn notes(row: Row, word: Str) -> List<Text> {
 
 // What's drawn on the uncut tile.
 fn marked(row: Row) -> Rect {
-  rect_at(row["Mark at"], notes(row, "mark").first() else row["Size"])
+  size = notes(row, "mark").first() else return rect_at(row["Mark at"], row["Size"])
+  expect notes(row, "mark").size == 1 and row["Notes"].starts_with("mark ") and size != row["Size"]
+  rect_at(row["Mark at"], size)
 }
 
 // One square millimeter of a piece. `factory` has the ways in which it faces a factory edge.
@@ -75,12 +79,60 @@ fn quarter_turns(row: Row, grain: Grain) -> Int {
   count
 }
 
-// Cuts the row's piece, turns it, notches it and puts it on the floor.
-fn laid(row: Row, face: Rect, grain: Grain) -> List<Speck> {
-  var specks = cut_out(marked(row), face)
-  for _ in 0..quarter_turns(row, grain) { specks = specks.map(speck => turned_clockwise(speck)) }
+// `Size`, with the extra for each `-` under `Factory`, or as much of that as a new tile can give.
+fn size_before_trimming(row: Row, face: Rect, settings: Settings) -> (Int, Int) {
+  var width = pair(row["Size"]).0, height = pair(row["Size"]).1
+  for side, (dx, dy) in ways {
+    if row["Factory"][side] != '-' { continue }
 
-  (west, south) = (specks.map(s => s.x).min() else 0, specks.map(s => s.y).min() else 0)
+    width += dx.abs() * settings.oversize
+    height += dy.abs() * settings.oversize
+  }
+
+  if settings.grain == :plain and face.holds(Rect.sized(0, 0, height, width)) {
+    return (width, height)
+  }
+
+  (min(width, face.width()), min(height, face.height()))
+}
+
+fn bounds(specks: [Speck]) -> Rect {
+  (xs, ys) = (specks.map(speck => speck.x), specks.map(speck => speck.y))
+  Rect {
+    west: xs.min() else 0,
+    south: ys.min() else 0,
+    east: (xs.max() else 0) + 1,
+    north: (ys.max() else 0) + 1,
+  }
+}
+
+// Trims the blank to the row's `Size`, a millimeter at a time, and only where `Factory` has a `-`.
+fn trimmed(blank: Rect, row: Row) -> Rect {
+  (width, height) = pair(row["Size"])
+  var left = blank
+  for _ in 0..blank.area() {
+    if row["Factory"][0] == '-' and left.height() > height { left.north -= 1 }
+    if row["Factory"][1] == '-' and left.width() > width { left.east -= 1 }
+    if row["Factory"][2] == '-' and left.height() > height { left.south += 1 }
+    if row["Factory"][3] == '-' and left.width() > width { left.west += 1 }
+  }
+
+  left
+}
+
+// Cuts the row's piece, turns it, trims it, notches it and puts it on the floor.
+fn laid(row: Row, face: Rect, settings: Settings) -> List<Speck> {
+  var specks = cut_out(marked(row), face)
+  for _ in 0..quarter_turns(row, settings.grain) {
+    specks = specks.map(speck => turned_clockwise(speck))
+  }
+
+  blank = bounds(specks)
+  expect (blank.width(), blank.height()) == size_before_trimming(row, face, settings)
+  kept = trimmed(blank, row)
+  specks.retain(speck => kept.has(speck.x, speck.y))
+
+  (west, south) = (kept.west, kept.south)
   (width, height) = pair(row["Size"])
   expect specks.size == width * height
   expect specks.all(speck => speck.x - west < width and speck.y - south < height)
@@ -304,7 +356,7 @@ fn expect_report_tiles_floor(plan: Plan) -> List<Row> {
 
   var covered = Set<(Int, Int)>(), widths = List<Int>()
   for row in rows {
-    specks = laid(row, face, plan.settings.grain)
+    specks = laid(row, face, plan.settings)
     expect_factory_edges(row, specks, plan, job.pattern)
     expect_located(row, specks, plan)
     widths.push(expect_measured(row, specks, plan, page))
@@ -340,6 +392,37 @@ test "the report tiles the floor wherever laid tile puts the pattern" (
 ) {
   _ = expect_report_tiles_floor(laid_at(house.plan(), x, y))
   _ = expect_report_tiles_floor(laid_at(pantry.plan(), x, y))
+}
+
+test "oversize pieces can be cut as printed, and tile the floor once they're trimmed" (
+  house: House,
+  pantry: Pantry,
+  oversize: Several,
+) {
+  _ = expect_report_tiles_floor(with_oversize(house.plan(), oversize))
+  _ = expect_report_tiles_floor(with_oversize(pantry.plan(), oversize))
+}
+
+// What the report says of the floor once it's laid, without the numbers that pairing gives.
+fn finished_floor(plan: Plan) -> List<Text> {
+  job = jobs.work_out(plan)
+  page = report.text(job, cut_list.entries(job))
+  pieces = rows_of(page).map(row => {
+    place = [row["Room"], row["Lay at"], row["Size"], row["Factory"]]
+    (place[..] + notes(row, "notch") + notes(row, "sliver") + notes(row, "neck")).join("|")
+  })
+
+  lines = page.lines().filter(line => line.contains("Line ") or line.contains(" end is "))
+  ["{between(page, "Floor ", "\n\n")}", lines.join("\n")] + pieces.sorted()
+}
+
+test "once they're trimmed, the pieces are the same as without oversize" (
+  house: House,
+  oversize: Oversize,
+  corner: (Coordinate, Coordinate)?,
+) {
+  plan = if corner is some((x, y)) { laid_at(house.plan(), x, y) } else { house.plan() }
+  expect finished_floor(with_oversize(plan, oversize)) == finished_floor(plan)
 }
 
 test "a piece that gets a quarter turn is marked with its sides swapped" {

@@ -26,6 +26,16 @@ listed=$(awk '/ new tile / { tiles++ } { last = $1 } END { print tiles, last }' 
 # The same plan always gives the same report, however the search is shared among cores.
 "$PROGRAM" - < block.plan | cmp - report
 
+# Oversize leaves every piece's room, spot, size and factory edges as they were.
+pieces() { sed -nE 's/^ +[0-9]+  (.* [N-][E-][S-][W-]) .*/\1/p' "$1" | sort; }
+echo 'oversize 100' | cat block.plan - | "$PROGRAM" - > oversize
+pieces report > exact
+pieces oversize | cmp - exact
+[ "$(($(wc -l < exact)))" = "${counted#* }" ]
+
+# That's more than these tiles have room for, so each piece takes a whole one.
+[ "$(grep -c ' new tile .* mark 100x100' oversize)" = "$(grep -vc NESW exact)" ]
+
 # A mistake prints no report, and exits with 1.
 code=0
 echo 'room r00 0,0 1x1' | cat block.plan - | "$PROGRAM" - > out 2> err || code=$?
