@@ -96,6 +96,9 @@ pub type StockTile {
     if @grain == :lengthwise { cut.turn is :straight | :half }
   }
 
+  // No piece comes out short, or has more to trim than was asked for.
+  claim every cut in @cuts { can_be_trimmed(cut, @oversize) }
+
   // There's room for the blade between any two things that come from the tile.
   claim every i, a in @cuts {
     every j, b in @cuts { i == j or are_apart(a.blank, b.blank, @blade) }
@@ -163,6 +166,19 @@ spec fn suits(cut: Cut, face: Rect, oversize: Int, grain: Grain) -> Bool {
     }
 }
 
+// The blank covers its spot. What's over is at most two sides' extra each way, and there's none
+// between two joints, where trimming it would cost a factory edge.
+spec fn can_be_trimmed(cut: Cut, oversize: Int) -> Bool {
+  (blank, spot, tile) = (cut.blank, cut.piece.outer, cut.piece.tile)
+  (width, height) = (blank.east - blank.west, blank.north - blank.south)
+  (across, up) = if cut.turn is :right | :left { (height, width) } else { (width, height) }
+  (over_x, over_y) = (across - (spot.east - spot.west), up - (spot.north - spot.south))
+  0 <= over_x <= 2 * oversize
+    and 0 <= over_y <= 2 * oversize
+    and (over_x == 0 or tile.west < spot.west or spot.east < tile.east)
+    and (over_y == 0 or tile.south < spot.south or spot.north < tile.north)
+}
+
 pub fn StockTile.new(face: Rect, blade: Size, grain: Grain, oversize: Oversize) -> StockTile {
   StockTile {
     face,
@@ -179,6 +195,12 @@ pub fn StockTile.placement(self, offcut: Rect, piece: Piece) -> (Rect, Turn)? {
   claim if result is some((blank, turn)) {
     offcut.holds(blank) and allows(@grain, turn) and every source: Offcut {
       suits(Cut { piece, source, blank, turn }, @face, @oversize, @grain)
+    }
+  }
+
+  claim if result is some((blank, turn)) {
+    every source: Offcut {
+      can_be_trimmed(Cut { piece, source, blank, turn }, @oversize)
     }
   }
 
