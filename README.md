@@ -48,6 +48,7 @@ A place has a one-word name, and then either its south-west corner and size, or 
 | `rows` | both are tried | `east-west` or `north-south`. |
 | `gap` | 5 | The space that's left at walls and cabinets. |
 | `blade` | 2 | The width that a cut takes. |
+| `oversize` | 0 | Extra tile, up to 100, on each cut side of a piece, to trim as it's laid. |
 | `sliver` | a third of the shorter side | A piece that's thinner than this is penalized. |
 | `spare` | 10 | The percentage of extra tiles to buy. |
 | `grain` | `lengthwise` | An offcut may get a half turn. `plain` also allows quarter turns, and `one-way` none. |
@@ -87,6 +88,17 @@ line that can't be kept together with those above it. Otherwise a section follow
 For `either` it names the nearer of tile and joint, and the tile in a tie. The last line counts the
 pieces that Slivers lists and the boxes to buy, and what the same plan gets with no alignments.
 
+## Cutting oversize
+Walls wander, so `oversize 10` marks each piece 10 mm larger on every side that has a `-` under
+`Factory`. Notches get no extra. The row's notes then begin with the size to mark on the uncut tile,
+as in `mark 489x300; notch 230x119 at 0,181`, and `Mark at` is that rectangle's south-west corner.
+`Lay at`, `Size`, `Factory`, notches, slivers, necks, the areas and the drawing describe the piece
+once it's trimmed. Fewer offcuts may be large enough, so it can take more tiles, and the pieces may
+be numbered differently.
+
+A piece that's nearly whole gets only as much extra as its tile has: one of 595 mm is marked at 600
+on a tile of 600. With `grain plain`, it gets a quarter turn instead if that makes room for it all.
+
 ## How a position is chosen
 Each millimeter of the floor's edge costs `sliver × (sliver − width) ÷ width` if the piece there is
 too thin, which includes the thin arm of a notched tile. That's multiplied by 200 in a doorway, 30
@@ -114,7 +126,7 @@ rules in NOTES.md.
 |-|-|-|
 | 1, 2 | The floor is exactly the plan's rooms and doorways without its cabinets. Each millimeter that's at least a wall gap from its edges, and isn't joint, has exactly one whole tile or piece, and nothing lies anywhere else. Each is a tile of one pattern, or part of one where it lies. That pattern has the plan's tile, joint, stagger and `rows`. | Turning a list of corners into a shape. That a tile is only split where a wall or a cabinet parts it, and is listed as whole if it needs no cut. |
 | 3 | No slide of the pattern or its mirror image, however long, with the rows running any way that the plan allows, keeps the alignments and has a smaller penalty for slivers at the edges that were found. | Finding those edges, how far each is from the opposite one, and how plainly it's seen. That there's a penalty exactly when a piece is too thin. How ties are broken. Which pieces are listed as slivers. |
-| 4 | Every piece is cut exactly once, at its own size, from inside a tile of the plan's size, and at least a blade's width from the others. The cut list's entries are those cuts, each once, and any two with the same tile number leave room for the blade. A piece's outer rectangle without its notches is exactly its shape. | That cuts right across can part a tile's pieces. Which piece left an offcut. The printed rows. |
+| 4 | Every piece is cut exactly once, from inside a tile of the plan's size, and at least a blade's width from the others. It's marked at its own size plus `oversize` on each cut side, or as much of that as the tile holds, so it's never short, and has no extra between two factory edges. The cut list's entries are those cuts, each once, and any two with the same tile number leave room for the blade. A piece's outer rectangle without its notches is exactly its shape. | That cuts right across can part a tile's pieces. Which piece left an offcut. The printed rows. |
 | 5 | A piece is only turned as the grain allows. It then has a factory edge on each side that's on a side of its tile in the pattern. | That its other edges meet only the wall gap. The printed rows. |
 | 6 | The boxes hold all the whole and cut tiles, and every cut tile gives a piece. For that count of tiles and the plan's spares, they're the fewest that hold both. | That a piece is cut from a larger piece's unused offcut, when one suits it. The printed counts. |
 | 7 | If any tile is whole, the lines cross at the south-west corner of one. | The distances from the walls, the shifts of the rows, and where the first piece goes if no tile is whole. |
@@ -123,15 +135,17 @@ rules in NOTES.md.
 | 10 | Nothing. | That every widened gap is reported, and no other, by holding a tape to each millimeter of wall. |
 | 11 | The position is within each alignment's tolerance. An alignment is only refused if no position keeps it with those above it, and some position keeps just those. How far off one is, as it's worked out for the report too, is the distance to the nearest of the pattern's tiles or joints that counts. | Reading the lines, and finding a place's outer rectangle. The printed section, with which middle `either` names and the numbers in its last line. |
 | 12 | Nothing beyond rule 3. | That there's no such section, and the whole report for some plans. |
+| 13 | The rows above hold with any `oversize`. | That the position and the trimmed pieces are the very same as without it. |
+| 14 | With an `oversize` of 0, each piece is marked at exactly its own size. | That 0 is the default, and the whole report for some plans. |
 
 Most of the tests use small generated houses, which a model checks a millimeter at a time. They have
 L-shaped rooms, rooms that touch, up to three doors, a cabinet, a hidden place, and tiles that may
 be too large to lay whole. Some tests also use a room that's crowded with up to five cabinets, and
 some add up to four alignments, which a model judges a tile at a time at every position. One test
-marks, cuts, turns, notches and lays each printed row, and then finishes the floor with the whole
-tiles. Others measure the lines from the walls that the report names, read each house back from a
-plan, compare the drawing with the cut list, and check that a house is tiled equally well whichever
-way round it's drawn. The messages for a plan's mistakes are tested by examples.
+marks, cuts, turns, trims, notches and lays each printed row, and then finishes the floor with the
+whole tiles. Others measure the lines from the walls that the report names, read each house back
+from a plan, compare the drawing with the cut list, and check that a house is tiled equally well
+whichever way round it's drawn. The messages for a plan's mistakes are tested by examples.
 
 Offcuts are paired largest piece first, which doesn't always use the fewest tiles possible.
 
