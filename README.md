@@ -118,25 +118,26 @@ saves cuts, so it isn't avoided either. The Layout section ends with a line for 
 happens, such as `Tiles stop up to 15 mm from the north wall of room a.`
 
 ## What's proved, and what's only tested
-The proofs start from the plan once it's been read, and stop before the report is worded. They hold
-for every run that gives an answer. That a valid plan gets one is only tested. The numbers are the
-rules in NOTES.md.
+The proofs cover the work between reading the plan and wording the report. Reading the plan is only
+tested, with its defaults and the shapes of its places. So are the report's words and numbers as
+they're printed, the drawing, and that a valid plan gets an answer at all. The table gives what else
+is only tested. Its numbers are the rules in NOTES.md.
 
 | Rule | Proved | Only tested |
 |-|-|-|
-| 1, 2 | The floor is exactly the plan's rooms and doorways without its cabinets. Each millimeter that's at least a wall gap from its edges, and isn't joint, has exactly one whole tile or piece, and nothing lies anywhere else. Each is a tile of one pattern, or part of one where it lies. That pattern has the plan's tile, joint, stagger and `rows`. | Turning a list of corners into a shape. That a tile is only split where a wall or a cabinet parts it, and is listed as whole if it needs no cut. |
-| 3 | No slide of the pattern or its mirror image, however long, with the rows running any way that the plan allows, keeps the alignments and has a smaller penalty for slivers at the edges that were found. | Finding those edges, how far each is from the opposite one, and how plainly it's seen. That there's a penalty exactly when a piece is too thin. How ties are broken. Which pieces are listed as slivers. |
-| 4 | Every piece is cut exactly once, from inside a tile of the plan's size, and at least a blade's width from the others. It's marked at its own size plus `oversize` on each cut side, or as much of that as the tile holds, so it's never short, and has no extra between two factory edges. The cut list's entries are those cuts, each once, and any two with the same tile number leave room for the blade. A piece's outer rectangle without its notches is exactly its shape. | That cuts right across can part a tile's pieces. Which piece left an offcut. The printed rows. |
-| 5 | A piece is only turned as the grain allows. It then has a factory edge on each side that's on a side of its tile in the pattern. | That its other edges meet only the wall gap. The printed rows. |
-| 6 | The boxes hold all the whole and cut tiles, and every cut tile gives a piece. For that count of tiles and the plan's spares, they're the fewest that hold both. | That a piece is cut from a larger piece's unused offcut, when one suits it. The printed counts. |
-| 7 | If any tile is whole, the lines cross at the south-west corner of one. | The distances from the walls, the shifts of the rows, and where the first piece goes if no tile is whole. |
-| 8 | Nothing. | That `--svg` spares a file with a `room` line, by examples and with generated bytes around the line. |
-| 9 | A piece's entry in the cut list has a thin neck exactly when two of its inside corners point at each other, from nearer than both `sliver` and its thinnest width square across. | Measuring square across, and the listing of pieces that are too thin that way. That the line between those corners stays in the piece, and no other neck is shorter. The printed notes and lines, and the drawing's color. |
-| 10 | Nothing. | That every widened gap is reported, and no other, by holding a tape to each millimeter of wall. |
-| 11 | The position is within each alignment's tolerance. An alignment is only refused if no position keeps it with those above it, and some position keeps just those. How far off one is, as it's worked out for the report too, is the distance to the nearest of the pattern's tiles or joints that counts. | Reading the lines, and finding a place's outer rectangle. The printed section, with which middle `either` names and the numbers in its last line. |
-| 12 | Nothing beyond rule 3. | That there's no such section, and the whole report for some plans. |
-| 13 | The rows above hold with any `oversize`. | That the position and the trimmed pieces are the very same as without it. |
-| 14 | With an `oversize` of 0, each piece is marked at exactly its own size. | That 0 is the default, and the whole report for some plans. |
+| 1, 2. One pattern covers the floor exactly | The floor is the plan's rooms and doorways, without its cabinets. Each millimeter of it that isn't wall gap or joint has exactly one whole tile or piece, and nothing lies anywhere else. They all belong to one pattern, with the plan's tile, joint, stagger and `rows`. | That a tile is only split where a wall or a cabinet parts it, and counts as whole if it needs no cut. |
+| 3. The position is the best | No position that keeps `rows` and the alignments has a smaller penalty for slivers, at the floor's edges that were found. That includes the pattern's mirror image. | Finding those edges, how far apart they are, and how plainly each is seen. That there's a penalty exactly when a piece is too thin square across. How ties are broken. |
+| 4. Every piece can be cut | Each piece is in the cut list once. It fits in a tile of the plan's size, at least a blade's width from that tile's other pieces. It's marked at its own size, plus `oversize` on each side that needs no factory edge, or as much of that as the tile holds. So it's never smaller than its spot on the plan. Its size and notches give exactly its shape. | That a tile's pieces can be parted by cuts that go right across. Which piece left each offcut. |
+| 5. No cut edge meets a joint | A piece is only turned as the grain allows. Once turned, it has a factory edge on each side that lies along a joint of the pattern. | That its other edges meet only the wall gap. |
+| 6. The boxes are just enough | They're the fewest that hold the whole tiles, the tiles that are cut and the spares. Every tile that's cut gives a piece. | That a piece is cut from a larger piece's unused offcut, when one suits it. |
+| 7. The starting lines fit the cut list | If any tile is whole, the lines cross at the south-west corner of one. | The distances from the walls, the shifts of the rows, and where the first piece goes if no tile is whole. |
+| 8. `--svg` spares a plan | Nothing. | All of it, by examples and with generated bytes around a `room` line. |
+| 9. Every thin piece is listed | A piece is found to have a thin neck exactly when two of its inside corners point at each other, and are closer than both `sliver` and its thinnest width square across. | Measuring square across, and finding the pieces that are too thin that way. That the line between those corners stays in the piece, and that no other neck is shorter. |
+| 10. Every widened gap is reported | Nothing. | All of it, and that no other gap is, by holding a tape to each millimeter of wall. |
+| 11. Alignments are kept | The position is within each alignment's tolerance. A clash is only reported if no position keeps them all, and it names the first that can't be kept with those above it. "How far off" is the distance to the nearest tile or joint that the alignment goes by. | Which middle `either` names, and the counts of thin pieces and boxes in the section's last line. |
+| 12. Without alignments, only `rows` limits the position | That part follows from rule 3. | That there's no Alignment section. |
+| 13. `oversize` doesn't change the trimmed pieces | Nothing, though the other rules' proofs hold with any `oversize`. | That the position and the trimmed pieces are the same as without it. |
+| 14. `oversize 0` changes nothing | Each piece is marked at exactly its own size. | The whole report, for some plans. |
 
 Most of the tests use small generated houses, which a model checks a millimeter at a time. They have
 L-shaped rooms, rooms that touch, up to three doors, a cabinet, a hidden place, and tiles that may
