@@ -1230,3 +1230,164 @@ test "an oversize that's too large, or is given twice, is a mistake" with scenar
     message,
   )
 }
+
+test "a sliver that shows beyond a skirting is along a wall" with scenarios {
+  plan = """
+    tile 600x300
+    joint 3
+    box 8
+    rows east-west
+    room a 0,0 1900x1222
+    full east room a
+    hidden skirting 0,0 15x1222
+    """
+  expect_report(plan, """
+    Layout
+      600x300 tiles, laid straight, in rows that run east-west.
+      Joints 3 mm, wall gaps 5 mm, blade 2 mm.
+      Floor 2,321,800 mm2 = tile 2,257,200 + joints 33,480 + gaps 31,120.
+      Tiles stop up to 8 mm from the north wall of room a.
+
+    Alignment
+      Tiles start full at the east side of room a.
+      Thin pieces: 4, or 0 without alignment. Boxes: 2, or 3 without.
+
+    Starting lines
+      Line A runs east-west for 1900 mm, at y = 611.
+        Its west end is 611 mm north of the south wall of room a.
+        Its east end is 611 mm north of the south wall of room a.
+      Line B runs north-south for 1222 mm, at x = 692.
+        Its south end is 692 mm east of the west wall of room a.
+        Its north end is 692 mm east of the west wall of room a.
+      Lay a whole tile north of line A and east of line B, with its edges on both.
+
+    To buy
+      2 boxes of 8, for 14 tiles and 2 spares (10%).
+      12 laid whole, and 2 cut into 4 pieces.
+
+    Slivers
+      Under 100 mm, along a wall: no. 1, 2, 3, 4.
+
+    Cut list
+      Sizes are east-west by north-south, and positions are of south-west corners. `Lay at` is on the
+      plan, and `Size`, `Factory` and notches are of the piece as it's laid. Mark all of a tile's
+      pieces first, with the uncut tile as it would lie on the floor: each is its `Size` at `Mark at`,
+      unless a note says what size to mark. Turn a piece after it's cut. Right is clockwise.
+      No.  Room  Lay at  Size    Factory  Tile  From         Mark at  Turn  Notes
+        1  a     5,5     81x300  NES-     1     new tile     519,0          sliver of 81 mm
+        2  a     5,308   81x300  NES-     1     offcut of 1  0,0      half  sliver of 81 mm
+        3  a     5,611   81x300  NES-     2     new tile     519,0          sliver of 81 mm
+        4  a     5,914   81x300  NES-     2     offcut of 3  0,0      half  sliver of 81 mm
+
+    """)
+}
+
+test "hidden places hide a sliver together, and only if they reach its far side" with scenarios {
+  plan = """
+    tile 600x300
+    joint 3
+    box 8
+    rows east-west
+    room a 0,0 1900x1222
+    full east room a
+    full south room a
+    hidden skirting 0,0 15x1222
+    hidden shelf 15,0 71x608
+    hidden bench 15,608 70x614
+    """
+  expect_report(plan, """
+    Layout
+      600x300 tiles, laid straight, in rows that run east-west.
+      Joints 3 mm, wall gaps 5 mm, blade 2 mm.
+      Floor 2,321,800 mm2 = tile 2,257,200 + joints 33,480 + gaps 31,120.
+      Tiles stop up to 8 mm from the north wall of room a.
+
+    Alignment
+      Tiles start full at the east side of room a.
+      Tiles start full at the south side of room a.
+      Thin pieces: 4, or 0 without alignment. Boxes: 2, or 3 without.
+
+    Starting lines
+      Line A runs east-west for 1900 mm, at y = 611.
+        Its west end is 611 mm north of the south wall of room a.
+        Its east end is 611 mm north of the south wall of room a.
+      Line B runs north-south for 1222 mm, at x = 692.
+        Its south end is 692 mm east of the west wall of room a.
+        Its north end is 692 mm east of the west wall of room a.
+      Lay a whole tile north of line A and east of line B, with its edges on both.
+
+    To buy
+      2 boxes of 8, for 14 tiles and 2 spares (10%).
+      12 laid whole, and 2 cut into 4 pieces.
+
+    Slivers
+      Under 100 mm, along a wall: no. 3, 4.
+      Under 100 mm, out of sight: no. 1, 2.
+
+    Cut list
+      Sizes are east-west by north-south, and positions are of south-west corners. `Lay at` is on the
+      plan, and `Size`, `Factory` and notches are of the piece as it's laid. Mark all of a tile's
+      pieces first, with the uncut tile as it would lie on the floor: each is its `Size` at `Mark at`,
+      unless a note says what size to mark. Turn a piece after it's cut. Right is clockwise.
+      No.  Room  Lay at  Size    Factory  Tile  From         Mark at  Turn  Notes
+        1  a     5,5     81x300  NES-     1     new tile     519,0          sliver of 81 mm
+        2  a     5,308   81x300  NES-     1     offcut of 1  0,0      half  sliver of 81 mm
+        3  a     5,611   81x300  NES-     2     new tile     519,0          sliver of 81 mm
+        4  a     5,914   81x300  NES-     2     offcut of 3  0,0      half  sliver of 81 mm
+
+    """)
+}
+
+test "a skirting doesn't draw slivers away from a cabinet" with scenarios {
+  plan = """
+    tile 300x300
+    joint 3
+    box 8
+    sliver 150
+    rows east-west
+    room a 0,0 1320x900
+    cabinet unit 900,0 420x430
+    hidden skirting 0,0 15x900
+    """
+  expect_report(plan, """
+    Layout
+      300x300 tiles, laid straight, in rows that run east-west.
+      Joints 3 mm, wall gaps 5 mm, blade 2 mm.
+      Floor 1,007,400 mm2 = tile 966,730 + joints 18,570 + gaps 22,100.
+      Tiles stop up to 8 mm from the south wall of room a.
+
+    Starting lines
+      Line A runs east-west for 900 mm, at y = 311.
+        Its west end is 311 mm north of the south wall of room a.
+        Its east end is 311 mm north of the south wall of room a.
+      Line B runs north-south for 900 mm, at x = 461.
+        Its south end is 439 mm west of cabinet unit.
+        Its north end is 461 mm east of the west wall of room a.
+      Lay a whole tile north of line A and east of line B, with its edges on both.
+
+    To buy
+      2 boxes of 8, for 13 tiles and 2 spares (10%).
+      4 laid whole, and 9 cut into 10 pieces.
+
+    Slivers
+      Under 150 mm, along a cabinet: no. 2, 4.
+
+    Cut list
+      Sizes are east-west by north-south, and positions are of south-west corners. `Lay at` is on the
+      plan, and `Size`, `Factory` and notches are of the piece as it's laid. Mark all of a tile's
+      pieces first, with the uncut tile as it would lie on the floor: each is its `Size` at `Mark at`,
+      unless a note says what size to mark. Turn a piece after it's cut. Right is clockwise.
+      No.  Room  Lay at    Size     Factory  Tile  From         Mark at  Turn  Notes
+        1  a     5,8       150x300  NES-     1     new tile     150,0
+        2  a     764,8     131x300  N-SW     1     offcut of 1  0,0            sliver of 131 mm
+        3  a     5,311     150x300  NES-     2     new tile     150,0
+        4  a     764,311   300x300  NESW     3     new tile     0,0            notch 169x124 at 131,0; sliver of 131 mm
+        5  a     1067,435  248x176  N--W     4     new tile     0,124
+        6  a     5,614     150x281  -ES-     5     new tile     150,0
+        7  a     158,614   300x281  -ESW     6     new tile     0,0
+        8  a     461,614   300x281  -ESW     7     new tile     0,0
+        9  a     764,614   300x281  -ESW     8     new tile     0,0
+       10  a     1067,614  248x281  --SW     9     new tile     0,0
+
+    """)
+}
