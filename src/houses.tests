@@ -191,6 +191,23 @@ pub fn with_oversize(plan: Plan, oversize: Oversize) -> Plan {
   Plan { ..plan, settings: Settings { ..plan.settings, oversize } }
 }
 
+pub type Offset = Int where -18 <= it <= 12
+pub type Span = Int where 1 <= it <= 24
+pub type Rugs = List<(Offset, Offset, Span, Span)> where it.size <= 4
+
+// Adds hidden places, which may touch or overlap. A plan can't have one that misses the rooms.
+pub fn with_rugs(plan: Plan, rugs: Rugs) -> Plan {
+  var places = plan.places
+  for index, (x, y, width, height) in rugs {
+    rug = Rect.sized(x, y, width, height)
+    if plan.places.any(place => place.kind == :room and place.region.any(r => r.overlaps(rug))) {
+      places.push(Place { kind: :hidden, name: "rug{index}", region: [rug], line: places.size + 1 })
+    }
+  }
+
+  Plan { ..plan, places }
+}
+
 // The rest is a model of the floor, a point at a time, which uses none of the program's geometry.
 
 pub fn is_in(plan: Plan, kind: Kind, x: Int, y: Int) -> Bool {

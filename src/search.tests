@@ -1,6 +1,6 @@
 import ./cut_list
 import ./floors
-import ./houses { House, is_field, is_in, reach, tile_number }
+import ./houses { House, Rugs, is_field, is_in, reach, tile_number, with_rugs }
 import ./jobs
 import ./pieces
 import ./plans { Kind, Plan }
@@ -71,7 +71,13 @@ test "a stagger by thirds gets a real quarter turn, where that avoids a sliver" 
 }
 
 // A millimeter of edge, with the direction into the field and the distance to its far side.
-data Spot { x: Int, y: Int, dx: Int, dy: Int, clearance: Int, weight: Int }
+// `shown` has each step from it that no hidden place covers.
+data Spot { x: Int, y: Int, dx: Int, dy: Int, clearance: Int, shown: List<Int>, plain_weight: Int }
+
+// For a piece whose last millimeter is this many steps from the spot.
+fn Spot.weight(self, last_step: Int) -> Int {
+  if @shown.any(step => step <= last_step) { @plain_weight } else { 1 }
+}
 
 fn is_within(plan: Plan, kind: Kind, x: Int, y: Int, dx: Int, dy: Int) -> Bool {
   plan.places.any(
@@ -90,22 +96,23 @@ fn spots(plan: Plan, door_reach: Int) -> List<Spot> {
       for (dx, dy) in [(1, 0), (-1, 0), (0, 1), (0, -1)] {
         if is_field(plan, x - dx, y - dy) { continue }
 
-        var clearance = 0, faces_door = false
+        var clearance = 0, faces_door = false, shown = List<Int>()
         while is_field(plan, x + clearance * dx, y + clearance * dy) {
-          if is_in(plan, :door, x + clearance * dx, y + clearance * dy) { faces_door = true }
+          (u, v) = (x + clearance * dx, y + clearance * dy)
+          if is_in(plan, :door, u, v) { faces_door = true }
+          if not is_in(plan, :hidden, u, v) { shown.push(clearance) }
           clearance += 1
         }
 
         gap = plan.settings.gap
         by_cabinet = is_within(plan, :cabinet, x, y, gap + dx.abs(), gap + dy.abs())
-        weight = weight_of(
-          is_in(plan, :hidden, x, y),
+        plain_weight = weight_of(
           is_within(plan, :door, x, y, gap, gap),
           is_within(plan, :door, x, y, door_reach, door_reach),
           by_cabinet,
           faces_door,
         )
-        found.push(Spot { x, y, dx, dy, clearance, weight })
+        found.push(Spot { x, y, dx, dy, clearance, shown, plain_weight })
       }
     }
   }
@@ -113,13 +120,12 @@ fn spots(plan: Plan, door_reach: Int) -> List<Spot> {
   found
 }
 
-table weight_of(hidden: Bool, in_door: Bool, by_door: Bool, by_cabinet: Bool, faces: Bool) -> Int {
-  true | _    | _    | _    | _    => 1
-  _    | true | _    | _    | _    => 200
-  _    | _    | true | _    | _    => 30
-  _    | _    | _    | true | _    => 3
-  _    | _    | _    | _    | true => 20
-  _    | _    | _    | _    | _    => 10
+table weight_of(in_door: Bool, by_door: Bool, by_cabinet: Bool, faces: Bool) -> Int {
+  true | _    | _    | _    => 200
+  _    | true | _    | _    => 30
+  _    | _    | true | _    => 3
+  _    | _    | _    | true => 20
+  _    | _    | _    | _    => 10
 }
 
 // Walks in from each spot, and counts the millimeters of the first tile that it meets.
@@ -151,13 +157,15 @@ fn slow_penalty(all: [Spot], pattern: Pattern, sliver: Int) -> Penalty {
 
     if seen == 0 { continue }
 
+    weight = spot.weight(last_seen)
+
     // A walk that goes along a joint meets no piece.
     (x, y) = (spot.x + last_seen * spot.dx, spot.y + last_seen * spot.dy)
     if seen < sliver and tile_number(pattern, x, y) is not none {
-      sum.slivers += spot.weight * ((sliver * sliver - 1) / seen + 1 - sliver)
+      sum.slivers += weight * ((sliver * sliver - 1) / seen + 1 - sliver)
     }
 
-    sum.trimming += spot.weight * (size - seen) * (size - seen)
+    sum.trimming += weight * (size - seen) * (size - seen)
   }
 
   sum
@@ -188,9 +196,9 @@ fn expect_no_better(house: House, all: [Spot], chosen: Pattern) {
   expect allowed.min_by(other => slow_penalty(all, other, sliver)) == chosen
 }
 
-test "no position beats the one that's chosen" (house: House) {
+test "no position beats the one that's chosen" (house: House, rugs: Rugs) {
   set_time_limit(120s)
-  plan = house.plan()
+  plan = with_rugs(house.plan(), rugs)
   (all, best) = (spots(plan, near), best_for(plan))
   expect best.penalty == slow_penalty(all, best.pattern, plan.settings.sliver)
   expect_no_better(house, all, best.pattern)
@@ -235,11 +243,13 @@ test "the first clash is named among many exact alignments" (
 
 test "any position's penalty is the model's, and is no less than its bound" (
   house: House,
+  rugs: Rugs,
   along: u8,
   slide: u8,
   is_mirrored: Bool,
 ) {
-  (plan, floor, sliver) = (house.plan(), house.floor(), house.plan().settings.sliver)
+  plan = with_rugs(house.plan(), rugs)
+  (floor, sliver) = (floors.build(plan.places, house.gap), plan.settings.sliver)
   across = Int(slide) % (house.stagger.rows * (house.tile.0 + house.joint))
   pattern = Pattern { ..house.pattern(:east_west, along, across), is_mirrored }
   row_ends = edges.find(floor, :east_west, house.gap, near)
@@ -297,8 +307,12 @@ test "a house is tiled equally well, whichever way round it's drawn" (house: Hou
   }
 }
 
-test "a sliver is listed under the most visible place where it's too thin" (house: House) {
-  (job, all) = (jobs.work_out(house.plan()), spots(house.plan(), 300))
+test "a sliver is listed under the most visible place where it's too thin" (
+  house: House,
+  rugs: Rugs,
+) {
+  plan = with_rugs(house.plan(), rugs)
+  (job, all) = (jobs.work_out(plan), spots(plan, 300))
   for entry in cut_list.entries(job) {
     var weights = List<Int>()
     for spot in all {
@@ -307,7 +321,7 @@ test "a sliver is listed under the most visible place where it's too thin" (hous
         width += 1
       }
 
-      if 0 < width < job.settings.sliver { weights.push(spot.weight) }
+      if 0 < width < job.settings.sliver { weights.push(spot.weight(width - 1)) }
     }
 
     expect entry.sliver.map(sight => sight.weight) == weights.max()

@@ -2,7 +2,8 @@
 // pattern is taken from the job, and report.tests checks that against the starting lines.
 import ./cut_list
 import ./houses {
-  House, Pantry, Several, between, is_field, is_floor, number, reach, tile_number, with_oversize,
+  House, Pantry, Rugs, Several, between, is_field, is_floor, is_in, number, reach, tile_number,
+  with_oversize, with_rugs,
 }
 import ./jobs
 import ./patterns { Pattern }
@@ -319,8 +320,7 @@ fn shortest_neck(points: Points) -> Int {
 }
 
 // The row and the Slivers section say if the piece is too thin anywhere. Returns how thin it is.
-fn expect_measured(row: Row, specks: [Speck], plan: Plan, page: Str) -> Int {
-  points = Set.of(specks.map(speck => (speck.x, speck.y)))
+fn expect_measured(row: Row, points: Points, plan: Plan, page: Str) -> Int {
   (thinnest, neck) = (thinnest_across(points), shortest_neck(points))
   (listed, at_necks) = between(page, "Slivers\n", "\n\n").cut_text("at a neck:")
 
@@ -332,6 +332,33 @@ fn expect_measured(row: Row, specks: [Speck], plan: Plan, page: Str) -> Int {
   expect notes(row, "neck").join("") == if has_neck { "of {neck} mm" } else { "" }
   expect (at_necks else "").replace(".", ",").count(" {row["No."]},") == Int(has_neck)
   min(thinnest, neck)
+}
+
+// The points at which the piece is narrower than the limit, one way or the other.
+fn thin_part(points: Points, limit: Int) -> List<(Int, Int)> {
+  var found = List<(Int, Int)>()
+  for (x, y) in points {
+    for (dx, dy) in ways {
+      if points.has((x - dx, y - dy)) { continue }
+
+      var line: List<(Int, Int)> = [(x, y)]
+      while points.has((x + line.size * dx, y + line.size * dy)) {
+        line.push((x + line.size * dx, y + line.size * dy))
+      }
+
+      if line.size < limit { found.append(line) }
+    }
+  }
+
+  found
+}
+
+// A sliver is called out of sight exactly when none of its thin part shows.
+fn expect_out_of_sight(row: Row, points: Points, plan: Plan, page: Str) {
+  thin = thin_part(points, plan.settings.sliver)
+  listed = (page.cut_text("out of sight: no.").1 else "").cut('\n').0
+  expect listed.replace(".", ",").contains(" {row["No."]},")
+    == (not thin.is_empty() and thin.all(((x, y)) => is_in(plan, :hidden, x, y)))
 }
 
 // The floor is only called sound if it is, and then by its thinnest piece.
@@ -359,7 +386,9 @@ fn expect_report_tiles_floor(plan: Plan) -> List<Row> {
     specks = laid(row, face, plan.settings)
     expect_factory_edges(row, specks, plan, job.pattern)
     expect_located(row, specks, plan)
-    widths.push(expect_measured(row, specks, plan, page))
+    points = Set.of(specks.map(speck => (speck.x, speck.y)))
+    widths.push(expect_measured(row, points, plan, page))
+    expect_out_of_sight(row, points, plan, page)
     for Speck { x, y, .. } in specks {
       expect is_field(plan, x, y) and tile_number(job.pattern, x, y) is not none
       expect not covered.has((x, y))
@@ -392,6 +421,17 @@ test "the report tiles the floor wherever laid tile puts the pattern" (
 ) {
   _ = expect_report_tiles_floor(laid_at(house.plan(), x, y))
   _ = expect_report_tiles_floor(laid_at(pantry.plan(), x, y))
+}
+
+test "among many hidden places, a sliver is out of sight just if none of its thin part shows" (
+  house: House,
+  pantry: Pantry,
+  rugs: Rugs,
+  x: Coordinate,
+  y: Coordinate,
+) {
+  _ = expect_report_tiles_floor(laid_at(with_rugs(house.plan(), rugs), x, y))
+  _ = expect_report_tiles_floor(laid_at(with_rugs(pantry.plan(), rugs), x, y))
 }
 
 test "oversize pieces can be cut as printed, and tile the floor once they're trimmed" (
