@@ -26,6 +26,7 @@
 13. Once they're trimmed, the pieces are those that I'd get without `oversize`, in the same spots.
 14. A plan with `oversize 0` gets the same report as one with no `oversize`: nothing is marked larger
     than it's laid, and Layout doesn't mention it.
+15. A sliver is called out of sight exactly when none of its thin part shows.
 
 ## Other rules that a user would notice
 - Rows run east-west or north-south, never diagonally.
@@ -56,6 +57,9 @@
   better. Each shift is rounded to a millimeter, and the pattern repeats every two or three rows.
 - Where an edge is in several kinds of place, hidden comes first, then in or beside a doorway, then
   a cabinet, and then facing a doorway.
+- A sliver's thin part is wherever it's under `sliver` square across. A thin neck is listed as a neck,
+  hidden or not, and doesn't change where its piece is listed as a sliver.
+- If an edge lies in a joint, that joint has to be covered too, for the edge to count as hidden.
 - A side of a piece that lies on a joint line needs a factory edge, even if a wall is just beyond.
 - A notched piece takes its whole outer rectangle from a tile, and the notch isn't reused. A tile
   that a wall splits in two makes two pieces. Pieces are never flipped over.

@@ -102,11 +102,15 @@ on a tile of 600. With `grain plain`, it gets a quarter turn instead if that mak
 ## How a position is chosen
 Each millimeter of the floor's edge costs `sliver × (sliver − width) ÷ width` if the piece there is
 too thin, which includes the thin arm of a notched tile. That's multiplied by 200 in a doorway, 30
-within 300 mm of one, 20 on a wall that faces one, 10 on other walls, 3 at a cabinet and 1 in a
-hidden place. Where a joint runs into the edge, there's no piece, and so no cost. Of the positions
+within 300 mm of one, 20 on a wall that faces one, 10 on other walls, 3 at a cabinet and 1 where
+it's hidden. Where a joint runs into the edge, there's no piece, and so no cost. Of the positions
 that keep the alignments and `rows`, the lowest total wins, and ties go to the widest and most even
 cuts. Being less far off an alignment earns nothing. Some floors have no position without slivers,
 so the report lists those that are left.
+
+A millimeter of edge is only hidden if the `hidden` places, taken together, cover everything from it
+to the far side of the piece there, square across. Otherwise it counts as it would without them, for
+the penalty, the ties and the list. So a skirting doesn't hide a sliver that's wider than it covers.
 
 Necks are reported but not avoided. A piece's neck is the shortest line through it, diagonal or
 square, between two inside corners that point opposite ways. It counts if it's thinner than the
@@ -126,7 +130,7 @@ is only tested. Its numbers are the rules in NOTES.md.
 | Rule | Proved | Only tested |
 |-|-|-|
 | 1, 2. One pattern covers the floor exactly | The floor is the plan's rooms and doorways, without its cabinets. Each millimeter of it that isn't wall gap or joint has exactly one whole tile or piece, and nothing lies anywhere else. They all belong to one pattern, with the plan's tile, joint, stagger and `rows`. | That a tile is only split where a wall or a cabinet parts it, and counts as whole if it needs no cut. |
-| 3. The position is the best | No position that keeps `rows` and the alignments has a smaller penalty for slivers, at the floor's edges that were found. That includes the pattern's mirror image. | Finding those edges, how far apart they are, and how plainly each is seen. That there's a penalty exactly when a piece is too thin square across. How ties are broken. |
+| 3. The position is the best | No position that keeps `rows` and the alignments has a smaller penalty for slivers, at the floor's edges that were found. That includes the pattern's mirror image. | Finding those edges, how far apart they are, how plainly each is seen, and how far in it's hidden. That there's a penalty exactly when a piece is too thin square across. How ties are broken. |
 | 4. Every piece can be cut | Each piece is in the cut list once. It fits in a tile of the plan's size, at least a blade's width from that tile's other pieces. It's marked at its own size, plus `oversize` on each side that needs no factory edge, or as much of that as the tile holds. So it's never smaller than its spot on the plan. Its size and notches give exactly its shape. | That a tile's pieces can be parted by cuts that go right across. Which piece left each offcut. |
 | 5. No cut edge meets a joint | A piece is only turned as the grain allows. Once turned, it has a factory edge on each side that lies along a joint of the pattern. | That its other edges meet only the wall gap. |
 | 6. The boxes are just enough | They're the fewest that hold the whole tiles, the tiles that are cut and the spares. Every tile that's cut gives a piece. | That a piece is cut from a larger piece's unused offcut, when one suits it. |
@@ -138,6 +142,7 @@ is only tested. Its numbers are the rules in NOTES.md.
 | 12. Without alignments, only `rows` limits the position | That part follows from rule 3. | That there's no Alignment section. |
 | 13. `oversize` doesn't change the trimmed pieces | Nothing, though the other rules' proofs hold with any `oversize`. | That the position and the trimmed pieces are the same as without it. |
 | 14. `oversize 0` changes nothing | Each piece is marked at exactly its own size. | The whole report, for some plans. |
+| 15. Only a covered sliver is out of sight | For the list, nothing. In rule 3's penalty, an edge counts as hidden exactly when the cover that was found there reaches the far side of its piece. | Finding that cover. The list, by looking at each point of every printed piece's thin part. |
 
 Most of the tests use small generated houses, which a model checks a millimeter at a time. They have
 L-shaped rooms, rooms that touch, up to three doors, a cabinet, a hidden place, and tiles that may

@@ -130,9 +130,9 @@ fn sliver_sight(job: Job, piece: Piece) -> Sight? {
 
 // A run that's narrower than a tile ends at an edge of the field, so every thin run is found.
 fn thin_places(runs: [Rect], found: [Edge], limit: Int) -> List<Sight> {
-  runs
-    .filter(run => run.width() < limit)
-    .flat_map(run => found.filter(edge => edge.strip.overlaps(run)).map(edge => edge.sight))
+  runs.filter(run => run.width() < limit).flat_map(run => {
+    found.filter(edge => edge.strip.overlaps(run)).map(edge => edge.sight(run.width()))
+  })
 }
 
 fn thin_neck(piece: Piece, limit: Int) -> Int? {

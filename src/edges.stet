@@ -20,39 +20,66 @@ pub table Sight | weight: Int | text: Str {
 
 // A stretch of edge that's met by going along x.
 pub data Edge {
-  strip: Rect,     // The last millimeter of the field.
-  is_west: Bool,   // Whether the field lies to its east.
-  clearance: Int,  // How far it is to the opposite edge.
-  sight: Sight,
+  strip: Rect,         // The last millimeter of the field.
+  is_west: Bool,       // Whether the field lies to its east.
+  clearance: Int,      // How far it is to the opposite edge.
+  plain_sight: Sight,  // How it would be seen with no hidden place.
+  hidden_depth: Int,   // How far in from it the hidden places reach, with no break.
 }
 
-// How wide the nearest tile is, going in from this edge. It's none if there's only joint between
-// here and the opposite edge.
-pub fn Edge.tile_width(self, tiles: Stripes) -> Int? {
-  claim (result else 0) == width_met(self, tiles.origin, tiles.size, tiles.pitch)
+// How it's seen if the far side of the piece there is this far in from it.
+pub fn Edge.sight(self, far_side: Int) -> Sight {
+  if far_side <= @hidden_depth { :hidden } else { @plain_sight }
+}
+
+// A tile as it's met from an edge. `far_side` is more than `width` if a joint comes first.
+pub data Crossing { width: Int, far_side: Int }
+
+// The nearest tile, going in from this edge. It's none if there's only joint between here and the
+// opposite edge.
+pub fn Edge.nearest_tile(self, tiles: Stripes) -> Crossing? {
+  claim (result?.width else 0) == width_met(self, tiles.origin, tiles.size, tiles.pitch)
 
   lost = if @is_west { @strip.west - tiles.origin } else { tiles.origin + tiles.size - @strip.east }
   into_tile = lost.floor_mod(tiles.pitch)
-  if into_tile < tiles.size { return min(tiles.size - into_tile, @clearance) }
+  if into_tile < tiles.size {
+    width = min(tiles.size - into_tile, @clearance)
+    return Crossing { width, far_side: width }
+  }
 
-  after_joint = @clearance - (tiles.pitch - into_tile)
-  if after_joint > 0 { min(tiles.size, after_joint) } else { none }
+  joint = tiles.pitch - into_tile
+  width = min(tiles.size, @clearance - joint)
+  if width > 0 { Crossing { width, far_side: joint + width } } else { none }
 }
 
-// The same width for claims, with 0 for none.
-pub spec fn width_met(edge: Edge, origin: Int, size: Int, pitch: Int) -> Int {
-  // How far in from the edge the next joint ends.
-  to_next_tile = if edge.is_west {
+// How far in from the edge the next joint ends.
+spec fn joint_end(edge: Edge, origin: Int, size: Int, pitch: Int) -> Int {
+  if edge.is_west {
     pitch - (edge.strip.west - origin).floor_mod(pitch)
   } else {
     pitch - (origin + size - edge.strip.east).floor_mod(pitch)
   }
+}
 
+// The nearest tile's width for claims, with 0 for none.
+pub spec fn width_met(edge: Edge, origin: Int, size: Int, pitch: Int) -> Int {
+  to_next_tile = joint_end(edge, origin, size, pitch)
   to_joint = to_next_tile - (pitch - size)
   if to_joint > 0 {
     min(to_joint, edge.clearance)
   } else {
     max(min(edge.clearance - to_next_tile, size), 0)
+  }
+}
+
+// The edge's weight for claims. It's hidden if that tile is, along with any joint before it.
+pub spec fn weight_met(edge: Edge, origin: Int, size: Int, pitch: Int) -> Int {
+  to_next_tile = joint_end(edge, origin, size, pitch)
+  joint_before = if to_next_tile <= pitch - size { to_next_tile } else { 0 }
+  if joint_before + width_met(edge, origin, size, pitch) <= edge.hidden_depth {
+    Sight.hidden.weight
+  } else {
+    edge.plain_sight.weight
   }
 }
 
@@ -71,10 +98,10 @@ pub fn find(floor: Floor, heading: Heading, gap: Size, reach: Size = doorway_rea
       .filter_map(door => door.intersection(run))
       .map(lane => Rect { ..lane, west: run.west, east: run.east })
     anywhere = [run]
+    covered = regions.runs(regions.union(hidden.filter_map(place => place.intersection(run))))
 
     // The first zone that has a stretch decides how it's seen.
     zones: List<(Sight, [Rect])> = [
-      (:hidden, hidden),
       (:doorway, in_doors),
       (:beside_door, near_doors),
       (:cabinet, cabinets),
@@ -89,14 +116,27 @@ pub fn find(floor: Floor, heading: Heading, gap: Size, reach: Size = doorway_rea
       }
 
       var unsorted: List<Rect> = [end]
-      for (sight, zone) in zones {
+      for (plain_sight, zone) in zones {
         rest = regions.subtract(unsorted, zone)
-        for strip in regions.subtract(unsorted, rest) {
-          found.push(Edge { strip, is_west, clearance: run.width(), sight })
+        for (strip, hidden_depth) in by_depth(regions.subtract(unsorted, rest), covered) {
+          found.push(Edge { strip, is_west, clearance: run.width(), plain_sight, hidden_depth })
         }
 
         unsorted = rest
       }
+    }
+  }
+
+  found
+}
+
+// Splits strips at one end of a run by how far in from them it's hidden. `covered` is the hidden
+// part of that run, cut into runs of its own.
+fn by_depth(strips: [Rect], covered: [Rect]) -> List<(Rect, Int)> {
+  var found = regions.subtract(strips, covered).map(strip => (strip, 0))
+  for strip in strips {
+    for band in covered {
+      if strip.intersection(band) is some(part) { found.push((part, band.width())) }
     }
   }
 

@@ -11,12 +11,12 @@ const flat = """
   hidden fridge 3500,0 600x600
   """
 
-fn sight_at(heading: Heading, x: Int, y: Int) -> Sight {
+fn sight_at(heading: Heading, x: Int, y: Int, far_side: Int = 50) -> Sight {
   floor = floors.build(reading.read_plan(flat).places, 5)
   point = facing(heading, [Rect.sized(x, y, 1, 1)])[0]
   found = find(floor, heading, 5).filter(edge => edge.strip.overlaps(point))
   expect found.size == 1
-  found[0].sight
+  found[0].sight(far_side)
 }
 
 test "each stretch of edge is seen as its place suggests" {
@@ -31,15 +31,27 @@ test "each stretch of edge is seen as its place suggests" {
   expect sight_at(:east_west, 4094, 599) == :hidden
 }
 
+test "an edge is only hidden as far in as the hidden place reaches" {
+  expect sight_at(:east_west, 4094, 599, 595) == :hidden
+  expect sight_at(:east_west, 4094, 599, 596) == :wall
+}
+
 test "the nearest tile ends at a joint or at the opposite edge" {
   tiles = Stripes { origin: 0, size: 100, pitch: 103 }
-  west = Edge { strip: Rect.sized(90, 0, 1, 9), is_west: true, clearance: 500, sight: :wall }
-  expect west.tile_width(tiles) == 10
-  expect Edge { ..west, is_west: false }.tile_width(tiles) == 91
-  expect Edge { ..west, clearance: 4 }.tile_width(tiles) == 4
+  west = Edge {
+    strip: Rect.sized(90, 0, 1, 9),
+    is_west: true,
+    clearance: 500,
+    plain_sight: :wall,
+    hidden_depth: 0,
+  }
+
+  expect west.nearest_tile(tiles) == Crossing { width: 10, far_side: 10 }
+  expect Edge { ..west, is_west: false }.nearest_tile(tiles) == Crossing { width: 91, far_side: 91 }
+  expect Edge { ..west, clearance: 4 }.nearest_tile(tiles) == Crossing { width: 4, far_side: 4 }
 
   in_joint = Edge { ..west, strip: Rect.sized(101, 0, 1, 9) }
-  expect in_joint.tile_width(tiles) == 100
-  expect Edge { ..in_joint, clearance: 9 }.tile_width(tiles) == 7
-  expect Edge { ..in_joint, clearance: 2 }.tile_width(tiles) is none
+  expect in_joint.nearest_tile(tiles) == Crossing { width: 100, far_side: 102 }
+  expect Edge { ..in_joint, clearance: 9 }.nearest_tile(tiles) == Crossing { width: 7, far_side: 9 }
+  expect Edge { ..in_joint, clearance: 2 }.nearest_tile(tiles) is none
 }

@@ -10,7 +10,7 @@ import parallel
 import ./alignments {
   Slides, are_exact, how_far_off, is_in_repeat, keeps, slide_keeps, slides_keeping,
 }
-import ./edges { Edge, width_met }
+import ./edges { Crossing, Edge, weight_met, width_met }
 import ./patterns { Pattern, Stripes, division_is, row_in_repeat, row_start, tile_between }
 import ./plans { Alignment, Heading, PlanError, Settings, Spacing }
 import ./rects { Rect }
@@ -117,7 +117,7 @@ spec fn charge(edge: Edge, origin: Int, size: Int, pitch: Int, sliver: Int) -> I
 
   width = width_met(edge, origin, size, pitch)
   if 0 < width < sliver {
-    edge.sight.weight * (sliver * (sliver - width)).ceil_div(width)
+    weight_met(edge, origin, size, pitch) * (sliver * (sliver - width)).ceil_div(width)
   } else {
     0
   }
@@ -355,8 +355,8 @@ fn rate(edge: Edge, tiles: Stripes, sliver: Spacing) -> Penalty {
   claim result.slivers == charge(edge, tiles.origin, tiles.size, tiles.pitch, sliver)
   claim result.slivers >= 0
 
-  width = edge.tile_width(tiles) else return Penalty {}
-  weight = edge.sight.weight
+  Crossing { width, far_side } = edge.nearest_tile(tiles) else return Penalty {}
+  weight = edge.sight(far_side).weight
   Penalty {
     slivers: weight * sliver_cost(width, sliver),
     trimming: weight * (tiles.size - width).pow(2),

@@ -41,8 +41,13 @@ test "the pattern turns if it then fits, unless the rows are fixed" {
 
 test "the thin cut goes where it's hidden" {
   room = "tile 300x300\nsliver 100\nroom a 0,0 920x600"
-  expect cuts_for("{room}\nhidden h 0,0 50x600") == [(100, 300), (220, 300)]
-  expect cuts_for("{room}\nhidden h 870,0 50x600") == [(220, 300), (100, 300)]
+  expect cuts_for("{room}\nhidden h 0,0 100x600") == [(100, 300), (220, 300)]
+  expect cuts_for("{room}\nhidden h 820,0 100x600") == [(220, 300), (100, 300)]
+}
+
+test "a hidden place that's narrower than the cut doesn't break a tie" {
+  strip = each("0,0 50x600", "870,0 50x600", "0,0 99x600")
+  expect cuts_for("tile 300x300\nsliver 100\nroom a 0,0 920x600\nhidden h {strip}") == [(160, 300)]
 }
 
 fn sliver_count(text: Str) -> Int {
