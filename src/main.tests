@@ -1391,3 +1391,48 @@ test "a skirting doesn't draw slivers away from a cabinet" with scenarios {
 
     """)
 }
+
+test "a piece that gets less than its oversize says how much it has" with scenarios {
+  plan = """
+    tile 600x300
+    joint 3
+    box 8
+    rows east-west
+    oversize 10
+    room a 0,0 1211x613
+    """
+  expect_report(plan, """
+    Layout
+      600x300 tiles, laid straight, in rows that run east-west.
+      Joints 3 mm, wall gaps 5 mm, blade 2 mm, oversize 10 mm.
+      Floor 742,343 mm2 = tile 718,800 + joints 5,403 + gaps 18,140.
+
+    Starting lines
+      Line A runs east-west for 1211 mm, at y = 5.
+        Its west end is 5 mm north of the south wall of room a.
+        Its east end is 5 mm north of the south wall of room a.
+      Line B runs north-south for 613 mm, at x = 5.
+        Its south end is 5 mm east of the west wall of room a.
+        Its north end is 5 mm east of the west wall of room a.
+      No whole tile fits. Lay piece 1 with its south side on line A, and its west side on line B.
+
+    To buy
+      1 box of 8, for 4 tiles and 1 spare (10%).
+      0 laid whole, and 4 cut into 4 pieces.
+
+    Slivers
+      None under 100 mm. The thinnest piece is 300 mm.
+
+    Cut list
+      Sizes are east-west by north-south, and positions are of south-west corners. `Lay at` is on the
+      plan, and `Size`, `Factory` and notches are of the piece as it's laid. Mark all of a tile's
+      pieces first, with the uncut tile as it would lie on the floor: each is its `Size` at `Mark at`,
+      unless a note says what size to mark. Turn a piece after it's cut. Right is clockwise.
+      No.  Room  Lay at   Size     Factory  Tile  From      Mark at  Turn  Notes
+        1  a     5,5      599x300  NES-     1     new tile  0,0            mark 600x300; only 1 mm extra east-west
+        2  a     607,5    599x300  N-SW     2     new tile  0,0            mark 600x300; only 1 mm extra east-west
+        3  a     5,308    599x300  NES-     3     new tile  0,0            mark 600x300; only 1 mm extra east-west
+        4  a     607,308  599x300  N-SW     4     new tile  0,0            mark 600x300; only 1 mm extra east-west
+
+    """)
+}
