@@ -97,6 +97,23 @@ fn size_before_trimming(row: Row, face: Rect, settings: Settings) -> (Int, Int) 
   (min(width, face.width()), min(height, face.height()))
 }
 
+// The row says how much there is to trim, just where that's less than was asked for. `blank` has
+// been turned to lie as it's laid.
+fn expect_extra_noted(row: Row, blank: Rect, oversize: Oversize) {
+  ((width, height), factory) = (pair(row["Size"]), row["Factory"])
+  directions = [
+    ("east-west", blank.width() - width, Int(factory[1] == '-') + Int(factory[3] == '-')),
+    ("north-south", blank.height() - height, Int(factory[0] == '-') + Int(factory[2] == '-')),
+  ]
+  expected = directions
+    .filter(((_, extra, cut_sides)) => extra < cut_sides * oversize)
+    .map(((name, extra, _)) => "only {extra} mm extra {name}")
+  expect notes(row, "only").size == expected.size
+  if not expected.is_empty() {
+    expect row["Notes"].starts_with("mark {notes(row, "mark")[0]}; {expected.join("; ")}")
+  }
+}
+
 fn bounds(specks: [Speck]) -> Rect {
   (xs, ys) = (specks.map(speck => speck.x), specks.map(speck => speck.y))
   Rect {
@@ -130,6 +147,7 @@ fn laid(row: Row, face: Rect, settings: Settings) -> List<Speck> {
 
   blank = bounds(specks)
   expect (blank.width(), blank.height()) == size_before_trimming(row, face, settings)
+  expect_extra_noted(row, blank, settings.oversize)
   kept = trimmed(blank, row)
   specks.retain(speck => kept.has(speck.x, speck.y))
 
