@@ -1,9 +1,9 @@
 # Notes
 
 ## Open questions for the owner
-- **What if the tile has no room for all of `oversize`?** A piece of 595 mm can't be marked at 605 on
-  a tile of 600. Rule 4 wins, so it's marked at the tile's full 600, and gets the 5 mm that there is.
-  Its row gives that size, with no warning that the extra is less than was asked for.
+- **Is a sliver out of sight if its piece also has a thin neck that shows?** I took its thin part to
+  be wherever it's under `sliver` square across, so it is. The neck is still listed on its own line,
+  hidden or not.
 
 ## Rules that must always hold
 1. Every millimeter of floor is exactly one of tile, joint or wall gap. No tile overlaps another,
@@ -27,6 +27,7 @@
 14. A plan with `oversize 0` gets the same report as one with no `oversize`: nothing is marked larger
     than it's laid, and Layout doesn't mention it.
 15. A sliver is called out of sight exactly when none of its thin part shows.
+16. Every piece that gets less than `oversize` says so, and no other does.
 
 ## Other rules that a user would notice
 - Rows run east-west or north-south, never diagonally.
@@ -57,8 +58,6 @@
   better. Each shift is rounded to a millimeter, and the pattern repeats every two or three rows.
 - Where an edge is in several kinds of place, hidden comes first, then in or beside a doorway, then
   a cabinet, and then facing a doorway.
-- A sliver's thin part is wherever it's under `sliver` square across. A thin neck is listed as a neck,
-  hidden or not, and doesn't change where its piece is listed as a sliver.
 - If an edge lies in a joint, that joint has to be covered too, for the edge to count as hidden.
 - A side of a piece that lies on a joint line needs a factory edge, even if a wall is just beyond.
 - A notched piece takes its whole outer rectangle from a tile, and the notch isn't reused. A tile

@@ -98,6 +98,9 @@ be numbered differently.
 
 A piece that's nearly whole gets only as much extra as its tile has: one of 595 mm is marked at 600
 on a tile of 600. With `grain plain`, it gets a quarter turn instead if that makes room for it all.
+A piece that gets less than was asked for says so after `mark`, as in
+`mark 600x300; only 5 mm extra east-west`. There's one such note for each direction that's short, as
+the piece is laid, and it gives the extra for both sides together.
 
 ## How a position is chosen
 Each millimeter of the floor's edge costs `sliver × (sliver − width) ÷ width` if the piece there is
@@ -143,6 +146,7 @@ is only tested. Its numbers are the rules in NOTES.md.
 | 13. `oversize` doesn't change the trimmed pieces | Nothing, though the other rules' proofs hold with any `oversize`. | That the position and the trimmed pieces are the same as without it. |
 | 14. `oversize 0` changes nothing | Each piece is marked at exactly its own size. | The whole report, for some plans. |
 | 15. Only a covered sliver is out of sight | For the list, nothing. In rule 3's penalty, an edge counts as hidden exactly when the cover that was found there reaches the far side of its piece. | Finding that cover. The list, by looking at each point of every printed piece's thin part. |
+| 16. A piece that's short of `oversize` says so | A piece that's marked as rule 4 says is found short in a direction exactly when it gets less than was asked for, and the amount that it does get is right. | That its row has those notes. |
 
 Most of the tests use small generated houses, which a model checks a millimeter at a time. They have
 L-shaped rooms, rooms that touch, up to three doors, a cabinet, a hidden place, and tiles that may

@@ -3,7 +3,7 @@
 // The tile lies on the bench as whole tiles lie on the floor, with its south-west corner at 0,0. A
 // side of an offcut is a factory edge if it's on a side of the tile.
 import ./pieces { Piece }
-import ./plans { Grain, Oversize }
+import ./plans { Grain, Heading, Oversize }
 import ./rects { Rect }
 
 // How a piece is turned between the bench and the floor. It's never flipped over.
@@ -33,14 +33,19 @@ pub fn factory_edges(part: Rect, tile: Rect) -> Sides {
   }
 }
 
+// What `oversize` asks to add to a piece's width and to its height, as it's laid.
+fn extra_wanted(piece: Piece, oversize: Oversize) -> (Int, Int) {
+  Sides { north, east, south, west } = factory_edges(piece.outer, piece.tile)
+  (oversize * (Int(not west) + Int(not east)), oversize * (Int(not south) + Int(not north)))
+}
+
 // The width and height to cut a piece to, as it's laid: with the extra on each side that needs no
 // factory edge. A piece has to fit in its tile, so one that's nearly whole gets what there is.
 fn untrimmed_size(piece: Piece, oversize: Oversize, grain: Grain) -> (Int, Int) {
   require piece.tile.holds(piece.outer)
 
-  (tile, factory) = (piece.tile, factory_edges(piece.outer, piece.tile))
-  width = piece.outer.width() + oversize * (Int(not factory.west) + Int(not factory.east))
-  height = piece.outer.height() + oversize * (Int(not factory.south) + Int(not factory.north))
+  (tile, wanted) = (piece.tile, extra_wanted(piece, oversize))
+  (width, height) = (piece.outer.width() + wanted.0, piece.outer.height() + wanted.1)
   fits_turned = allows(grain, :right) and width <= tile.height() and height <= tile.width()
   if fits_turned { (width, height) } else { (min(width, tile.width()), min(height, tile.height())) }
 }
@@ -76,6 +81,32 @@ pub data Offcut { rect: Rect, left_by: Int? }
 
 // `blank` is what's marked on the tile, before it's trimmed or notched.
 pub data Cut { piece: Piece, source: Offcut, blank: Rect, turn: Turn }
+
+// How much there is to trim in one direction, as the piece is laid, on both sides together. It's
+// none unless that's less than `oversize` asks for.
+pub fn Cut.short_extra(self, heading: Heading, oversize: Oversize) -> Int? {
+  claim every face: Rect, grain: Grain {
+    if suits(self, face, oversize, grain) {
+      (width, height) = size_to_cut(@piece, oversize, grain)
+      (given, side) = match heading {
+        :east_west => (width - (@piece.outer.east - @piece.outer.west), 1)
+        :north_south => (height - (@piece.outer.north - @piece.outer.south), 0)
+      }
+
+      asked = extra(@piece, side, oversize) + extra(@piece, side + 2, oversize)
+      if given < asked { result is some(over) and over == given } else { result is none }
+    }
+  }
+
+  laid = if @turn is :right | :left { @blank.transposed() } else { @blank }
+  (across, up) = extra_wanted(@piece, oversize)
+  (over, wanted) = match heading {
+    :east_west => (laid.width() - @piece.outer.width(), across)
+    :north_south => (laid.height() - @piece.outer.height(), up)
+  }
+
+  if over < wanted { over } else { none }
+}
 
 pub type StockTile {
   pub readonly face: Rect,

@@ -82,3 +82,13 @@ test "a piece doesn't lose any extra to fit an offcut, even turned across the ti
   expect StockTile.new(tile, 2, :plain, 5).placement(offcut, wide) is not none
   expect StockTile.new(tile, 2, :plain, 6).placement(offcut, wide) is none
 }
+
+test "a piece that's short of extra is measured as it's laid, however it was turned" {
+  (tile, outer) = (Rect.sized(0, 0, 300, 300), Rect.sized(0, 0, 295, 100))
+  (blank, turn) =
+    each((Rect.sized(0, 0, 300, 110), Turn.straight), (Rect.sized(190, 0, 110, 300), Turn.right))
+  source = Offcut { rect: tile, left_by: none }
+  cut = Cut { piece: Piece { tile, outer, shape: [outer] }, source, blank, turn }
+  expect cut.short_extra(:east_west, 10) == 5
+  expect cut.short_extra(:north_south, 10) is none
+}

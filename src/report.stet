@@ -7,7 +7,7 @@ import ./cut_list { Entry }
 import ./cutting
 import ./edges { Sight }
 import ./jobs { Job }
-import ./plans { Compass, Place, Wish }
+import ./plans { Compass, Heading, Oversize, Place, Wish }
 import ./rects { Rect }
 import ./regions
 
@@ -19,7 +19,7 @@ pub fn text(job: Job, entries: [Entry]) -> Text {
     section("Starting lines", starting_lines(job, entries)),
     section("To buy", to_buy(job)),
     section("Slivers", slivers(job, entries)),
-    section("Cut list", cuts(entries)),
+    section("Cut list", cuts(entries, job.settings.oversize)),
   ])
   sections.join("\n")
 }
@@ -179,13 +179,13 @@ fn slivers(job: Job, entries: [Entry]) -> List<Text> {
   lines
 }
 
-fn cuts(entries: [Entry]) -> List<Text> {
+fn cuts(entries: [Entry], oversize: Oversize) -> List<Text> {
   if entries.is_empty() { return ["Nothing needs cutting."] }
 
   heading: List<Text> = [
     "No.", "Room", "Lay at", "Size", "Factory", "Tile", "From", "Mark at", "Turn", "Notes",
   ]
-  rows = [heading] + entries.map(entry => cut_row(entry))
+  rows = [heading] + entries.map(entry => cut_row(entry, oversize))
   key: List<Text> = [
     "Sizes are east-west by north-south, and positions are of south-west corners. `Lay at` is on the",
     "plan, and `Size`, `Factory` and notches are of the piece as it's laid. Mark all of a tile's",
@@ -195,7 +195,7 @@ fn cuts(entries: [Entry]) -> List<Text> {
   key + unicode.format_table(rows, [:right]).lines().map(line => "{line}")
 }
 
-fn cut_row(entry: Entry) -> List<Text> {
+fn cut_row(entry: Entry, oversize: Oversize) -> List<Text> {
   (cut, piece) = (entry.cut, entry.cut.piece)
   [
     "{entry.number}",
@@ -207,7 +207,7 @@ fn cut_row(entry: Entry) -> List<Text> {
     if entry.offcut_of is some(earlier) { "offcut of {earlier}" } else { "new tile" },
     "{cut.blank.west},{cut.blank.south}",
     "{cut.turn.text}",
-    notes(entry).join("; "),
+    notes(entry, oversize).join("; "),
   ]
 }
 
@@ -220,12 +220,18 @@ fn factory_sides(entry: Entry) -> Text {
     .join("")
 }
 
-fn notes(entry: Entry) -> List<Text> {
+fn notes(entry: Entry, oversize: Oversize) -> List<Text> {
   (piece, blank) = (entry.cut.piece, entry.cut.blank)
   var found = List<Text>()
 
   // With oversize or a quarter turn, the piece's own size would be the wrong one to mark.
   if size(blank) != size(piece.outer) { found.push("mark {size(blank)}") }
+
+  for heading in Heading.all {
+    if entry.cut.short_extra(heading, oversize) is some(extra) {
+      found.push("only {extra} mm extra {heading.text}")
+    }
+  }
 
   for notch in piece.notches() {
     (x, y) = (notch.west - piece.outer.west, notch.south - piece.outer.south)
