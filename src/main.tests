@@ -1436,3 +1436,111 @@ test "a piece that gets less than its oversize says how much it has" with scenar
 
     """)
 }
+
+test "a piece with a post in its middle says that it has a closed hole" with scenarios {
+  plan = """
+    tile 600x600
+    joint 3
+    box 8
+    room a 0,0 3000x3000
+    cabinet post 1450,1450 100x100
+    """
+  expect_report(plan, """
+    Layout
+      600x600 tiles, laid straight, in rows that run east-west.
+      Joints 3 mm, wall gaps 5 mm, blade 2 mm.
+      Floor 8,990,000 mm2 = tile 8,856,384 + joints 71,616 + gaps 62,000.
+
+    Starting lines
+      Line A runs east-west for 3000 mm, at y = 1200.
+        Its west end is 1200 mm north of the south wall of room a.
+        Its east end is 1200 mm north of the south wall of room a.
+      Line B runs north-south for 3000 mm, at x = 1803.
+        Its south end is 1197 mm west of the east wall of room a.
+        Its north end is 1197 mm west of the east wall of room a.
+      Lay a whole tile north of line A and east of line B, with its edges on both.
+
+    To buy
+      4 boxes of 8, for 25 tiles and 3 spares (10%).
+      8 laid whole, and 17 cut into 17 pieces.
+
+    Slivers
+      None under 200 mm. The thinnest piece is 245 mm.
+
+    Cut list
+      Sizes are east-west by north-south, and positions are of south-west corners. `Lay at` is on the
+      plan, and `Size`, `Factory` and notches are of the piece as it's laid. Mark all of a tile's
+      pieces first, with the uncut tile as it would lie on the floor: each is its `Size` at `Mark at`,
+      unless a note says what size to mark. Turn a piece after it's cut. Right is clockwise.
+      No.  Room  Lay at     Size     Factory  Tile  From      Mark at  Turn  Notes
+        1  a     5,5        589x589  NE--     1     new tile  11,11
+        2  a     597,5      600x589  NE-W     2     new tile  0,11
+        3  a     1200,5     600x589  NE-W     3     new tile  0,11
+        4  a     1803,5     600x589  NE-W     4     new tile  0,11
+        5  a     2406,5     589x589  N--W     5     new tile  0,11
+        6  a     5,597      589x600  NES-     6     new tile  11,0
+        7  a     2406,597   589x600  N-SW     7     new tile  0,0
+        8  a     5,1200     589x600  NES-     8     new tile  11,0
+        9  a     1200,1200  600x600  NESW     9     new tile  0,0            notch 110x110 at 245,245; closed hole, split it for a post
+       10  a     2406,1200  589x600  N-SW     10    new tile  0,0
+       11  a     5,1803     589x600  NES-     11    new tile  11,0
+       12  a     2406,1803  589x600  N-SW     12    new tile  0,0
+       13  a     5,2406     589x589  -ES-     13    new tile  11,0
+       14  a     597,2406   600x589  -ESW     14    new tile  0,0
+       15  a     1200,2406  600x589  -ESW     15    new tile  0,0
+       16  a     1803,2406  600x589  -ESW     16    new tile  0,0
+       17  a     2406,2406  589x589  --SW     17    new tile  0,0
+
+    """)
+}
+
+test "short extras, notches, a closed hole and a sliver are noted in that order" with scenarios {
+  plan = """
+    tile 600x600
+    joint 3
+    box 8
+    oversize 20
+    room shower 0,0 590x1190
+    cabinet drain 150,250 100x100
+    cabinet pipe 490,1090 100x100
+    center tile x room shower
+    center joint y room shower
+    """
+  expect_report(plan, """
+    Layout
+      600x600 tiles, laid straight, in rows that run east-west.
+      Joints 3 mm, wall gaps 5 mm, blade 2 mm, oversize 20 mm.
+      Floor 682,100 mm2 = tile 660,560 + joints 1,740 + gaps 19,800.
+
+    Alignment
+      A tile is centered in x on room shower.
+      A joint is centered in y on room shower.
+      Thin pieces: 1, or 2 without alignment. Boxes: 1, or 1 without.
+
+    Starting lines
+      Line A runs east-west for 590 mm, at y = 597.
+        Its west end is 593 mm south of the north wall of room shower.
+        Its east end is 493 mm south of cabinet pipe.
+      Line B runs north-south for 1190 mm, at x = 5.
+        Its south end is 5 mm east of the west wall of room shower.
+        Its north end is 5 mm east of the west wall of room shower.
+      No whole tile fits. Lay piece 2 with its south side on line A, and its west side on line B.
+
+    To buy
+      1 box of 8, for 2 tiles and 1 spare (10%).
+      0 laid whole, and 2 cut into 2 pieces.
+
+    Slivers
+      Under 200 mm, along a wall: no. 1.
+
+    Cut list
+      Sizes are east-west by north-south, and positions are of south-west corners. `Lay at` is on the
+      plan, and `Size`, `Factory` and notches are of the piece as it's laid. Mark all of a tile's
+      pieces first, with the uncut tile as it would lie on the floor: each is its `Size` at `Mark at`,
+      unless a note says what size to mark. Turn a piece after it's cut. Right is clockwise.
+      No.  Room    Lay at  Size     Factory  Tile  From      Mark at  Turn  Notes
+        1  shower  5,5     580x589  N---     1     new tile  0,0            mark 600x600; only 20 mm extra east-west; only 11 mm extra north-south; notch 110x110 at 140,240; closed hole, split it for a post; sliver of 140 mm
+        2  shower  5,597   580x588  --S-     2     new tile  0,0            mark 600x600; only 20 mm extra east-west; only 12 mm extra north-south; notch 100x100 at 480,488
+
+    """)
+}
