@@ -337,6 +337,33 @@ fn shortest_neck(points: Points) -> Int {
   shortest
 }
 
+// Whether water that's poured around the piece misses any of what's cut out of it. It runs between
+// points that only meet at a corner.
+fn has_dry_hole(points: Points, outer: Rect) -> Bool {
+  tray = outer.grown(1, 1)
+  var wet = Set<(Int, Int)>(), next: List<(Int, Int)> = [(tray.west, tray.south)]
+  while next.pop() is some((x, y)) {
+    if not tray.has(x, y) or points.has((x, y)) or wet.has((x, y)) { continue }
+
+    wet.add((x, y))
+    for u in x - 1..=x + 1 {
+      for v in y - 1..=y + 1 { next.push((u, v)) }
+    }
+  }
+
+  wet.size + points.size < tray.area()
+}
+
+// A piece with a closed hole says so once, after its last notch, and no other does.
+fn expect_hole_noted(row: Row, points: Points) {
+  has_hole = has_dry_hole(points, rect_at(row["Lay at"], row["Size"]))
+  expect row["Notes"].count("hole") == Int(has_hole)
+  if has_hole {
+    last = notes(row, "notch").last() else panic("a hole is a notch")
+    expect row["Notes"].contains("notch {last}; closed hole, split it for a post")
+  }
+}
+
 // The row and the Slivers section say if the piece is too thin anywhere. Returns how thin it is.
 fn expect_measured(row: Row, points: Points, plan: Plan, page: Str) -> Int {
   (thinnest, neck) = (thinnest_across(points), shortest_neck(points))
@@ -407,6 +434,7 @@ fn expect_report_tiles_floor(plan: Plan) -> List<Row> {
     points = Set.of(specks.map(speck => (speck.x, speck.y)))
     widths.push(expect_measured(row, points, plan, page))
     expect_out_of_sight(row, points, plan, page)
+    expect_hole_noted(row, points)
     for Speck { x, y, .. } in specks {
       expect is_field(plan, x, y) and tile_number(job.pattern, x, y) is not none
       expect not covered.has((x, y))
