@@ -28,6 +28,7 @@
     than it's laid, and Layout doesn't mention it.
 15. A sliver is called out of sight exactly when none of its thin part shows.
 16. Every piece that gets less than `oversize` says so, and no other does.
+17. Every piece that has a closed hole says so, and no other does.
 
 ## Other rules that a user would notice
 - Rows run east-west or north-south, never diagonally.

@@ -120,6 +120,10 @@ square, between two inside corners that point opposite ways. It counts if it's t
 piece's thinnest place square across. One that's under `sliver` is listed, and drawn as a sliver,
 but adds no penalty, and the piece isn't split.
 
+Holes aren't avoided either, and the piece isn't split, since a plan can't tell a post from a drain.
+Notches that touch, even at a point, make one opening. If any opening reaches no side of the piece's
+outer rectangle, its last notch is followed by `closed hole, split it for a post`.
+
 If the tiled area ends inside a joint, no tile is cut for it, and the joint widens the wall gap. That
 saves cuts, so it isn't avoided either. The Layout section ends with a line for each place where it
 happens, such as `Tiles stop up to 15 mm from the north wall of room a.`
@@ -147,6 +151,7 @@ is only tested. Its numbers are the rules in NOTES.md.
 | 14. `oversize 0` changes nothing | Each piece is marked at exactly its own size. | The whole report, for some plans. |
 | 15. Only a covered sliver is out of sight | For the list, nothing. In rule 3's penalty, an edge counts as hidden exactly when the cover that was found there reaches the far side of its piece. | Finding that cover. The list, by looking at each point of every printed piece's thin part. |
 | 16. A piece that's short of `oversize` says so | A piece that's marked as rule 4 says is found short in a direction exactly when it gets less than was asked for, and the amount that it does get is right. | That its row has those notes. |
+| 17. A piece with a closed hole says so | A piece is found to have one exactly when some of its notches reach no side of it, and touch none of the rest. | That its row has that note. |
 
 Most of the tests use small generated houses, which a model checks a millimeter at a time. They have
 L-shaped rooms, rooms that touch, up to three doors, a cabinet, a hidden place, and tiles that may

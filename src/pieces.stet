@@ -117,6 +117,50 @@ pub fn Piece.notches(self) -> List<Rect> {
   regions.runs(regions.subtract([@outer], @shape))
 }
 
+// Whether these are some of the notches, which reach no side of `outer` and touch none of the rest,
+// even at a point.
+spec fn is_closed_hole(hole: [Rect], notches: [Rect], outer: Rect) -> Bool {
+  hole.size > 0 and every a in hole {
+    notches.has(a)
+      and outer.west < a.west
+      and outer.south < a.south
+      and a.east < outer.east
+      and a.north < outer.north
+      and every b in notches {
+        hole.has(b) or a.east < b.west or b.east < a.west or a.north < b.south or b.north < a.south
+      }
+  }
+}
+
+// Notches that touch make one opening, and it's closed if it reaches no side of `outer`.
+pub fn Piece.has_closed_hole(self) -> Bool {
+  claim result == any hole: List<Rect> { is_closed_hole(hole, @notches(), @outer) }
+
+  notches = @notches()
+  var closed = notches.filter(notch => @outer.holds(notch.grown(1, 1)))
+  var opened = notches.filter(notch => not @outer.holds(notch.grown(1, 1)))
+  while opened.pop() is some(open) {
+    invariant every a in closed {
+      notches.has(a)
+        and @outer.holds(a.grown(1, 1))
+        and every b in notches { closed.has(b) or opened.has(b) or not a.meets(b) }
+    }
+
+    invariant every a in opened { notches.has(a) and not closed.has(a) }
+    invariant every hole: List<Rect> {
+      if is_closed_hole(hole, notches, @outer) {
+        every a in hole { closed.has(a) }
+      }
+    }
+
+    opened.append(closed.filter(notch => notch.meets(open)))
+    closed.retain(notch => not notch.meets(open))
+  }
+
+  prove closed.is_empty() or is_closed_hole(closed, notches, @outer)
+  not closed.is_empty()
+}
+
 // The narrowest place, either way. For an L, that's its thinner arm.
 pub fn Piece.thinnest(self) -> Int {
   runs = @shape + regions.runs(regions.transposed(@shape))

@@ -53,6 +53,28 @@ test "notches that meet at a point leave no neck there" {
   expect necks_without([Rect.sized(0, 0, 40, 40), Rect.sized(40, 40, 20, 20)]) == [none]
 }
 
+fn holes_without(notches: [Rect]) -> List<Bool> {
+  lay(squares, regions.subtract([Rect.sized(0, 0, 100, 100)], notches)).pieces
+    .map(piece => piece.has_closed_hole())
+}
+
+test "a hole is closed unless a chain of notches, touching even at points, reaches a side" {
+  (corner, middle) = (Rect.sized(0, 0, 40, 40), Rect.sized(40, 40, 20, 20))
+  expect holes_without([middle]) == [true]
+  expect holes_without([Rect.sized(1, 1, 98, 98)]) == [true]
+  expect holes_without([corner]) == [false]
+  expect holes_without([corner, middle]) == [false]
+  expect holes_without([corner, middle, Rect.sized(60, 30, 10, 10)]) == [false]
+  expect holes_without([corner, middle, Rect.sized(61, 30, 10, 10)]) == [true]
+}
+
+test "a hole goes by its own piece's sides, and may hold another piece" {
+  expect holes_without([Rect.sized(0, 0, 40, 100), Rect.sized(40, 40, 20, 20)]) == [false]
+
+  ring = regions.subtract([Rect.sized(20, 20, 60, 60)], [Rect.sized(40, 40, 20, 20)])
+  expect holes_without(ring).sorted() == [false, true]
+}
+
 test "every millimeter has the tile that the model gives it" (
   house: House,
   heading: Heading,

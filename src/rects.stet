@@ -28,6 +28,9 @@ pub fn Rect.touches(self, other: Rect) -> Bool {
   @grown(1, 0).overlaps(other) or @grown(0, 1).overlaps(other)
 }
 
+// Whether the two overlap or touch, even at a corner.
+pub fn Rect.meets(self, other: Rect) -> Bool { @grown(1, 1).overlaps(other) }
+
 // Moves the west and east sides out by dx, and the south and north sides by dy.
 pub fn Rect.grown(self, dx: Size, dy: Size) -> Rect {
   Rect { west: @west - dx, south: @south - dy, east: @east + dx, north: @north + dy }

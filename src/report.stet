@@ -238,6 +238,7 @@ fn notes(entry: Entry, oversize: Oversize) -> List<Text> {
     found.push("notch {size(notch)} at {x},{y}")
   }
 
+  if piece.has_closed_hole() { found.push("closed hole, split it for a post") }
   if entry.sliver is not none { found.push("sliver of {piece.thinnest()} mm") }
   if entry.thin_neck is some(width) { found.push("neck of {width} mm") }
   found
