@@ -1,8 +1,10 @@
 // These tests do what a tiler would, with only the report's words and the floor to go by.
-import ./houses { House, Pantry, between, is_field, is_floor, number, reach, tile_number }
+import ./houses {
+  Few, House, Pantry, Wall, between, is_field, is_floor, number, reach, tile_number,
+}
 import ./jobs
 import ./patterns { Pattern }
-import ./plans { Place, Plan }
+import ./plans { Place, Plan, Settings, Tile }
 import ./reading
 import ./wishes { Coordinate, Requests, alignments_for, laid_at, slow_distance, text_with }
 
@@ -182,8 +184,37 @@ fn tape_reading(plan: Plan, pattern: Pattern, from: (Int, Int), dx: Int, dy: Int
   none
 }
 
-// Holds a tape to every millimeter of every wall and cabinet.
-fn expect_gaps_reported(plan: Plan) {
+// The other rooms and doors that are one step north, east, south or west of a point of this place.
+fn stepped_into(places: [Place], from: Place) -> List<Text> {
+  var found = List<Text>()
+  for rect in from.region {
+    for x in rect.west..rect.east {
+      for y in rect.south..rect.north {
+        for (u, v) in [(x, y + 1), (x + 1, y), (x, y - 1), (x - 1, y)] {
+          space = places.first_where(p => (p.kind is :room | :door) and regions.has(p.region, u, v))
+            else continue
+          if space != from { found.push_unique("{space.kind.name} {space.name}") }
+        }
+      }
+    }
+  }
+
+  found
+}
+
+fn door_lines(plan: Plan) -> List<Text> {
+  var lines = List<Text>()
+  for place in plan.places {
+    if place.kind == :door and stepped_into(plan.places, place) is [only] {
+      lines.push("  Door {place.name} opens only into {only}.")
+    }
+  }
+
+  lines
+}
+
+// Walks out of every door, and holds a tape to every millimeter of every wall and cabinet.
+fn expect_doors_and_gaps_reported(plan: Plan) {
   job = jobs.work_out(plan)
   sides = [("north", 0, 1), ("east", 1, 0), ("south", 0, -1), ("west", -1, 0)]
   var longest = Map<Text, Int>()
@@ -206,7 +237,7 @@ fn expect_gaps_reported(plan: Plan) {
     }
   }
 
-  var expected = List<Text>()
+  var expected = door_lines(plan)
   for place in plan.places {
     for (side, _, _) in sides {
       name = name_of(place, side)
@@ -228,11 +259,11 @@ fn name_of(place: Place, side: Str) -> Text {
 }
 
 test "the layout gives every gap that a tape finds widened, and no other" (house: House) {
-  expect_gaps_reported(house.plan())
+  expect_doors_and_gaps_reported(house.plan())
 }
 
 test "among crowded cabinets, each widened gap is put down to the right one" (pantry: Pantry) {
-  expect_gaps_reported(pantry.plan())
+  expect_doors_and_gaps_reported(pantry.plan())
 }
 
 test "widened gaps are reported wherever laid tile puts the pattern" (
@@ -240,7 +271,43 @@ test "widened gaps are reported wherever laid tile puts the pattern" (
   x: Coordinate,
   y: Coordinate,
 ) {
-  expect_gaps_reported(laid_at(house.plan(), x, y))
+  expect_doors_and_gaps_reported(laid_at(house.plan(), x, y))
+}
+
+// A room or a door on a coarse grid, where many meet along a side or just at a corner.
+data Block { is_door: Bool, at: (Wall, Wall), extra: (Few, Few) }
+
+// A block is left out if the plan would be refused for it, as overlapping or not connected.
+fn plan_of_blocks(blocks: [Block], is_reversed: Bool) -> Plan {
+  var places: List<Place> = [
+    Place { kind: :room, name: "a", region: [Rect.sized(0, 0, 4, 4)], line: 1 },
+  ]
+  for index, Block { is_door, at, extra } in blocks {
+    region: List<Rect> = [Rect.sized(4 * at.0 - 4, 4 * at.1 - 4, 4 + 2 * extra.0, 4 + 2 * extra.1)]
+    place = Place {
+      kind: if is_door { :door } else { :room },
+      name: "p{index}",
+      region,
+      line: index + 2,
+    }
+
+    if places.any(other => regions.overlap(other.region, region)) { continue }
+    if not stepped_into(places, place).is_empty() { places.push(place) }
+  }
+
+  if is_reversed { places.reverse() }
+
+  Plan {
+    settings: Settings { tile: Tile { length: 5, width: 5 }, joint: 1, box: 1, sliver: 1, gap: 0 },
+    places,
+  }
+}
+
+test "every door that opens into just one place is named, and no other is" (
+  blocks: [Block; 10],
+  is_reversed: Bool,
+) {
+  expect_doors_and_gaps_reported(plan_of_blocks(blocks, is_reversed))
 }
 
 // How many pieces the Slivers section lists, and how many boxes there are to buy.
