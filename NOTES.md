@@ -29,6 +29,7 @@
 15. A sliver is called out of sight exactly when none of its thin part shows.
 16. Every piece that gets less than `oversize` says so, and no other does.
 17. Every piece that has a closed hole says so, and no other does.
+18. Every door that opens into just one place is named, and no other is.
 
 ## Other rules that a user would notice
 - Rows run east-west or north-south, never diagonally.
@@ -37,6 +38,7 @@
   they're trimmed, but an offcut only suits a piece if it holds the size to mark.
 - Rooms and doorways may not overlap, and all must be connected. A cabinet must be wholly inside
   them, and a hidden place partly. A door with only one room is a threshold, with a gap at its end.
+- A door opens into a room or a door that it touches, even if a cabinet stands in the way.
 - Coordinates and sizes go up to 1,000,000 mm, a tile's side, joint, gap and blade to 10,000 mm, and
   spares to 100%. `sliver` is at most the tile's shorter side.
 - A floor so small that its best position leaves it all gap and joint is refused. With alignments,

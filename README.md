@@ -39,6 +39,11 @@ A place has a one-word name, and then either its south-west corner and size, or 
 | `cabinet` | Something fixed inside a room, which is tiled around. |
 | `hidden` | Floor that's tiled but out of sight, as under a fridge. |
 
+A plan can't tell a threshold from a door that's mistyped a little short, so neither is refused if
+the floor is connected. Instead, Layout names each door that shares some length of its edge with
+exactly one other room or door, as in `Door two opens only into room a.` Meeting at a corner doesn't
+count. A door that meets two places gets no line, even if it's mistyped.
+
 | Setting | Default | What it is |
 |-|-|-|
 | `tile` | required | Its size, up to 10 m a side. Rows run along the longer side. |
@@ -152,15 +157,17 @@ is only tested. Its numbers are the rules in NOTES.md.
 | 15. Only a covered sliver is out of sight | For the list, nothing. In rule 3's penalty, an edge counts as hidden exactly when the cover that was found there reaches the far side of its piece. | Finding that cover. The list, by looking at each point of every printed piece's thin part. |
 | 16. A piece that's short of `oversize` says so | A piece that's marked as rule 4 says is found short in a direction exactly when it gets less than was asked for, and the amount that it does get is right. | That its row has those notes. |
 | 17. A piece with a closed hole says so | A piece is found to have one exactly when some of its notches reach no side of it, and touch none of the rest. | That its row has that note. |
+| 18. A door into just one place is named | Nothing. | All of it, by stepping out of each millimeter of every door. |
 
 Most of the tests use small generated houses, which a model checks a millimeter at a time. They have
 L-shaped rooms, rooms that touch, up to three doors, a cabinet, a hidden place, and tiles that may
 be too large to lay whole. Some tests also use a room that's crowded with up to five cabinets, and
-some add up to four alignments, which a model judges a tile at a time at every position. One test
-marks, cuts, turns, trims, notches and lays each printed row, and then finishes the floor with the
-whole tiles. Others measure the lines from the walls that the report names, read each house back
-from a plan, compare the drawing with the cut list, and check that a house is tiled equally well
-whichever way round it's drawn. The messages for a plan's mistakes are tested by examples.
+some add up to four more hidden places, or up to four alignments, which a model judges a tile at a
+time at every position. One test marks, cuts, turns, trims, notches and lays each printed row, and
+then finishes the floor with the whole tiles. Others measure the lines from the walls that the
+report names, read each house back from a plan, compare the drawing with the cut list, and check
+that a house is tiled equally well whichever way round it's drawn. The messages for a plan's
+mistakes are tested by examples.
 
 Offcuts are paired largest piece first, which doesn't always use the fewest tiles possible.
 

@@ -87,6 +87,13 @@ fn refusal(place: Place, reason: Str) -> PlanError {
   PlanError { line: place.line, message: "{place.title()} {reason}" }
 }
 
+// The other rooms and doorways that share some length of this one's edge.
+pub fn Floor.neighbors(self, space: Place) -> List<Place> {
+  @places.filter(other => {
+    (other.kind is :room | :door) and regions.touch(space.region, other.region) and other != space
+  })
+}
+
 // The room or doorway that has this point, which has to be on the floor.
 pub fn Floor.space_at(self, x: Int, y: Int) -> Place {
   @places.first_where(place => (place.kind is :room | :door) and regions.has(place.region, x, y))

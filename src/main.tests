@@ -344,6 +344,7 @@ test "widened gaps at cabinets and doorways come in the plan's order" with scena
       300x300 tiles, laid straight, in rows that run east-west.
       Joints 10 mm, wall gaps 5 mm, blade 2 mm.
       Floor 775,620 mm2 = tile 720,000 + joints 37,010 + gaps 18,610.
+      Door front opens only into room a.
       Tiles stop up to 12 mm from cabinet unit.
       Tiles stop up to 9 mm from the south side of door front.
 
@@ -561,6 +562,7 @@ test "`either` takes whichever middle gives the better position" with scenarios 
       300x300 tiles, laid straight, in rows that run east-west.
       Joints 3 mm, wall gaps 5 mm, blade 2 mm.
       Floor 1,376,000 mm2 = tile 1,327,818 + joints 24,282 + gaps 23,900.
+      Door front opens only into room hall.
       Tiles stop up to 8 mm from the east side of door front.
 
     Alignment
@@ -623,6 +625,7 @@ test "a joint is centered on a door, with full tiles at its threshold" with scen
       600x300 tiles, staggered by half, in rows that run east-west.
       Joints 4 mm, wall gaps 5 mm, blade 2 mm.
       Floor 2,085,000 mm2 = tile 2,017,440 + joints 38,160 + gaps 29,400.
+      Door front opens only into room hall.
 
     Alignment
       A joint is centered in x on door front.
@@ -972,6 +975,7 @@ test "a notch gets no oversize, and its note follows the size to mark" with scen
       600x300 tiles, staggered by half, in rows that run east-west.
       Joints 3 mm, wall gaps 5 mm, blade 2 mm, oversize 10 mm.
       Floor 2,393,100 mm2 = tile 2,325,464 + joints 33,636 + gaps 34,000.
+      Door bath opens only into room bath.
       Tiles stop up to 8 mm from the south wall of room bath.
 
     Starting lines

@@ -45,6 +45,12 @@ fn layout(job: Job) -> List<Text> {
     "Floor {surface.with_commas()} mm2 = tile {tile.with_commas()}"
       + " + joints {(field - tile).with_commas()} + gaps {(surface - field).with_commas()}.",
   ]
+  for place in job.floor.places {
+    if place.kind == :door and job.floor.neighbors(place) is [only] {
+      lines.push("Door {place.name} opens only into {only.title()}.")
+    }
+  }
+
   for wide in job.wide_gaps {
     lines.push("Tiles stop up to {wide.reading} mm from {landmark(wide.place, wide.side)}.")
   }
