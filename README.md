@@ -176,3 +176,4 @@ Pairing takes time by the square of the number of cut pieces: 7 seconds for 38,0
 time by a tile's area with its joint: a second for a flat in thirds of 3200x1600. A plan with
 alignments is also worked out without them, so it takes up to about twice as long, and 10,000
 alignments add about 3 seconds with 600x300 tiles in thirds.
+Scattering 5,000 hidden places over one room adds about as much.

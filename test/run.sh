@@ -35,6 +35,15 @@ pieces oversize | cmp - exact
 
 # That's more than these tiles have room for, so each piece takes a whole one.
 [ "$(grep -c ' new tile .* mark 100x100' oversize)" = "$(grep -vc NESW exact)" ]
+[ "$(grep -c ' mark 100x100; only [0-9]* mm extra ' oversize)" = "$(grep -vc NESW exact)" ]
+
+# Every door joins two rooms, until each room gets a threshold.
+[ "$(grep -c ' opens only into ' report)" = 0 ]
+awk '/^room / {
+  split($3, at, ",")
+  printf "door t%s %d,%d 700x50\n", $2, at[1] + 3000, at[2] - 50
+}' block.plan | cat block.plan - | "$PROGRAM" - > thresholds
+[ "$(grep -c '^  Door t\(r..\) opens only into room \1\.$' thresholds)" = 100 ]
 
 # A mistake prints no report, and exits with 1.
 code=0
