@@ -137,27 +137,27 @@ happens, such as `Tiles stop up to 15 mm from the north wall of room a.`
 The proofs cover the work between reading the plan and wording the report. Reading the plan is only
 tested, with its defaults and the shapes of its places. So are the report's words and numbers as
 they're printed, the drawing, and that a valid plan gets an answer at all. The table gives what else
-is only tested. Its numbers are the rules in NOTES.md.
+is only tested.
 
 | Rule | Proved | Only tested |
 |-|-|-|
-| 1, 2. One pattern covers the floor exactly | The floor is the plan's rooms and doorways, without its cabinets. Each millimeter of it that isn't wall gap or joint has exactly one whole tile or piece, and nothing lies anywhere else. They all belong to one pattern, with the plan's tile, joint, stagger and `rows`. | That a tile is only split where a wall or a cabinet parts it, and counts as whole if it needs no cut. |
-| 3. The position is the best | No position that keeps `rows` and the alignments has a smaller penalty for slivers, at the floor's edges that were found. That includes the pattern's mirror image. | Finding those edges, how far apart they are, how plainly each is seen, and how far in it's hidden. That there's a penalty exactly when a piece is too thin square across. How ties are broken. |
-| 4. Every piece can be cut | Each piece is in the cut list once. It fits in a tile of the plan's size, at least a blade's width from that tile's other pieces. It's marked at its own size, plus `oversize` on each side that needs no factory edge, or as much of that as the tile holds. So it's never smaller than its spot on the plan. Its size and notches give exactly its shape. | That a tile's pieces can be parted by cuts that go right across. Which piece left each offcut. |
-| 5. No cut edge meets a joint | A piece is only turned as the grain allows. Once turned, it has a factory edge on each side that lies along a joint of the pattern. | That its other edges meet only the wall gap. |
-| 6. The boxes are just enough | They're the fewest that hold the whole tiles, the tiles that are cut and the spares. Every tile that's cut gives a piece. | That a piece is cut from a larger piece's unused offcut, when one suits it. |
-| 7. The starting lines fit the cut list | If any tile is whole, the lines cross at the south-west corner of one. | The distances from the walls, the shifts of the rows, and where the first piece goes if no tile is whole. |
-| 8. `--svg` spares a plan | Nothing. | All of it, by examples and with generated bytes around a `room` line. |
-| 9. Every thin piece is listed | A piece is found to have a thin neck exactly when two of its inside corners point at each other, and are closer than both `sliver` and its thinnest width square across. | Measuring square across, and finding the pieces that are too thin that way. That the line between those corners stays in the piece, and that no other neck is shorter. |
-| 10. Every widened gap is reported | Nothing. | All of it, and that no other gap is, by holding a tape to each millimeter of wall. |
-| 11. Alignments are kept | The position is within each alignment's tolerance. A clash is only reported if no position keeps them all, and it names the first that can't be kept with those above it. "How far off" is the distance to the nearest tile or joint that the alignment goes by. | Which middle `either` names, and the counts of thin pieces and boxes in the section's last line. |
-| 12. Without alignments, only `rows` limits the position | That part follows from rule 3. | That there's no Alignment section. |
-| 13. `oversize` doesn't change the trimmed pieces | Nothing, though the other rules' proofs hold with any `oversize`. | That the position and the trimmed pieces are the same as without it. |
-| 14. `oversize 0` changes nothing | Each piece is marked at exactly its own size. | The whole report, for some plans. |
-| 15. Only a covered sliver is out of sight | For the list, nothing. In rule 3's penalty, an edge counts as hidden exactly when the cover that was found there reaches the far side of its piece. | Finding that cover. The list, by looking at each point of every printed piece's thin part. |
-| 16. A piece that's short of `oversize` says so | A piece that's marked as rule 4 says is found short in a direction exactly when it gets less than was asked for, and the amount that it does get is right. | That its row has those notes. |
-| 17. A piece with a closed hole says so | A piece is found to have one exactly when some of its notches reach no side of it, and touch none of the rest. | That its row has that note. |
-| 18. A door into just one place is named | Nothing. | All of it, by stepping out of each millimeter of every door. |
+| One pattern covers the floor exactly | The floor is the plan's rooms and doorways, without its cabinets. Each millimeter of it that isn't wall gap or joint has exactly one whole tile or piece, and nothing lies anywhere else. They all belong to one pattern, with the plan's tile, joint, stagger and `rows`. | That a tile is only split where a wall or a cabinet parts it, and counts as whole if it needs no cut. |
+| The position is the best | No position that keeps `rows` and the alignments has a smaller penalty for slivers, at the floor's edges that were found. That includes the pattern's mirror image. | Finding those edges, how far apart they are, how plainly each is seen, and how far in it's hidden. That there's a penalty exactly when a piece is too thin square across. How ties are broken. |
+| Every piece can be cut | Each piece is in the cut list once. It fits in a tile of the plan's size, at least a blade's width from that tile's other pieces. It's marked at its own size, plus `oversize` on each side that needs no factory edge, or as much of that as the tile holds. So it's never smaller than its spot on the plan. Its size and notches give exactly its shape. | That a tile's pieces can be parted by cuts that go right across. Which piece left each offcut. |
+| No cut edge meets a joint | A piece is only turned as the grain allows. Once turned, it has a factory edge on each side that lies along a joint of the pattern. | That its other edges meet only the wall gap. |
+| The boxes are just enough | They're the fewest that hold the whole tiles, the tiles that are cut and the spares. Every tile that's cut gives a piece. | That a piece is cut from a larger piece's unused offcut, when one suits it. |
+| The starting lines fit the cut list | If any tile is whole, the lines cross at the south-west corner of one. | The distances from the walls, the shifts of the rows, and where the first piece goes if no tile is whole. |
+| `--svg` spares a plan | Nothing. | All of it, by examples and with generated bytes around a `room` line. |
+| Every thin piece is listed | A piece is found to have a thin neck exactly when two of its inside corners point at each other, and are closer than both `sliver` and its thinnest width square across. | Measuring square across, and finding the pieces that are too thin that way. That the line between those corners stays in the piece, and that no other neck is shorter. |
+| Every widened gap is reported | Nothing. | All of it, and that no other gap is, by holding a tape to each millimeter of wall. |
+| Alignments are kept | The position is within each alignment's tolerance. A clash is only reported if no position keeps them all, and it names the first that can't be kept with those above it. "How far off" is the distance to the nearest tile or joint that the alignment goes by. | Which middle `either` names, and the counts of thin pieces and boxes in the section's last line. |
+| Without alignments, only `rows` limits the position | That part follows from rule 3. | That there's no Alignment section. |
+| `oversize` doesn't change the trimmed pieces | Nothing, though the other rules' proofs hold with any `oversize`. | That the position and the trimmed pieces are the same as without it. |
+| `oversize 0` changes nothing | Each piece is marked at exactly its own size. | The whole report, for some plans. |
+| Only a covered sliver is out of sight | For the list, nothing. In rule 3's penalty, an edge counts as hidden exactly when the cover that was found there reaches the far side of its piece. | Finding that cover. The list, by looking at each point of every printed piece's thin part. |
+| A piece that's short of `oversize` says so | A piece that's marked as rule 4 says is found short in a direction exactly when it gets less than was asked for, and the amount that it does get is right. | That its row has those notes. |
+| A piece with a closed hole says so | A piece is found to have one exactly when some of its notches reach no side of it, and touch none of the rest. | That its row has that note. |
+| A door into just one place is named | Nothing. | All of it, by stepping out of each millimeter of every door. |
 
 Most of the tests use small generated houses, which a model checks a millimeter at a time. They have
 L-shaped rooms, rooms that touch, up to three doors, a cabinet, a hidden place, and tiles that may
