@@ -13,6 +13,27 @@ fn with_tool(scene: fn()) {
   scenarios.run(main, autostart: false, files: [("closet", closet)], scene)
 }
 
+// How every cut list begins. It goes after the indent of its first line.
+const key = """
+  Sizes are east-west by north-south, and positions are of south-west corners. `Lay at` is on the
+  plan, and `Size`, `Factory` and notches are of the piece as it's laid. Mark all of a tile's
+  pieces first, with the uncut tile as it would lie on the floor: each is its `Size` at `Mark at`,
+  unless a note says what size to mark. Turn a piece after it's cut. Right is clockwise.
+  """.replace("\n", "\n  ")
+
+fn expect_report(plan: Str, report: Str) {
+  with_tool(() => {
+    expect run_command("-", input: plan) == CommandResult { stdout: report }
+  })
+}
+
+fn expect_mistake(plan: Str, message: Str) {
+  with_tool(() => {
+    expect run_command("-", input: plan)
+      == CommandResult { exit_code: 1, stderr: "tilelines: {message}\n" }
+  })
+}
+
 test "the whole report for a small room" with scenarios {
   expected = """
     Layout
@@ -37,10 +58,7 @@ test "the whole report for a small room" with scenarios {
       None under 66 mm. The thinnest piece is 111 mm.
 
     Cut list
-      Sizes are east-west by north-south, and positions are of south-west corners. `Lay at` is on the
-      plan, and `Size`, `Factory` and notches are of the piece as it's laid. Mark all of a tile's
-      pieces first, with the uncut tile as it would lie on the floor: each is its `Size` at `Mark at`,
-      unless a note says what size to mark. Turn a piece after it's cut. Right is clockwise.
+      {key}
       No.  Room    Lay at   Size     Factory  Tile  From      Mark at  Turn  Notes
         1  closet  5,5      111x200  NES-     1     new tile  89,0
         2  closet  724,5    111x200  N-SW     2     new tile  0,0
@@ -196,12 +214,6 @@ test "the drawing doesn't replace a plan that lacks its tile line" with scenario
   })
 }
 
-fn expect_report(plan: Str, report: Str) {
-  with_tool(() => {
-    expect run_command("-", input: plan) == CommandResult { stdout: report }
-  })
-}
-
 test "a piece with a thin neck isn't called sound" with scenarios {
   plan = """
     tile 600x600
@@ -234,10 +246,7 @@ test "a piece with a thin neck isn't called sound" with scenarios {
       Under 200 mm, at a neck: no. 3.
 
     Cut list
-      Sizes are east-west by north-south, and positions are of south-west corners. `Lay at` is on the
-      plan, and `Size`, `Factory` and notches are of the piece as it's laid. Mark all of a tile's
-      pieces first, with the uncut tile as it would lie on the floor: each is its `Size` at `Mark at`,
-      unless a note says what size to mark. Turn a piece after it's cut. Right is clockwise.
+      {key}
       No.  Room  Lay at   Size     Factory  Tile  From      Mark at  Turn  Notes
         1  a     608,5    297x600  N-SW     1     new tile  0,0
         2  a     5,608    600x297  -ESW     2     new tile  0,0
@@ -279,10 +288,7 @@ test "a neck that's no sliver can still be the thinnest place" with scenarios {
       None under 100 mm. The thinnest piece is 197 mm.
 
     Cut list
-      Sizes are east-west by north-south, and positions are of south-west corners. `Lay at` is on the
-      plan, and `Size`, `Factory` and notches are of the piece as it's laid. Mark all of a tile's
-      pieces first, with the uncut tile as it would lie on the floor: each is its `Size` at `Mark at`,
-      unless a note says what size to mark. Turn a piece after it's cut. Right is clockwise.
+      {key}
       No.  Room  Lay at   Size     Factory  Tile  From      Mark at  Turn  Notes
         1  a     608,5    387x600  N-SW     1     new tile  0,0
         2  a     5,608    600x387  -ESW     2     new tile  0,0
@@ -405,10 +411,7 @@ test "a gap is widened even if only every other row stops short" with scenarios 
       None under 100 mm. The thinnest piece is 299 mm.
 
     Cut list
-      Sizes are east-west by north-south, and positions are of south-west corners. `Lay at` is on the
-      plan, and `Size`, `Factory` and notches are of the piece as it's laid. Mark all of a tile's
-      pieces first, with the uncut tile as it would lie on the floor: each is its `Size` at `Mark at`,
-      unless a note says what size to mark. Turn a piece after it's cut. Right is clockwise.
+      {key}
       No.  Room  Lay at   Size     Factory  Tile  From         Mark at  Turn  Notes
         1  a     5,315    299x300  NES-     1     new tile     301,0
         2  a     924,315  299x300  N-SW     1     offcut of 1  0,0
@@ -449,10 +452,7 @@ test "a neck may be square, and a gap of 0 may be widened" with scenarios {
       Under 200 mm, at a neck: no. 4.
 
     Cut list
-      Sizes are east-west by north-south, and positions are of south-west corners. `Lay at` is on the
-      plan, and `Size`, `Factory` and notches are of the piece as it's laid. Mark all of a tile's
-      pieces first, with the uncut tile as it would lie on the floor: each is its `Size` at `Mark at`,
-      unless a note says what size to mark. Turn a piece after it's cut. Right is clockwise.
+      {key}
       No.  Room  Lay at   Size     Factory  Tile  From      Mark at  Turn  Notes
         1  a     0,0      597x600  NES-     1     new tile  3,0
         2  a     600,0    300x600  N-SW     2     new tile  0,0
@@ -499,10 +499,7 @@ test "a sliver with a neck is listed for both, and a gap widened by 1 mm is repo
       Under 400 mm, at a neck: no. 4.
 
     Cut list
-      Sizes are east-west by north-south, and positions are of south-west corners. `Lay at` is on the
-      plan, and `Size`, `Factory` and notches are of the piece as it's laid. Mark all of a tile's
-      pieces first, with the uncut tile as it would lie on the floor: each is its `Size` at `Mark at`,
-      unless a note says what size to mark. Turn a piece after it's cut. Right is clockwise.
+      {key}
       No.  Room  Lay at   Size     Factory  Tile  From      Mark at  Turn  Notes
         1  a     5,5      599x599  NE--     1     new tile  1,1
         2  a     607,5    298x599  N--W     2     new tile  0,1            sliver of 298 mm
@@ -510,13 +507,6 @@ test "a sliver with a neck is listed for both, and a gap widened by 1 mm is repo
         4  a     607,607  600x600  NESW     4     new tile  0,0            notch 302x288 at 298,0; notch 288x302 at 0,298; sliver of 298 mm; neck of 14 mm
 
     """)
-}
-
-fn expect_mistake(plan: Str, message: Str) {
-  with_tool(() => {
-    expect run_command("-", input: plan)
-      == CommandResult { exit_code: 1, stderr: "tilelines: {message}\n" }
-  })
 }
 
 test "the first alignment that clashes with those above it is named" with scenarios {
@@ -586,10 +576,7 @@ test "`either` takes whichever middle gives the better position" with scenarios 
       None under 100 mm. The thinnest piece is 141 mm.
 
     Cut list
-      Sizes are east-west by north-south, and positions are of south-west corners. `Lay at` is on the
-      plan, and `Size`, `Factory` and notches are of the piece as it's laid. Mark all of a tile's
-      pieces first, with the uncut tile as it would lie on the floor: each is its `Size` at `Mark at`,
-      unless a note says what size to mark. Turn a piece after it's cut. Right is clockwise.
+      {key}
       No.  Room  Lay at    Size     Factory  Tile  From      Mark at  Turn  Notes
         1  hall  5,-95     191x292  NE--     1     new tile  109,8          notch 50x100 at 0,0
         2  hall  199,-95   300x292  NE-W     2     new tile  0,8
@@ -651,10 +638,7 @@ test "a joint is centered on a door, with full tiles at its threshold" with scen
       Under 100 mm, along a wall: no. 6, 9.
 
     Cut list
-      Sizes are east-west by north-south, and positions are of south-west corners. `Lay at` is on the
-      plan, and `Size`, `Factory` and notches are of the piece as it's laid. Mark all of a tile's
-      pieces first, with the uncut tile as it would lie on the floor: each is its `Size` at `Mark at`,
-      unless a note says what size to mark. Turn a piece after it's cut. Right is clockwise.
+      {key}
       No.  Room  Lay at     Size     Factory  Tile  From          Mark at  Turn  Notes
         1  hall  5,-145     593x300  NES-     1     new tile      7,0            notch 150x150 at 0,0
         2  hall  602,-145   600x300  NESW     2     new tile      0,0            notch 157x150 at 443,0
@@ -713,10 +697,7 @@ test "a tolerance is used up where that avoids a sliver" with scenarios {
       None under 60 mm. The thinnest piece is 111 mm.
 
     Cut list
-      Sizes are east-west by north-south, and positions are of south-west corners. `Lay at` is on the
-      plan, and `Size`, `Factory` and notches are of the piece as it's laid. Mark all of a tile's
-      pieces first, with the uncut tile as it would lie on the floor: each is its `Size` at `Mark at`,
-      unless a note says what size to mark. Turn a piece after it's cut. Right is clockwise.
+      {key}
       No.  Room  Lay at   Size     Factory  Tile  From         Mark at  Turn  Notes
         1  wc    5,5      295x300  NES-     1     new tile     5,0
         2  wc    912,5    111x300  N-SW     2     new tile     0,0
@@ -772,10 +753,7 @@ test "two laid tiles fix a stagger by thirds, from off the floor" with scenarios
       Under 100 mm, along a wall: no. 4, 6, 7, 8, 9.
 
     Cut list
-      Sizes are east-west by north-south, and positions are of south-west corners. `Lay at` is on the
-      plan, and `Size`, `Factory` and notches are of the piece as it's laid. Mark all of a tile's
-      pieces first, with the uncut tile as it would lie on the floor: each is its `Size` at `Mark at`,
-      unless a note says what size to mark. Turn a piece after it's cut. Right is clockwise.
+      {key}
       No.  Room   Lay at    Size     Factory  Tile  From         Mark at  Turn  Notes
         1  porch  5,5       299x300  NES-     1     new tile     301,0
         2  porch  1111,611  284x300  N-SW     1     offcut of 1  0,0
@@ -831,10 +809,7 @@ test "tiles start full outside a cabinet, in rows that run north-south" with sce
       Under 75 mm, along a wall: no. 4, 7, 8, 9, 10.
 
     Cut list
-      Sizes are east-west by north-south, and positions are of south-west corners. `Lay at` is on the
-      plan, and `Size`, `Factory` and notches are of the piece as it's laid. Mark all of a tile's
-      pieces first, with the uncut tile as it would lie on the floor: each is its `Size` at `Mark at`,
-      unless a note says what size to mark. Turn a piece after it's cut. Right is clockwise.
+      {key}
       No.  Room  Lay at    Size     Factory  Tile  From         Mark at  Turn  Notes
         1  a     116,5     225x168  NE-W     1     new tile     0,282
         2  a     343,1229  225x167  -ESW     1     offcut of 1  0,0
@@ -892,10 +867,7 @@ test "a full side goes by the row that holds the room's middle" with scenarios {
       None under 100 mm. The thinnest piece is 178 mm.
 
     Cut list
-      Sizes are east-west by north-south, and positions are of south-west corners. `Lay at` is on the
-      plan, and `Size`, `Factory` and notches are of the piece as it's laid. Mark all of a tile's
-      pieces first, with the uncut tile as it would lie on the floor: each is its `Size` at `Mark at`,
-      unless a note says what size to mark. Turn a piece after it's cut. Right is clockwise.
+      {key}
       No.  Room  Lay at    Size     Factory  Tile  From         Mark at  Turn  Notes
         1  a     5,5       481x300  NES-     1     new tile     119,0
         2  a     1098,5    297x300  N-SW     2     new tile     0,0
@@ -942,10 +914,7 @@ test "oversize is added on each cut side, and the row says what to mark" with sc
       None under 100 mm. The thinnest piece is 126 mm.
 
     Cut list
-      Sizes are east-west by north-south, and positions are of south-west corners. `Lay at` is on the
-      plan, and `Size`, `Factory` and notches are of the piece as it's laid. Mark all of a tile's
-      pieces first, with the uncut tile as it would lie on the floor: each is its `Size` at `Mark at`,
-      unless a note says what size to mark. Turn a piece after it's cut. Right is clockwise.
+      {key}
       No.  Room  Lay at   Size     Factory  Tile  From         Mark at  Turn  Notes
         1  wc    5,5      528x220  NE--     1     new tile     62,70          mark 538x230
         2  wc    536,5    529x220  N--W     2     new tile     0,70           mark 539x230
@@ -996,10 +965,7 @@ test "a notch gets no oversize, and its note follows the size to mark" with scen
       None under 100 mm. The thinnest piece is 100 mm.
 
     Cut list
-      Sizes are east-west by north-south, and positions are of south-west corners. `Lay at` is on the
-      plan, and `Size`, `Factory` and notches are of the piece as it's laid. Mark all of a tile's
-      pieces first, with the uncut tile as it would lie on the floor: each is its `Size` at `Mark at`,
-      unless a note says what size to mark. Turn a piece after it's cut. Right is clockwise.
+      {key}
       No.  Room       Lay at     Size     Factory  Tile  From          Mark at  Turn  Notes
         1  bath       5,8        479x300  NES-     1     new tile      111,0          mark 489x300
         2  bath       1090,8     495x300  N-SW     2     new tile      0,0            mark 505x300
@@ -1052,10 +1018,7 @@ test "an oversize piece that gets a quarter turn has one size to mark" with scen
       None under 133 mm. The thinnest piece is 133 mm.
 
     Cut list
-      Sizes are east-west by north-south, and positions are of south-west corners. `Lay at` is on the
-      plan, and `Size`, `Factory` and notches are of the piece as it's laid. Mark all of a tile's
-      pieces first, with the uncut tile as it would lie on the floor: each is its `Size` at `Mark at`,
-      unless a note says what size to mark. Turn a piece after it's cut. Right is clockwise.
+      {key}
       No.  Room   Lay at     Size     Factory  Tile  From         Mark at  Turn          Notes
         1  porch  630,5      400x240  NE-W     1     new tile     0,155                  mark 400x245
         2  porch  495,5      133x240  NE--     1     offcut of 1  155,0    quarter left  mark 245x138
@@ -1104,10 +1067,7 @@ test "a piece that's cut on opposite sides grows at both" with scenarios {
       None under 200 mm. The thinnest piece is 360 mm.
 
     Cut list
-      Sizes are east-west by north-south, and positions are of south-west corners. `Lay at` is on the
-      plan, and `Size`, `Factory` and notches are of the piece as it's laid. Mark all of a tile's
-      pieces first, with the uncut tile as it would lie on the floor: each is its `Size` at `Mark at`,
-      unless a note says what size to mark. Turn a piece after it's cut. Right is clockwise.
+      {key}
       No.  Room    Lay at  Size     Factory  Tile  From      Mark at  Turn  Notes
         1  closet  5,5     360x382  N---     1     new tile  0,198          mark 400x402
         2  closet  5,390   360x600  N-S-     2     new tile  0,0            mark 400x600
@@ -1154,10 +1114,7 @@ test "slivers are measured once they're trimmed" with scenarios {
       Under 100 mm, along a wall: no. 1, 2, 3, 4, 5, 6, 7, 8.
 
     Cut list
-      Sizes are east-west by north-south, and positions are of south-west corners. `Lay at` is on the
-      plan, and `Size`, `Factory` and notches are of the piece as it's laid. Mark all of a tile's
-      pieces first, with the uncut tile as it would lie on the floor: each is its `Size` at `Mark at`,
-      unless a note says what size to mark. Turn a piece after it's cut. Right is clockwise.
+      {key}
       No.  Room  Lay at    Size     Factory  Tile  From         Mark at  Turn  Notes
         1  hall  5,5       97x300   NES-     1     new tile     188,0          mark 112x300; sliver of 97 mm
         2  hall  1018,5    97x300   N-SW     1     offcut of 1  0,0            mark 112x300; sliver of 97 mm
@@ -1207,10 +1164,7 @@ test "an oversize of 0 changes nothing" with scenarios {
       None under 100 mm. The thinnest piece is 126 mm.
 
     Cut list
-      Sizes are east-west by north-south, and positions are of south-west corners. `Lay at` is on the
-      plan, and `Size`, `Factory` and notches are of the piece as it's laid. Mark all of a tile's
-      pieces first, with the uncut tile as it would lie on the floor: each is its `Size` at `Mark at`,
-      unless a note says what size to mark. Turn a piece after it's cut. Right is clockwise.
+      {key}
       No.  Room  Lay at   Size     Factory  Tile  From         Mark at  Turn  Notes
         1  wc    5,5      528x220  NE--     1     new tile     72,80
         2  wc    536,5    529x220  N--W     2     new tile     0,80
@@ -1273,10 +1227,7 @@ test "a sliver that shows beyond a skirting is along a wall" with scenarios {
       Under 100 mm, along a wall: no. 1, 2, 3, 4.
 
     Cut list
-      Sizes are east-west by north-south, and positions are of south-west corners. `Lay at` is on the
-      plan, and `Size`, `Factory` and notches are of the piece as it's laid. Mark all of a tile's
-      pieces first, with the uncut tile as it would lie on the floor: each is its `Size` at `Mark at`,
-      unless a note says what size to mark. Turn a piece after it's cut. Right is clockwise.
+      {key}
       No.  Room  Lay at  Size    Factory  Tile  From         Mark at  Turn  Notes
         1  a     5,5     81x300  NES-     1     new tile     519,0          sliver of 81 mm
         2  a     5,308   81x300  NES-     1     offcut of 1  0,0      half  sliver of 81 mm
@@ -1329,10 +1280,7 @@ test "hidden places hide a sliver together, and only if they reach its far side"
       Under 100 mm, out of sight: no. 1, 2.
 
     Cut list
-      Sizes are east-west by north-south, and positions are of south-west corners. `Lay at` is on the
-      plan, and `Size`, `Factory` and notches are of the piece as it's laid. Mark all of a tile's
-      pieces first, with the uncut tile as it would lie on the floor: each is its `Size` at `Mark at`,
-      unless a note says what size to mark. Turn a piece after it's cut. Right is clockwise.
+      {key}
       No.  Room  Lay at  Size    Factory  Tile  From         Mark at  Turn  Notes
         1  a     5,5     81x300  NES-     1     new tile     519,0          sliver of 81 mm
         2  a     5,308   81x300  NES-     1     offcut of 1  0,0      half  sliver of 81 mm
@@ -1377,10 +1325,7 @@ test "a skirting doesn't draw slivers away from a cabinet" with scenarios {
       Under 150 mm, along a cabinet: no. 2, 4.
 
     Cut list
-      Sizes are east-west by north-south, and positions are of south-west corners. `Lay at` is on the
-      plan, and `Size`, `Factory` and notches are of the piece as it's laid. Mark all of a tile's
-      pieces first, with the uncut tile as it would lie on the floor: each is its `Size` at `Mark at`,
-      unless a note says what size to mark. Turn a piece after it's cut. Right is clockwise.
+      {key}
       No.  Room  Lay at    Size     Factory  Tile  From         Mark at  Turn  Notes
         1  a     5,8       150x300  NES-     1     new tile     150,0
         2  a     764,8     131x300  N-SW     1     offcut of 1  0,0            sliver of 131 mm
@@ -1428,10 +1373,7 @@ test "a piece that gets less than its oversize says how much it has" with scenar
       None under 100 mm. The thinnest piece is 300 mm.
 
     Cut list
-      Sizes are east-west by north-south, and positions are of south-west corners. `Lay at` is on the
-      plan, and `Size`, `Factory` and notches are of the piece as it's laid. Mark all of a tile's
-      pieces first, with the uncut tile as it would lie on the floor: each is its `Size` at `Mark at`,
-      unless a note says what size to mark. Turn a piece after it's cut. Right is clockwise.
+      {key}
       No.  Room  Lay at   Size     Factory  Tile  From      Mark at  Turn  Notes
         1  a     5,5      599x300  NES-     1     new tile  0,0            mark 600x300; only 1 mm extra east-west
         2  a     607,5    599x300  N-SW     2     new tile  0,0            mark 600x300; only 1 mm extra east-west
@@ -1472,10 +1414,7 @@ test "a piece with a post in its middle says that it has a closed hole" with sce
       None under 200 mm. The thinnest piece is 245 mm.
 
     Cut list
-      Sizes are east-west by north-south, and positions are of south-west corners. `Lay at` is on the
-      plan, and `Size`, `Factory` and notches are of the piece as it's laid. Mark all of a tile's
-      pieces first, with the uncut tile as it would lie on the floor: each is its `Size` at `Mark at`,
-      unless a note says what size to mark. Turn a piece after it's cut. Right is clockwise.
+      {key}
       No.  Room  Lay at     Size     Factory  Tile  From      Mark at  Turn  Notes
         1  a     5,5        589x589  NE--     1     new tile  11,11
         2  a     597,5      600x589  NE-W     2     new tile  0,11
@@ -1538,10 +1477,7 @@ test "short extras, notches, a closed hole and a sliver are noted in that order"
       Under 200 mm, along a wall: no. 1.
 
     Cut list
-      Sizes are east-west by north-south, and positions are of south-west corners. `Lay at` is on the
-      plan, and `Size`, `Factory` and notches are of the piece as it's laid. Mark all of a tile's
-      pieces first, with the uncut tile as it would lie on the floor: each is its `Size` at `Mark at`,
-      unless a note says what size to mark. Turn a piece after it's cut. Right is clockwise.
+      {key}
       No.  Room    Lay at  Size     Factory  Tile  From      Mark at  Turn  Notes
         1  shower  5,5     580x589  N---     1     new tile  0,0            mark 600x600; only 20 mm extra east-west; only 11 mm extra north-south; notch 110x110 at 140,240; closed hole, split it for a post; sliver of 140 mm
         2  shower  5,597   580x588  --S-     2     new tile  0,0            mark 600x600; only 20 mm extra east-west; only 12 mm extra north-south; notch 100x100 at 480,488
@@ -1584,10 +1520,7 @@ test "a door that stops short of its second room is named" with scenarios {
       Under 100 mm, along a wall: no. 2, 4, 6, 8, 11, 12, 34, 36, 38, 40, 42, 44.
 
     Cut list
-      Sizes are east-west by north-south, and positions are of south-west corners. `Lay at` is on the
-      plan, and `Size`, `Factory` and notches are of the piece as it's laid. Mark all of a tile's
-      pieces first, with the uncut tile as it would lie on the floor: each is its `Size` at `Mark at`,
-      unless a note says what size to mark. Turn a piece after it's cut. Right is clockwise.
+      {key}
       No.  Room  Lay at     Size     Factory  Tile  From          Mark at  Turn  Notes
         1  a     253,5      600x163  NE-W     1     new tile      0,137
         2  a     253,2898   600x97   -ESW     1     offcut of 1   0,0            sliver of 97 mm
@@ -1687,10 +1620,7 @@ test "doors that open into one place are named in the plan's order" with scenari
       None under 200 mm. The thinnest piece is 200 mm.
 
     Cut list
-      Sizes are east-west by north-south, and positions are of south-west corners. `Lay at` is on the
-      plan, and `Size`, `Factory` and notches are of the piece as it's laid. Mark all of a tile's
-      pieces first, with the uncut tile as it would lie on the floor: each is its `Size` at `Mark at`,
-      unless a note says what size to mark. Turn a piece after it's cut. Right is clockwise.
+      {key}
       No.  Room       Lay at     Size     Factory  Tile  From         Mark at  Turn  Notes
         1  hall       608,8      587x600  N-SW     1     new tile     0,0
         2  hall       608,611    600x600  NESW     2     new tile     0,0            notch 13x94 at 587,0
