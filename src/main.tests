@@ -182,7 +182,15 @@ test "the word room doesn't make a plan unless it's first on its line" with scen
 }
 
 test "a file that has a plan's settings, and no room yet, is spared" with scenarios {
-  with_tool(() => { expect is_spared("tile 600x300\njoint 3\nbox 8\n") })
+  settings = "tile 600x300\njoint 3\nbox 8\n"
+  with_tool(() => {
+    expect is_spared(settings)
+
+    write_file("tiles.plan", settings)
+    expect run_command("- --svg tiles.plan", input: "{settings}room hall 0,0 1200x2400\n")
+      == CommandResult { exit_code: 2, stderr: "tilelines: --svg would replace a plan\n" }
+    expect read_file("tiles.plan") == settings
+  })
 }
 
 test "each failure has a message and an exit code" with scenarios {
@@ -1634,4 +1642,241 @@ test "doors that open into one place are named in the plan's order" with scenari
        10  door step  608,-295   287x300  N--W     8     offcut of 9  0,300
 
     """)
+}
+
+const dining_drawing: [u8] = embed "expected/dining.svg"
+
+test "the whole report and drawing for two rooms, from a file with CR LF and comments"
+    with scenarios {
+  plan = """
+    # Dining room and nook, with no wall between them.
+    tile 300x600   # either order
+    joint 3
+    box 6
+
+    blade 3
+    spare 15
+    grain one-way
+    pattern half
+    rows east-west
+    room dining 0,0 1500x1000
+    room nook 1500,200 500x800
+
+    """
+  expected = """
+    Layout
+      600x300 tiles, staggered by half, in rows that run east-west.
+      Joints 3 mm, wall gaps 5 mm, blade 3 mm.
+      Floor 1,900,000 mm2 = tile 1,845,452 + joints 24,648 + gaps 29,900.
+
+    Starting lines
+      Line A runs east-west for 2000 mm, at y = 508.
+        Its west end is 492 mm south of the north wall of room dining.
+        Its east end is 308 mm north of the south wall of room nook.
+      Line B runs north-south for 1000 mm, at x = 1160.
+        Its south end is 340 mm west of the east wall of room dining.
+        Its north end is 840 mm west of the east wall of room nook.
+      Lay a whole tile north of line A and east of line B, with its edges on both.
+      Going north from line A, rows start 0, 302 mm east of line B, and then repeat.
+
+    To buy
+      3 boxes of 6, for 13 tiles and 2 spares (15%).
+      4 laid whole, and 9 cut into 11 pieces.
+
+    Slivers
+      None under 100 mm. The thinnest piece is 184 mm.
+
+    Cut list
+      {key}
+      No.  Room    Lay at    Size     Factory  Tile  From         Mark at  Turn  Notes
+        1  dining  5,5       549x197  NE--     1     new tile     51,103
+        2  dining  557,5     600x197  NE-W     2     new tile     0,103
+        3  dining  1160,5    335x197  N--W     3     new tile     0,103
+        4  dining  5,811     248x184  -ES-     3     offcut of 3  352,0
+        5  dining  5,205     248x300  NES-     4     new tile     352,0
+        6  nook    1763,508  232x300  N-SW     4     offcut of 5  0,0
+        7  dining  5,508     549x300  NES-     5     new tile     51,0
+        8  dining  256,811   600x184  -ESW     6     new tile     0,0
+        9  dining  859,811   600x184  -ESW     7     new tile     0,0
+       10  nook    1462,205  533x300  N-SW     8     new tile     0,0
+       11  nook    1462,811  533x184  --SW     9     new tile     0,0
+
+    """
+  with_tool(() => {
+    write_file("dining.plan", plan.replace("\n", "\r\n"))
+    expect run_command("dining.plan --svg floor.svg") == CommandResult { stdout: expected }
+    expect read_file("floor.svg") == dining_drawing.utf8()
+  })
+}
+
+test "slivers are listed by where they're seen, from the doorway outward" with scenarios {
+  plan = """
+    tile 300x300
+    joint 3
+    box 10
+    room hall 0,0 1250x1250
+    door front 270,-100 700x100
+    laid 5,5
+    """
+  expect_report(plan, """
+    Layout
+      300x300 tiles, laid straight, in rows that run east-west.
+      Joints 3 mm, wall gaps 5 mm, blade 2 mm.
+      Floor 1,632,500 mm2 = tile 1,574,041 + joints 32,559 + gaps 25,900.
+      Door front opens only into room hall.
+
+    Alignment
+      A tile's south-west corner is at 5,5.
+      Thin pieces: 13, or 0 without alignment. Boxes: 3, or 3 without.
+
+    Starting lines
+      Line A runs east-west for 1250 mm, at y = 611.
+        Its west end is 611 mm north of the south wall of room hall.
+        Its east end is 611 mm north of the south wall of room hall.
+      Line B runs north-south for 1350 mm, at x = 611.
+        Its south end is 341 mm east of the west side of door front.
+        Its north end is 611 mm east of the west wall of room hall.
+      Lay a whole tile north of line A and east of line B, with its edges on both.
+
+    To buy
+      3 boxes of 10, for 22 tiles and 3 spares (10%).
+      16 laid whole, and 6 cut into 13 pieces.
+
+    Slivers
+      Under 100 mm, in a doorway: no. 9, 10, 11, 12.
+      Under 100 mm, beside a doorway: no. 1.
+      Under 100 mm, facing a doorway: no. 5, 6, 7, 8.
+      Under 100 mm, along a wall: no. 2, 3, 4, 13.
+
+    Cut list
+      {key}
+      No.  Room        Lay at     Size    Factory  Tile  From          Mark at  Turn  Notes
+        1  hall        1217,5     28x300  N-SW     1     new tile      0,0            sliver of 28 mm
+        2  hall        1217,308   28x300  N-SW     1     offcut of 1   272,0    half  sliver of 28 mm
+        3  hall        1217,611   28x300  N-SW     2     new tile      0,0            sliver of 28 mm
+        4  hall        1217,914   28x300  N-SW     2     offcut of 3   272,0    half  sliver of 28 mm
+        5  hall        5,1217     300x28  -ESW     3     new tile      0,0            sliver of 28 mm
+        6  hall        308,1217   300x28  -ESW     3     offcut of 5   0,272    half  sliver of 28 mm
+        7  hall        611,1217   300x28  -ESW     4     new tile      0,0            sliver of 28 mm
+        8  hall        914,1217   300x28  -ESW     4     offcut of 7   0,272    half  sliver of 28 mm
+        9  door front  308,-95    300x97  NE-W     5     new tile      0,203          sliver of 97 mm
+       10  door front  611,-95    300x97  NE-W     5     offcut of 9   0,0      half  sliver of 97 mm
+       11  door front  914,-95    51x97   N--W     6     new tile      0,203          sliver of 51 mm
+       12  door front  275,-95    30x97   NE--     6     offcut of 11  0,0      half  sliver of 30 mm
+       13  hall        1217,1217  28x28   --SW     6     offcut of 11  272,272  half  sliver of 28 mm
+
+    """)
+}
+
+test "a sliver can be out of sight while its piece's neck shows" with scenarios {
+  plan = """
+    tile 600x600
+    joint 3
+    box 4
+    sliver 300
+    room a 0,0 1213x1213
+    cabinet p 0,910 890x303
+    cabinet q 910,0 303x890
+    full west room a
+    full south room a
+    hidden h 608,608 297x287
+    hidden i 608,895 287x10
+    """
+  expect_report(plan, """
+    Layout
+      600x600 tiles, laid straight, in rows that run east-west.
+      Joints 3 mm, wall gaps 5 mm, blade 2 mm.
+      Floor 932,029 mm2 = tile 902,478 + joints 5,391 + gaps 24,160.
+
+    Alignment
+      Tiles start full at the west side of room a.
+      Tiles start full at the south side of room a.
+      Thin pieces: 3, or 1 without alignment. Boxes: 2, or 2 without.
+
+    Starting lines
+      Line A runs east-west for 910 mm, at y = 5.
+        Its west end is 5 mm north of the south wall of room a.
+        Its east end is 5 mm north of the south wall of room a.
+      Line B runs north-south for 910 mm, at x = 5.
+        Its south end is 5 mm east of the west wall of room a.
+        Its north end is 5 mm east of the west wall of room a.
+      Lay a whole tile north of line A and east of line B, with its edges on both.
+
+    To buy
+      2 boxes of 4, for 4 tiles and 1 spare (10%).
+      1 laid whole, and 3 cut into 3 pieces.
+
+    Slivers
+      Under 300 mm, along a cabinet: no. 1, 2.
+      Under 300 mm, out of sight: no. 3.
+      Under 300 mm, at a neck: no. 3.
+
+    Cut list
+      {key}
+      No.  Room  Lay at   Size     Factory  Tile  From      Mark at  Turn  Notes
+        1  a     608,5    297x600  N-SW     1     new tile  0,0            sliver of 297 mm
+        2  a     5,608    600x297  -ESW     2     new tile  0,0            sliver of 297 mm
+        3  a     608,608  600x600  NESW     3     new tile  0,0            notch 303x287 at 297,0; notch 287x303 at 0,297; sliver of 297 mm; neck of 14 mm
+
+    """)
+}
+
+test "with no whole tile, the report says where the first piece goes" with scenarios {
+  plan = """
+    tile 1200x600
+    joint 3
+    box 2
+    pattern half
+    room wc 0,0 900x1400
+    door d 100,-100 700x100
+    """
+  expect_report(plan, """
+    Layout
+      1200x600 tiles, staggered by half, in rows that run east-west.
+      Joints 3 mm, wall gaps 5 mm, blade 2 mm.
+      Floor 1,330,000 mm2 = tile 1,298,960 + joints 7,140 + gaps 23,900.
+      Door d opens only into room wc.
+
+    Starting lines
+      Line A runs east-west for 700 mm, at y = -95.
+        Its west end is 5 mm north of the south side of door d.
+        Its east end is 5 mm north of the south side of door d.
+      Line B runs north-south for 1500 mm, at x = 105.
+        Its south end is 5 mm east of the west side of door d.
+        Its north end is 105 mm east of the west wall of room wc.
+      No whole tile fits. Lay piece 1 with its south side on line A, and its west side 100 mm west of line B.
+
+    To buy
+      2 boxes of 2, for 3 tiles and 1 spare (10%).
+      0 laid whole, and 3 cut into 4 pieces.
+
+    Slivers
+      None under 200 mm. The thinnest piece is 311 mm.
+
+    Cut list
+      {key}
+      No.  Room  Lay at   Size     Factory  Tile  From         Mark at  Turn  Notes
+        1  wc    5,-95    890x573  N---     1     new tile     0,27           notch 100x100 at 0,0; notch 100x100 at 790,0
+        2  wc    451,481  444x600  N-SW     2     new tile     0,0
+        3  wc    5,481    443x600  NES-     2     offcut of 2  757,0
+        4  wc    5,1084   890x311  --S-     3     new tile     0,0
+
+    """)
+}
+
+test "a plan that isn't there is named" with scenarios {
+  with_tool(() => {
+    expect run_command("attic.plan") == CommandResult {
+      exit_code: 2,
+      stderr: "tilelines: \"attic.plan\": no such file or folder\n",
+    }
+  })
+}
+
+test "a door that overlaps a room, or a cabinet that leaves it, is a mistake" with scenarios {
+  (places, message) = each(
+    ("room b 3110,0 3000x3000\ndoor d 2990,200 120x800", "line 6: door d overlaps room a"),
+    ("cabinet unit 2500,0 501x600", "line 5: cabinet unit isn't wholly inside the rooms"),
+  )
+  expect_mistake("tile 600x300\njoint 3\nbox 8\nroom a 0,0 3000x3000\n{places}\n", message)
 }
