@@ -6,7 +6,7 @@ import ./plans { Plan }
 pub data Cost { thin_pieces: Int, boxes: Int }
 
 pub fn of(job: Job, entries: [Entry]) -> Cost {
-  Cost { thin_pieces: entries.count(entry => entry.is_thin()), boxes: job.order.boxes }
+  Cost { thin_pieces: entries.count(entry => entry.thinness.is_thin()), boxes: job.order.boxes }
 }
 
 pub fn without_alignments(job: Job) -> Cost {

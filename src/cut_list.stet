@@ -1,12 +1,10 @@
 // Numbers the pieces in the order that they're cut, and finds the slivers among them.
 import ./cutting { Cut, StockTile, are_apart }
-import ./edges { Edge, Sight }
 import ./jobs { Job }
 import ./pairing { times_cut }
 import ./pieces { Piece, has_neck_under }
 import ./plans { Place }
-import ./rects { Rect }
-import ./regions
+import ./thinness { Thinness }
 
 pub data Entry {
   number: Int,
@@ -14,11 +12,8 @@ pub data Entry {
   offcut_of: Int?,  // The number of the piece that left its offcut, which is always lower.
   cut: Cut,
   space: Text,
-  sliver: Sight?,   // If it's a sliver, the most visible place where it's too thin.
-  thin_neck: Int?,  // The width of its neck, if that's under the limit for slivers.
+  thinness: Thinness,
 }
-
-pub fn Entry.is_thin(self) -> Bool { @sliver is not none or @thin_neck is not none }
 
 // A tile's pieces are listed together. The tiles go room by room, from south to north, by where
 // their first pieces lie.
@@ -38,7 +33,7 @@ pub fn entries(job: Job) -> List<Entry> {
 
   // A piece has its neck listed exactly when that's under the limit, and is its thinnest place.
   claim every entry in result {
-    (entry.thin_neck is not none)
+    entry.thinness.has(:neck)
       == has_neck_under(entry.cut.piece, min(job.settings.sliver, entry.cut.piece.thinnest()))
   }
 
@@ -86,7 +81,7 @@ fn entries_for(job: Job, tile: StockTile, tile_number: Int, first_number: Int) -
   }
 
   claim every entry in result {
-    (entry.thin_neck is not none)
+    entry.thinness.has(:neck)
       == has_neck_under(entry.cut.piece, min(job.settings.sliver, entry.cut.piece.thinnest()))
   }
 
@@ -98,8 +93,7 @@ fn entries_for(job: Job, tile: StockTile, tile_number: Int, first_number: Int) -
       offcut_of: cut.source.left_by.map(earlier => first_number + earlier),
       cut,
       space: label(space_of(job, cut.piece)),
-      sliver: sliver_sight(job, cut.piece),
-      thin_neck: thin_neck(cut.piece, job.settings.sliver),
+      thinness: thinness.measure(cut.piece, job.outline, job.settings.sliver),
     })
   }
 
@@ -119,25 +113,4 @@ fn space_of(job: Job, piece: Piece) -> Place {
 
 fn label(space: Place) -> Text {
   if space.kind == :room { space.name } else { space.title() }
-}
-
-fn sliver_sight(job: Job, piece: Piece) -> Sight? {
-  limit = job.settings.sliver
-  sights = thin_places(piece.shape, job.outline.east_west, limit)
-    + thin_places(regions.runs(regions.transposed(piece.shape)), job.outline.north_south, limit)
-  sights.max_by(sight => sight.weight)
-}
-
-// A run that's narrower than a tile ends at an edge of the field, so every thin run is found.
-fn thin_places(runs: [Rect], found: [Edge], limit: Int) -> List<Sight> {
-  runs.filter(run => run.width() < limit).flat_map(run => {
-    found.filter(edge => edge.strip.overlaps(run)).map(edge => edge.sight(run.width()))
-  })
-}
-
-fn thin_neck(piece: Piece, limit: Int) -> Int? {
-  claim (result is not none) == has_neck_under(piece, min(limit, piece.thinnest()))
-
-  width = try piece.neck()
-  if width < limit { width } else { none }
 }

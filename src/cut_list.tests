@@ -9,7 +9,8 @@ test "every piece is listed once, after the piece whose offcut it uses" (house: 
   expect list.count(entry => entry.offcut_of is none) == job.stock.size
   for index, entry in list {
     expect entry.number == index + 1
-    expect (entry.sliver is not none) == (entry.cut.piece.thinnest() < job.settings.sliver)
+    expect entry.thinness.spots.any(spot => spot.kind is :sliver(_))
+      == (entry.cut.piece.thinnest() < job.settings.sliver)
 
     earlier = entry.offcut_of else continue
     parent = list[earlier - 1]

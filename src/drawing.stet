@@ -42,7 +42,13 @@ pub fn svg(job: Job, entries: [Entry]) -> Text {
 }
 
 fn paint(entry: Entry) -> Paint {
-  if entry.is_thin() { :sliver } else if entry.offcut_of is none { :new_tile } else { :offcut }
+  if entry.thinness.is_thin() {
+    :sliver
+  } else if entry.offcut_of is none {
+    :new_tile
+  } else {
+    :offcut
+  }
 }
 
 fn path(region: [Rect]) -> Text {

@@ -10,6 +10,7 @@ import ./jobs { Job }
 import ./plans { Compass, Heading, Oversize, Place, Wish }
 import ./rects { Rect }
 import ./regions
+import ./thinness { ThinKind }
 
 pub fn text(job: Job, entries: [Entry]) -> Text {
   var sections: List<Text> = [section("Layout", layout(job))]
@@ -163,26 +164,27 @@ fn to_buy(job: Job) -> List<Text> {
 
 fn slivers(job: Job, entries: [Entry]) -> List<Text> {
   limit = job.settings.sliver
-  thinnest = entries.map(entry => entry.cut.piece.neck() else entry.cut.piece.thinnest()).min()
-    else return ["None."]
-  if thinnest >= limit {
+  if not entries.any(entry => entry.thinness.is_thin()) {
+    thinnest = entries.map(entry => entry.thinness.least_width).min() else return ["None."]
     return ["None under {limit} mm. The thinnest piece is {thinnest} mm."]
   }
 
   var lines = List<Text>()
-  for sight in Sight.all {
-    numbers = entries.filter(entry => entry.sliver == sight).map(entry => "{entry.number}")
+  for kind in Sight.all.map(sight => ThinKind.sliver(sight)) + [ThinKind.neck] {
+    numbers = entries.filter(entry => entry.thinness.has(kind)).map(entry => "{entry.number}")
     if not numbers.is_empty() {
-      lines.push("Under {limit} mm, {sight.text}: no. {numbers.join(", ")}.")
+      lines.push("Under {limit} mm, {thin_place(kind)}: no. {numbers.join(", ")}.")
     }
   }
 
-  necks = entries.filter(entry => entry.thin_neck is not none).map(entry => "{entry.number}")
-  if not necks.is_empty() {
-    lines.push("Under {limit} mm, at a neck: no. {necks.join(", ")}.")
-  }
-
   lines
+}
+
+fn thin_place(kind: ThinKind) -> Str {
+  match kind {
+    :sliver(sight) => sight.text
+    :neck => "at a neck"
+  }
 }
 
 fn cuts(entries: [Entry], oversize: Oversize) -> List<Text> {
@@ -245,7 +247,13 @@ fn notes(entry: Entry, oversize: Oversize) -> List<Text> {
   }
 
   if piece.has_closed_hole() { found.push("closed hole, split it for a post") }
-  if entry.sliver is not none { found.push("sliver of {piece.thinnest()} mm") }
-  if entry.thin_neck is some(width) { found.push("neck of {width} mm") }
+
+  for spot in entry.thinness.spots {
+    found.push(match spot.kind {
+      :sliver(_) => "sliver of {spot.width} mm"
+      :neck => "neck of {spot.width} mm"
+    })
+  }
+
   found
 }

@@ -329,6 +329,7 @@ test "a sliver is listed under the most visible place where it's too thin" (
       if 0 < width < job.settings.sliver { weights.push(spot.weight(width - 1)) }
     }
 
-    expect entry.sliver.map(sight => sight.weight) == weights.max()
+    listed = edges.Sight.all.filter(sight => entry.thinness.has(:sliver(sight)))
+    expect listed.size <= 1 and listed.first()?.weight == weights.max()
   }
 }
