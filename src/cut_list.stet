@@ -1,10 +1,14 @@
-// Numbers the pieces in the order that they're cut, and finds the slivers among them.
-import ./cutting { Cut, StockTile, are_apart }
+// Numbers the pieces in the order that they're cut, and finds what the tiler has to know of each.
+import ./cutting { Cut, Sides, StockTile, are_apart }
 import ./jobs { Job }
 import ./pairing { times_cut }
 import ./pieces { Piece, has_neck_under }
-import ./plans { Place }
+import ./plans { Heading, Oversize, Place }
+import ./rects { Rect }
 import ./thinness { Thinness }
+
+// A direction in which a piece has less to trim than `oversize` asks for.
+pub data ShortExtra { heading: Heading, extra: Int }
 
 pub data Entry {
   number: Int,
@@ -12,6 +16,10 @@ pub data Entry {
   offcut_of: Int?,  // The number of the piece that left its offcut, which is always lower.
   cut: Cut,
   space: Text,
+  factory: Sides,  // Where the piece needs a factory edge.
+  short_extras: List<ShortExtra>,
+  notches: List<Rect>,
+  has_closed_hole: Bool,
   thinness: Thinness,
 }
 
@@ -93,6 +101,10 @@ fn entries_for(job: Job, tile: StockTile, tile_number: Int, first_number: Int) -
       offcut_of: cut.source.left_by.map(earlier => first_number + earlier),
       cut,
       space: label(space_of(job, cut.piece)),
+      factory: cutting.factory_edges(cut.piece.outer, cut.piece.tile),
+      short_extras: short_extras(cut, job.settings.oversize),
+      notches: cut.piece.notches(),
+      has_closed_hole: cut.piece.has_closed_hole(),
       thinness: thinness.measure(cut.piece, job.outline, job.settings.sliver),
     })
   }
@@ -113,4 +125,10 @@ fn space_of(job: Job, piece: Piece) -> Place {
 
 fn label(space: Place) -> Text {
   if space.kind == :room { space.name } else { space.title() }
+}
+
+fn short_extras(cut: Cut, oversize: Oversize) -> List<ShortExtra> {
+  Heading.all.filter_map(heading => {
+    cut.short_extra(heading, oversize).map(extra => ShortExtra { heading, extra })
+  })
 }

@@ -4,10 +4,10 @@ import ./alignments
 import ./chalk { Line }
 import ./costs
 import ./cut_list { Entry }
-import ./cutting
+import ./cutting { Sides }
 import ./edges { Sight }
 import ./jobs { Job }
-import ./plans { Compass, Heading, Oversize, Place, Wish }
+import ./plans { Compass, Place, Wish }
 import ./rects { Rect }
 import ./regions
 import ./thinness { ThinKind }
@@ -20,7 +20,7 @@ pub fn text(job: Job, entries: [Entry]) -> Text {
     section("Starting lines", starting_lines(job, entries)),
     section("To buy", to_buy(job)),
     section("Slivers", slivers(job, entries)),
-    section("Cut list", cuts(entries, job.settings.oversize)),
+    section("Cut list", cuts(entries)),
   ])
   sections.join("\n")
 }
@@ -187,13 +187,13 @@ fn thin_place(kind: ThinKind) -> Str {
   }
 }
 
-fn cuts(entries: [Entry], oversize: Oversize) -> List<Text> {
+fn cuts(entries: [Entry]) -> List<Text> {
   if entries.is_empty() { return ["Nothing needs cutting."] }
 
   heading: List<Text> = [
     "No.", "Room", "Lay at", "Size", "Factory", "Tile", "From", "Mark at", "Turn", "Notes",
   ]
-  rows = [heading] + entries.map(entry => cut_row(entry, oversize))
+  rows = [heading] + entries.map(entry => cut_row(entry))
   key: List<Text> = [
     "Sizes are east-west by north-south, and positions are of south-west corners. `Lay at` is on the",
     "plan, and `Size`, `Factory` and notches are of the piece as it's laid. Mark all of a tile's",
@@ -203,50 +203,47 @@ fn cuts(entries: [Entry], oversize: Oversize) -> List<Text> {
   key + unicode.format_table(rows, [:right]).lines().map(line => "{line}")
 }
 
-fn cut_row(entry: Entry, oversize: Oversize) -> List<Text> {
+fn cut_row(entry: Entry) -> List<Text> {
   (cut, piece) = (entry.cut, entry.cut.piece)
   [
     "{entry.number}",
     entry.space,
     "{piece.outer.west},{piece.outer.south}",
     size(piece.outer),
-    factory_sides(entry),
+    factory_sides(entry.factory),
     "{entry.tile_number}",
     if entry.offcut_of is some(earlier) { "offcut of {earlier}" } else { "new tile" },
     "{cut.blank.west},{cut.blank.south}",
     "{cut.turn.text}",
-    notes(entry, oversize).join("; "),
+    notes(entry).join("; "),
   ]
 }
 
 fn size(rect: Rect) -> Text { "{rect.width()}x{rect.height()}" }
 
-fn factory_sides(entry: Entry) -> Text {
-  sides = cutting.factory_edges(entry.cut.piece.outer, entry.cut.piece.tile)
+fn factory_sides(sides: Sides) -> Text {
   [(sides.north, "N"), (sides.east, "E"), (sides.south, "S"), (sides.west, "W")]
     .map(((is_needed, letter)) => if is_needed { letter } else { "-" })
     .join("")
 }
 
-fn notes(entry: Entry, oversize: Oversize) -> List<Text> {
+fn notes(entry: Entry) -> List<Text> {
   (piece, blank) = (entry.cut.piece, entry.cut.blank)
   var found = List<Text>()
 
   // With oversize or a quarter turn, the piece's own size would be the wrong one to mark.
   if size(blank) != size(piece.outer) { found.push("mark {size(blank)}") }
 
-  for heading in Heading.all {
-    if entry.cut.short_extra(heading, oversize) is some(extra) {
-      found.push("only {extra} mm extra {heading.text}")
-    }
+  for short in entry.short_extras {
+    found.push("only {short.extra} mm extra {short.heading.text}")
   }
 
-  for notch in piece.notches() {
+  for notch in entry.notches {
     (x, y) = (notch.west - piece.outer.west, notch.south - piece.outer.south)
     found.push("notch {size(notch)} at {x},{y}")
   }
 
-  if piece.has_closed_hole() { found.push("closed hole, split it for a post") }
+  if entry.has_closed_hole { found.push("closed hole, split it for a post") }
 
   for spot in entry.thinness.spots {
     found.push(match spot.kind {
