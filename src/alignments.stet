@@ -200,8 +200,17 @@ fn bars(is_marked: [Bool], height: Int) -> List<Rect> {
   found
 }
 
+// How a position keeps an alignment. Its wish has the nearer middle in place of `either`.
+pub data Grant { wish: Wish, off: Int }
+
+pub fn grant(wish: Wish, pattern: Pattern, gap: Spacing) -> Grant {
+  off = distance_off(wish, pattern, gap)
+  :center(:either, axis, anchor) = wish else return Grant { wish, off }
+  Grant { wish: :center(nearer_middle(axis, anchor, pattern, gap), axis, anchor), off }
+}
+
 // In whole millimeters, rounded down.
-pub fn distance_off(wish: Wish, pattern: Pattern, gap: Spacing) -> Int {
+fn distance_off(wish: Wish, pattern: Pattern, gap: Spacing) -> Int {
   claim result == how_far_off(wish, pattern, gap)
 
   proof some_row_is_nearest(wish, pattern, gap)
@@ -221,7 +230,7 @@ pub fn distance_off(wish: Wish, pattern: Pattern, gap: Spacing) -> Int {
 }
 
 // Which of the two counts for `either`.
-pub fn nearer_middle(axis: Axis, anchor: Anchor, pattern: Pattern, gap: Spacing) -> Middle {
+fn nearer_middle(axis: Axis, anchor: Anchor, pattern: Pattern, gap: Spacing) -> Middle {
   to_tile = distance_off(:center(:tile, axis, anchor), pattern, gap)
   if distance_off(:center(:joint, axis, anchor), pattern, gap) < to_tile { :joint } else { :tile }
 }

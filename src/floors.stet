@@ -87,8 +87,23 @@ fn refusal(place: Place, reason: Str) -> PlanError {
   PlanError { line: place.line, message: "{place.title()} {reason}" }
 }
 
+// A door that opens into just one place. It's a threshold, or else it's mistyped a little short.
+pub data DeadEnd { door: Place, opens_into: Place }
+
+// In the plan's order.
+pub fn Floor.dead_ends(self) -> List<DeadEnd> {
+  var found = List<DeadEnd>()
+  for place in @places {
+    if place.kind == :door and @neighbors(place) is [only] {
+      found.push(DeadEnd { door: place, opens_into: only })
+    }
+  }
+
+  found
+}
+
 // The other rooms and doorways that share some length of this one's edge.
-pub fn Floor.neighbors(self, space: Place) -> List<Place> {
+fn Floor.neighbors(self, space: Place) -> List<Place> {
   @places.filter(other => {
     (other.kind is :room | :door) and regions.touch(space.region, other.region) and other != space
   })

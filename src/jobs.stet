@@ -1,10 +1,10 @@
 // Works a plan through, from its rooms to the boxes to buy.
-import ./alignments { keeps }
+import ./alignments { Grant, keeps }
 import ./buying { Order }
 import ./chalk { Start }
 import ./cutting { StockTile }
 import ./edges
-import ./floors { Floor, is_floor }
+import ./floors { DeadEnd, Floor, is_floor }
 import ./gaps { WideGap }
 import ./pairing { times_cut }
 import ./patterns { Pattern, is_tile }
@@ -18,8 +18,10 @@ pub data Job {
   settings: Settings,
   alignments: List<Alignment>,
   floor: Floor,
+  dead_ends: List<DeadEnd>,
   outline: Outline,
   pattern: Pattern,
+  grants: List<Grant>,  // One for each alignment.
   tiling: Tiling,
   wide_gaps: List<WideGap>,
   stock: List<StockTile>,  // The tiles that are cut.
@@ -155,8 +157,10 @@ pub fn work_out(plan: Plan) -> Job {
     settings,
     alignments: plan.alignments,
     floor,
+    dead_ends: floor.dead_ends(),
     outline,
     pattern,
+    grants: plan.alignments.map(each => alignments.grant(each.wish, pattern, settings.gap)),
     tiling,
     wide_gaps,
     stock,

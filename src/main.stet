@@ -4,6 +4,7 @@
 import cli
 import io
 import system
+import ./costs
 import ./cut_list
 import ./drawing
 import ./jobs
@@ -55,9 +56,8 @@ fn main() -> u8 {
     }
   }
 
-  io.with_stdout(add => add(report.text(job, entries))) catch e {
-    return complain(3, "the report is incomplete: {e}")
-  }
+  page = report.text(job, entries, costs.compare(job, entries))
+  io.with_stdout(add => add(page)) catch e { return complain(3, "the report is incomplete: {e}") }
 
   0
 }

@@ -75,6 +75,17 @@ pub fn Pattern.row(self, index: Int) -> Stripes {
   Stripes { origin: @along + steps * pitch / @stagger.rows, size: @tile.length, pitch }
 }
 
+// How far along each row of the repeat starts from this whole tile, beginning with its own row.
+// Rounding can make the steps differ by 1 mm.
+pub fn Pattern.shifts_from(self, tile: Rect) -> List<Int> {
+  first = @turned(tile)
+  index = @rows().index_at(first.south)
+  List.filled_by(@stagger.rows, step => {
+    row = @row(index + step)
+    (row.origin - first.west).floor_mod(row.pitch)
+  })
+}
+
 // Swaps a rectangle between the floor's directions and the pattern's, in which rows run along x.
 pub fn Pattern.turned(self, rect: Rect) -> Rect {
   match @heading {

@@ -1,8 +1,8 @@
 // Words a job for the tiler.
 import unicode
-import ./alignments
+import ./alignments { Grant }
 import ./chalk { Line }
-import ./costs
+import ./costs { Comparison }
 import ./cut_list { Entry }
 import ./cutting { Sides }
 import ./edges { Sight }
@@ -12,9 +12,11 @@ import ./rects { Rect }
 import ./regions
 import ./thinness { ThinKind }
 
-pub fn text(job: Job, entries: [Entry]) -> Text {
+pub fn text(job: Job, entries: [Entry], comparison: Comparison?) -> Text {
   var sections: List<Text> = [section("Layout", layout(job))]
-  if not job.alignments.is_empty() { sections.push(section("Alignment", alignment(job, entries))) }
+  if comparison is some(both) {
+    sections.push(section("Alignment", alignment(job.grants, both)))
+  }
 
   sections.append([
     section("Starting lines", starting_lines(job, entries)),
@@ -46,10 +48,8 @@ fn layout(job: Job) -> List<Text> {
     "Floor {surface.with_commas()} mm2 = tile {tile.with_commas()}"
       + " + joints {(field - tile).with_commas()} + gaps {(surface - field).with_commas()}.",
   ]
-  for place in job.floor.places {
-    if place.kind == :door and job.floor.neighbors(place) is [only] {
-      lines.push("Door {place.name} opens only into {only.title()}.")
-    }
+  for end in job.dead_ends {
+    lines.push("Door {end.door.name} opens only into {end.opens_into.title()}.")
   }
 
   for wide in job.wide_gaps {
@@ -59,31 +59,22 @@ fn layout(job: Job) -> List<Text> {
   lines
 }
 
-fn alignment(job: Job, entries: [Entry]) -> List<Text> {
-  var lines = job.alignments.map(each => {
-    off = alignments.distance_off(each.wish, job.pattern, job.settings.gap)
-    granted(job, each.wish) + if off > 0 { ", {off} mm off." } else { "." }
-  })
-
-  (cost, free) = (costs.of(job, entries), costs.without_alignments(job))
+fn alignment(grants: [Grant], comparison: Comparison) -> List<Text> {
+  var lines = grants.map(
+    grant => granted(grant.wish) + if grant.off > 0 { ", {grant.off} mm off." } else { "." }
+  )
+  Comparison { aligned, free } = comparison
   lines.push(
-    "Thin pieces: {cost.thin_pieces.with_commas()}, or {free.thin_pieces.with_commas()} without"
-      + " alignment. Boxes: {cost.boxes.with_commas()}, or {free.boxes.with_commas()} without."
+    "Thin pieces: {aligned.thin_pieces.with_commas()}, or {free.thin_pieces.with_commas()} without"
+      + " alignment. Boxes: {aligned.boxes.with_commas()}, or {free.boxes.with_commas()} without."
   )
   lines
 }
 
-fn granted(job: Job, wish: Wish) -> Text {
+fn granted(wish: Wish) -> Text {
   match wish {
-    :center(middle, axis, anchor) => {
-      centered = if middle == :either {
-        alignments.nearer_middle(axis, anchor, job.pattern, job.settings.gap)
-      } else {
-        middle
-      }
-
-      "A {centered.name} is centered in {axis.name} on {anchor.title()}"
-    }
+    :center(middle, axis, anchor) =>
+      "A {middle.name} is centered in {axis.name} on {anchor.title()}"
     :full(side, anchor) => "Tiles start full at the {side.name} side of {anchor.title()}"
     :laid(x, y) => "A tile's south-west corner is at {x},{y}"
   }
@@ -134,18 +125,10 @@ fn landmark(place: Place, side: Compass) -> Text {
   }
 }
 
-// How the rows after the first tile's are shifted. Rounding can make the steps differ by 1 mm.
+// How the rows after the first tile's are shifted.
 fn stagger(job: Job) -> Text {
-  pattern = job.pattern
-  first = pattern.turned(job.start.first)
-  index = pattern.rows().index_at(first.south)
-  shifts = List
-    .filled_by(pattern.stagger.rows, step => {
-      row = pattern.row(index + step)
-      "{(row.origin - first.west).floor_mod(row.pitch)}"
-    })
-    .join(", ")
-  match pattern.heading {
+  shifts = job.pattern.shifts_from(job.start.first).map(shift => "{shift}").join(", ")
+  match job.pattern.heading {
     :east_west => "Going north from line A, rows start {shifts} mm east of line B, and then repeat."
     :north_south =>
       "Going east from line B, rows start {shifts} mm north of line A, and then repeat."

@@ -8,7 +8,10 @@ import ./plans { Place, Plan, Settings, Tile }
 import ./reading
 import ./wishes { Coordinate, Requests, alignments_for, laid_at, slow_distance, text_with }
 
-fn page_for(job: Job) -> Text { text(job, cut_list.entries(job)) }
+pub fn page_for(job: Job) -> Text {
+  entries = cut_list.entries(job)
+  text(job, entries, costs.compare(job, entries))
+}
 
 fn crossing(page: Str) -> (Int, Int) {
   (number(between(page, "at x = ", ".")), number(between(page, "at y = ", ".")))
