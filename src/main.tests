@@ -21,9 +21,12 @@ const key = """
   unless a note says what size to mark. Turn a piece after it's cut. Right is clockwise.
   """.replace("\n", "\n  ")
 
+// A whole report, in which a `>` in the margin points to each line that the test is about.
+fn unmarked(report: Str) -> Text { report.replace("\n>", "\n ") }
+
 fn expect_report(plan: Str, report: Str) {
   with_tool(() => {
-    expect run_command("-", input: plan) == CommandResult { stdout: report }
+    expect run_command("-", input: plan) == CommandResult { stdout: unmarked(report) }
   })
 }
 
@@ -251,14 +254,14 @@ test "a piece with a thin neck isn't called sound" with scenarios {
       1 laid whole, and 3 cut into 3 pieces.
 
     Slivers
-      Under 200 mm, at a neck: no. 3.
+    > Under 200 mm, at a neck: no. 3.
 
     Cut list
       {key}
       No.  Room  Lay at   Size     Factory  Tile  From      Mark at  Turn  Notes
         1  a     608,5    297x600  N-SW     1     new tile  0,0
         2  a     5,608    600x297  -ESW     2     new tile  0,0
-        3  a     608,608  600x600  NESW     3     new tile  0,0            notch 303x287 at 297,0; notch 287x303 at 0,297; neck of 14 mm
+    >   3  a     608,608  600x600  NESW     3     new tile  0,0            notch 303x287 at 297,0; notch 287x303 at 0,297; neck of 14 mm
 
     """)
 }
@@ -293,7 +296,7 @@ test "a neck that's no sliver can still be the thinnest place" with scenarios {
       1 laid whole, and 3 cut into 3 pieces.
 
     Slivers
-      None under 100 mm. The thinnest piece is 197 mm.
+    > None under 100 mm. The thinnest piece is 197 mm.
 
     Cut list
       {key}
@@ -317,10 +320,10 @@ test "the report says where a joint widens the wall gap" with scenarios {
       300x300 tiles, laid straight, in rows that run east-west.
       Joints 10 mm, wall gaps 5 mm, blade 2 mm.
       Floor 902,500 mm2 = tile 810,000 + joints 73,600 + gaps 18,900.
-      Tiles stop up to 15 mm from the north wall of room a.
-      Tiles stop up to 15 mm from the east wall of room a.
-      Tiles stop up to 15 mm from the south wall of room a.
-      Tiles stop up to 15 mm from the west wall of room a.
+    > Tiles stop up to 15 mm from the north wall of room a.
+    > Tiles stop up to 15 mm from the east wall of room a.
+    > Tiles stop up to 15 mm from the south wall of room a.
+    > Tiles stop up to 15 mm from the west wall of room a.
 
     Starting lines
       Line A runs east-west for 950 mm, at y = 325.
@@ -359,8 +362,8 @@ test "widened gaps at cabinets and doorways come in the plan's order" with scena
       Joints 10 mm, wall gaps 5 mm, blade 2 mm.
       Floor 775,620 mm2 = tile 720,000 + joints 37,010 + gaps 18,610.
       Door front opens only into room a.
-      Tiles stop up to 12 mm from cabinet unit.
-      Tiles stop up to 9 mm from the south side of door front.
+    > Tiles stop up to 12 mm from cabinet unit.
+    > Tiles stop up to 9 mm from the south side of door front.
 
     Starting lines
       Line A runs east-west for 937 mm, at y = 5.
@@ -398,8 +401,8 @@ test "a gap is widened even if only every other row stops short" with scenarios 
       600x300 tiles, staggered by half, in rows that run east-west.
       Joints 10 mm, wall gaps 5 mm, blade 2 mm.
       Floor 761,360 mm2 = tile 719,400 + joints 23,580 + gaps 18,380.
-      Tiles stop up to 9 mm from the east wall of room a.
-      Tiles stop up to 9 mm from the west wall of room a.
+    > Tiles stop up to 9 mm from the east wall of room a.
+    > Tiles stop up to 9 mm from the west wall of room a.
 
     Starting lines
       Line A runs east-west for 1228 mm, at y = 315.
@@ -441,7 +444,7 @@ test "a neck may be square, and a gap of 0 may be widened" with scenarios {
       600x600 tiles, laid straight, in rows that run east-west.
       Joints 3 mm, wall gaps 0 mm, blade 2 mm.
       Floor 916,959 mm2 = tile 910,509 + joints 6,450 + gaps 0.
-      Tiles stop up to 3 mm from the east wall of room a.
+    > Tiles stop up to 3 mm from the east wall of room a.
 
     Starting lines
       Line A runs east-west for 900 mm, at y = 0.
@@ -457,7 +460,7 @@ test "a neck may be square, and a gap of 0 may be widened" with scenarios {
       0 laid whole, and 4 cut into 4 pieces.
 
     Slivers
-      Under 200 mm, at a neck: no. 4.
+    > Under 200 mm, at a neck: no. 4.
 
     Cut list
       {key}
@@ -465,7 +468,7 @@ test "a neck may be square, and a gap of 0 may be widened" with scenarios {
         1  a     0,0      597x600  NES-     1     new tile  3,0
         2  a     600,0    300x600  N-SW     2     new tile  0,0
         3  a     0,603    597x297  -ES-     3     new tile  3,0
-        4  a     600,603  600x600  NESW     4     new tile  0,0            notch 300x247 at 300,0; notch 300x303 at 0,297; neck of 50 mm
+    >   4  a     600,603  600x600  NESW     4     new tile  0,0            notch 300x247 at 300,0; notch 300x303 at 0,297; neck of 50 mm
 
     """)
 }
@@ -486,8 +489,8 @@ test "a sliver with a neck is listed for both, and a gap widened by 1 mm is repo
       600x600 tiles, laid straight, in rows that run east-west.
       Joints 3 mm, wall gaps 5 mm, blade 2 mm.
       Floor 932,029 mm2 = tile 901,853 + joints 6,016 + gaps 24,160.
-      Tiles stop up to 6 mm from the north wall of room a.
-      Tiles stop up to 6 mm from the east wall of room a.
+    > Tiles stop up to 6 mm from the north wall of room a.
+    > Tiles stop up to 6 mm from the east wall of room a.
 
     Starting lines
       Line A runs east-west for 910 mm, at y = 5.
@@ -503,8 +506,8 @@ test "a sliver with a neck is listed for both, and a gap widened by 1 mm is repo
       0 laid whole, and 4 cut into 4 pieces.
 
     Slivers
-      Under 400 mm, along a cabinet: no. 2, 3, 4.
-      Under 400 mm, at a neck: no. 4.
+    > Under 400 mm, along a cabinet: no. 2, 3, 4.
+    > Under 400 mm, at a neck: no. 4.
 
     Cut list
       {key}
@@ -512,7 +515,7 @@ test "a sliver with a neck is listed for both, and a gap widened by 1 mm is repo
         1  a     5,5      599x599  NE--     1     new tile  1,1
         2  a     607,5    298x599  N--W     2     new tile  0,1            sliver of 298 mm
         3  a     5,607    599x298  -ES-     3     new tile  1,0            sliver of 298 mm
-        4  a     607,607  600x600  NESW     4     new tile  0,0            notch 302x288 at 298,0; notch 288x302 at 0,298; sliver of 298 mm; neck of 14 mm
+    >   4  a     607,607  600x600  NESW     4     new tile  0,0            notch 302x288 at 298,0; notch 288x302 at 0,298; sliver of 298 mm; neck of 14 mm
 
     """)
 }
@@ -564,7 +567,7 @@ test "`either` takes whichever middle gives the better position" with scenarios 
       Tiles stop up to 8 mm from the east side of door front.
 
     Alignment
-      A joint is centered in x on room hall.
+    > A joint is centered in x on room hall.
       Thin pieces: 0, or 0 without alignment. Boxes: 3, or 2 without.
 
     Starting lines
@@ -623,8 +626,8 @@ test "a joint is centered on a door, with full tiles at its threshold" with scen
       Door front opens only into room hall.
 
     Alignment
-      A joint is centered in x on door front.
-      Tiles start full at the south side of door front.
+    > A joint is centered in x on door front.
+    > Tiles start full at the south side of door front.
       Thin pieces: 3, or 0 without alignment. Boxes: 2, or 2 without.
 
     Starting lines
@@ -684,7 +687,7 @@ test "a tolerance is used up where that avoids a sliver" with scenarios {
       Floor 1,050,800 mm2 = tile 1,006,852 + joints 22,768 + gaps 21,180.
 
     Alignment
-      A tile is centered in x on room wc, 60 mm off.
+    > A tile is centered in x on room wc, 60 mm off.
       Tiles start full at the south side of room wc.
       Thin pieces: 0, or 0 without alignment. Boxes: 2, or 2 without.
 
@@ -702,7 +705,7 @@ test "a tolerance is used up where that avoids a sliver" with scenarios {
       5 laid whole, and 8 cut into 10 pieces.
 
     Slivers
-      None under 60 mm. The thinnest piece is 111 mm.
+    > None under 60 mm. The thinnest piece is 111 mm.
 
     Cut list
       {key}
@@ -739,8 +742,8 @@ test "two laid tiles fix a stagger by thirds, from off the floor" with scenarios
       Floor 1,400,000 mm2 = tile 1,356,804 + joints 19,296 + gaps 23,900.
 
     Alignment
-      A tile's south-west corner is at -1100,-601.
-      A tile's south-west corner is at -1300,-298, 1 mm off.
+    > A tile's south-west corner is at -1100,-601.
+    > A tile's south-west corner is at -1300,-298, 1 mm off.
       Thin pieces: 5, or 0 without alignment. Boxes: 2, or 2 without.
 
     Starting lines
@@ -751,7 +754,7 @@ test "two laid tiles fix a stagger by thirds, from off the floor" with scenarios
         Its south end is 691 mm west of the east wall of room porch.
         Its north end is 691 mm west of the east wall of room porch.
       Lay a whole tile north of line A and east of line B, with its edges on both.
-      Going north from line A, rows start 0, 402, 201 mm east of line B, and then repeat.
+    > Going north from line A, rows start 0, 402, 201 mm east of line B, and then repeat.
 
     To buy
       2 boxes of 8, for 9 tiles and 1 spare (10%).
@@ -790,12 +793,12 @@ test "tiles start full outside a cabinet, in rows that run north-south" with sce
     """
   expect_report(plan, """
     Layout
-      450x225 tiles, staggered by a third, in rows that run north-south.
+    > 450x225 tiles, staggered by a third, in rows that run north-south.
       Joints 2 mm, wall gaps 5 mm, blade 2 mm.
       Floor 970,500 mm2 = tile 936,688 + joints 11,902 + gaps 21,910.
 
     Alignment
-      Tiles start full at the west side of cabinet bath.
+    > Tiles start full at the west side of cabinet bath.
       A tile is centered in y on room a.
       Thin pieces: 5, or 0 without alignment. Boxes: 3, or 3 without.
 
@@ -853,7 +856,7 @@ test "a full side goes by the row that holds the room's middle" with scenarios {
 
     Alignment
       Tiles start full at the south side of room a.
-      Tiles start full at the east side of room a.
+    > Tiles start full at the east side of room a.
       A joint is centered in y on room a, 2 mm off.
       Thin pieces: 0, or 0 without alignment. Boxes: 2, or 2 without.
 
@@ -880,7 +883,7 @@ test "a full side goes by the row that holds the room's middle" with scenarios {
         1  a     5,5       481x300  NES-     1     new tile     119,0
         2  a     1098,5    297x300  N-SW     2     new tile     0,0
         3  a     1098,617  297x300  N-SW     2     offcut of 2  303,0    half
-        4  a     5,311     178x300  NES-     3     new tile     422,0
+    >   4  a     5,311     178x300  NES-     3     new tile     422,0
         5  a     5,923     178x296  -ES-     3     offcut of 4  0,4      half
         6  a     5,617     481x300  NES-     4     new tile     119,0
         7  a     189,923   600x296  -ESW     5     new tile     0,0
@@ -901,7 +904,7 @@ test "oversize is added on each cut side, and the row says what to mark" with sc
   expect_report(plan, """
     Layout
       600x300 tiles, staggered by a third, in rows that run east-west.
-      Joints 3 mm, wall gaps 5 mm, blade 2 mm, oversize 10 mm.
+    > Joints 3 mm, wall gaps 5 mm, blade 2 mm, oversize 10 mm.
       Floor 1,134,200 mm2 = tile 1,098,537 + joints 14,463 + gaps 21,200.
 
     Starting lines
@@ -924,9 +927,9 @@ test "oversize is added on each cut side, and the row says what to mark" with sc
     Cut list
       {key}
       No.  Room  Lay at   Size     Factory  Tile  From         Mark at  Turn  Notes
-        1  wc    5,5      528x220  NE--     1     new tile     62,70          mark 538x230
+    >   1  wc    5,5      528x220  NE--     1     new tile     62,70          mark 538x230
         2  wc    536,5    529x220  N--W     2     new tile     0,70           mark 539x230
-        3  wc    737,228  328x300  N-SW     3     new tile     0,0            mark 338x300
+    >   3  wc    737,228  328x300  N-SW     3     new tile     0,0            mark 338x300
         4  wc    938,531  127x300  N-SW     3     offcut of 3  463,0    half  mark 137x300
         5  wc    5,531    327x300  NES-     4     new tile     263,0          mark 337x300
         6  wc    5,228    126x300  NES-     4     offcut of 5  0,0      half  mark 136x300
@@ -981,9 +984,9 @@ test "a notch gets no oversize, and its note follows the size to mark" with scen
         4  bath       5,1005     177x212  NE--     3     offcut of 3   0,0      half  mark 187x222
         5  bath       1391,311   194x300  N-SW     4     new tile      0,0            mark 204x300
         6  bath       1391,917   194x300  N-SW     4     offcut of 5   396,0    half  mark 204x300
-        7  bath       5,614      479x300  NES-     5     new tile      111,0          mark 489x300; notch 230x119 at 0,181
+    >   7  bath       5,614      479x300  NES-     5     new tile      111,0          mark 489x300; notch 230x119 at 0,181
         8  bath       1090,614   495x300  N-SW     6     new tile      0,0            mark 505x300
-        9  bath       185,917    600x300  NESW     7     new tile      0,0            notch 50x88 at 0,0
+    >   9  bath       185,917    600x300  NESW     7     new tile      0,0            notch 50x88 at 0,0
        10  bath       5,1220     479x265  -ES-     8     new tile      111,0          mark 489x275
        11  bath       487,1220   600x265  -ESW     9     new tile      0,0            mark 600x275
        12  bath       1090,1220  495x265  --SW     10    new tile      0,0            mark 505x275
@@ -1029,7 +1032,7 @@ test "an oversize piece that gets a quarter turn has one size to mark" with scen
       {key}
       No.  Room   Lay at     Size     Factory  Tile  From         Mark at  Turn          Notes
         1  porch  630,5      400x240  NE-W     1     new tile     0,155                  mark 400x245
-        2  porch  495,5      133x240  NE--     1     offcut of 1  155,0    quarter left  mark 245x138
+    >   2  porch  495,5      133x240  NE--     1     offcut of 1  155,0    quarter left  mark 245x138
         3  porch  1032,5     213x240  N--W     2     new tile     0,155                  mark 218x245
         4  porch  228,247    400x400  NESW     3     new tile     0,0                    notch 267x78 at 0,0
         5  porch  1032,247   213x400  N-SW     4     new tile     0,0                    mark 218x400
@@ -1077,9 +1080,9 @@ test "a piece that's cut on opposite sides grows at both" with scenarios {
     Cut list
       {key}
       No.  Room    Lay at  Size     Factory  Tile  From      Mark at  Turn  Notes
-        1  closet  5,5     360x382  N---     1     new tile  0,198          mark 400x402
-        2  closet  5,390   360x600  N-S-     2     new tile  0,0            mark 400x600
-        3  closet  5,993   360x382  --S-     3     new tile  0,0            mark 400x402
+    >   1  closet  5,5     360x382  N---     1     new tile  0,198          mark 400x402
+    >   2  closet  5,390   360x600  N-S-     2     new tile  0,0            mark 400x600
+    >   3  closet  5,993   360x382  --S-     3     new tile  0,0            mark 400x402
 
     """)
 }
@@ -1119,7 +1122,7 @@ test "slivers are measured once they're trimmed" with scenarios {
       9 laid whole, and 7 cut into 11 pieces.
 
     Slivers
-      Under 100 mm, along a wall: no. 1, 2, 3, 4, 5, 6, 7, 8.
+    > Under 100 mm, along a wall: no. 1, 2, 3, 4, 5, 6, 7, 8.
 
     Cut list
       {key}
@@ -1130,8 +1133,8 @@ test "slivers are measured once they're trimmed" with scenarios {
         4  hall  1018,309  97x300   N-SW     2     offcut of 3  0,0            mark 112x300; sliver of 97 mm
         5  hall  5,613     97x300   NES-     3     new tile     188,0          mark 112x300; sliver of 97 mm
         6  hall  1018,613  97x300   N-SW     3     offcut of 5  0,0            mark 112x300; sliver of 97 mm
-        7  hall  5,917     97x228   -ES-     4     new tile     188,0          mark 112x243; sliver of 97 mm
-        8  hall  1018,917  97x228   --SW     4     offcut of 7  0,0            mark 112x243; sliver of 97 mm
+    >   7  hall  5,917     97x228   -ES-     4     new tile     188,0          mark 112x243; sliver of 97 mm
+    >   8  hall  1018,917  97x228   --SW     4     offcut of 7  0,0            mark 112x243; sliver of 97 mm
         9  hall  106,917   300x228  -ESW     5     new tile     0,0            mark 300x243
        10  hall  410,917   300x228  -ESW     6     new tile     0,0            mark 300x243
        11  hall  714,917   300x228  -ESW     7     new tile     0,0            mark 300x243
@@ -1151,7 +1154,7 @@ test "an oversize of 0 changes nothing" with scenarios {
   expect_report(plan, """
     Layout
       600x300 tiles, staggered by a third, in rows that run east-west.
-      Joints 3 mm, wall gaps 5 mm, blade 2 mm.
+    > Joints 3 mm, wall gaps 5 mm, blade 2 mm.
       Floor 1,134,200 mm2 = tile 1,098,537 + joints 14,463 + gaps 21,200.
 
     Starting lines
@@ -1232,7 +1235,7 @@ test "a sliver that shows beyond a skirting is along a wall" with scenarios {
       12 laid whole, and 2 cut into 4 pieces.
 
     Slivers
-      Under 100 mm, along a wall: no. 1, 2, 3, 4.
+    > Under 100 mm, along a wall: no. 1, 2, 3, 4.
 
     Cut list
       {key}
@@ -1284,8 +1287,8 @@ test "hidden places hide a sliver together, and only if they reach its far side"
       12 laid whole, and 2 cut into 4 pieces.
 
     Slivers
-      Under 100 mm, along a wall: no. 3, 4.
-      Under 100 mm, out of sight: no. 1, 2.
+    > Under 100 mm, along a wall: no. 3, 4.
+    > Under 100 mm, out of sight: no. 1, 2.
 
     Cut list
       {key}
@@ -1330,7 +1333,7 @@ test "a skirting doesn't draw slivers away from a cabinet" with scenarios {
       4 laid whole, and 9 cut into 10 pieces.
 
     Slivers
-      Under 150 mm, along a cabinet: no. 2, 4.
+    > Under 150 mm, along a cabinet: no. 2, 4.
 
     Cut list
       {key}
@@ -1383,10 +1386,10 @@ test "a piece that gets less than its oversize says how much it has" with scenar
     Cut list
       {key}
       No.  Room  Lay at   Size     Factory  Tile  From      Mark at  Turn  Notes
-        1  a     5,5      599x300  NES-     1     new tile  0,0            mark 600x300; only 1 mm extra east-west
-        2  a     607,5    599x300  N-SW     2     new tile  0,0            mark 600x300; only 1 mm extra east-west
-        3  a     5,308    599x300  NES-     3     new tile  0,0            mark 600x300; only 1 mm extra east-west
-        4  a     607,308  599x300  N-SW     4     new tile  0,0            mark 600x300; only 1 mm extra east-west
+    >   1  a     5,5      599x300  NES-     1     new tile  0,0            mark 600x300; only 1 mm extra east-west
+    >   2  a     607,5    599x300  N-SW     2     new tile  0,0            mark 600x300; only 1 mm extra east-west
+    >   3  a     5,308    599x300  NES-     3     new tile  0,0            mark 600x300; only 1 mm extra east-west
+    >   4  a     607,308  599x300  N-SW     4     new tile  0,0            mark 600x300; only 1 mm extra east-west
 
     """)
 }
@@ -1432,7 +1435,7 @@ test "a piece with a post in its middle says that it has a closed hole" with sce
         6  a     5,597      589x600  NES-     6     new tile  11,0
         7  a     2406,597   589x600  N-SW     7     new tile  0,0
         8  a     5,1200     589x600  NES-     8     new tile  11,0
-        9  a     1200,1200  600x600  NESW     9     new tile  0,0            notch 110x110 at 245,245; closed hole, split it for a post
+    >   9  a     1200,1200  600x600  NESW     9     new tile  0,0            notch 110x110 at 245,245; closed hole, split it for a post
        10  a     2406,1200  589x600  N-SW     10    new tile  0,0
        11  a     5,1803     589x600  NES-     11    new tile  11,0
        12  a     2406,1803  589x600  N-SW     12    new tile  0,0
@@ -1487,7 +1490,7 @@ test "short extras, notches, a closed hole and a sliver are noted in that order"
     Cut list
       {key}
       No.  Room    Lay at  Size     Factory  Tile  From      Mark at  Turn  Notes
-        1  shower  5,5     580x589  N---     1     new tile  0,0            mark 600x600; only 20 mm extra east-west; only 11 mm extra north-south; notch 110x110 at 140,240; closed hole, split it for a post; sliver of 140 mm
+    >   1  shower  5,5     580x589  N---     1     new tile  0,0            mark 600x600; only 20 mm extra east-west; only 11 mm extra north-south; notch 110x110 at 140,240; closed hole, split it for a post; sliver of 140 mm
         2  shower  5,597   580x588  --S-     2     new tile  0,0            mark 600x600; only 20 mm extra east-west; only 12 mm extra north-south; notch 100x100 at 480,488
 
     """)
@@ -1508,7 +1511,7 @@ test "a door that stops short of its second room is named" with scenarios {
       600x300 tiles, laid straight, in rows that run east-west.
       Joints 3 mm, wall gaps 5 mm, blade 2 mm.
       Floor 18,168,000 mm2 = tile 17,784,180 + joints 269,820 + gaps 114,000.
-      Door two opens only into room a.
+    > Door two opens only into room a.
       Tiles stop up to 8 mm from the north side of door two.
 
     Starting lines
@@ -1607,8 +1610,8 @@ test "doors that open into one place are named in the plan's order" with scenari
       600x600 tiles, laid straight, in rows that run east-west.
       Joints 3 mm, wall gaps 5 mm, blade 2 mm.
       Floor 2,920,000 mm2 = tile 2,855,025 + joints 24,075 + gaps 40,900.
-      Door step opens only into door front.
-      Door back opens only into room hall.
+    > Door step opens only into door front.
+    > Door back opens only into room hall.
       Tiles stop up to 8 mm from the south wall of room hall.
 
     Starting lines
@@ -1743,10 +1746,10 @@ test "slivers are listed by where they're seen, from the doorway outward" with s
       16 laid whole, and 6 cut into 13 pieces.
 
     Slivers
-      Under 100 mm, in a doorway: no. 9, 10, 11, 12.
-      Under 100 mm, beside a doorway: no. 1.
-      Under 100 mm, facing a doorway: no. 5, 6, 7, 8.
-      Under 100 mm, along a wall: no. 2, 3, 4, 13.
+    > Under 100 mm, in a doorway: no. 9, 10, 11, 12.
+    > Under 100 mm, beside a doorway: no. 1.
+    > Under 100 mm, facing a doorway: no. 5, 6, 7, 8.
+    > Under 100 mm, along a wall: no. 2, 3, 4, 13.
 
     Cut list
       {key}
@@ -1808,15 +1811,15 @@ test "a sliver can be out of sight while its piece's neck shows" with scenarios 
 
     Slivers
       Under 300 mm, along a cabinet: no. 1, 2.
-      Under 300 mm, out of sight: no. 3.
-      Under 300 mm, at a neck: no. 3.
+    > Under 300 mm, out of sight: no. 3.
+    > Under 300 mm, at a neck: no. 3.
 
     Cut list
       {key}
       No.  Room  Lay at   Size     Factory  Tile  From      Mark at  Turn  Notes
         1  a     608,5    297x600  N-SW     1     new tile  0,0            sliver of 297 mm
         2  a     5,608    600x297  -ESW     2     new tile  0,0            sliver of 297 mm
-        3  a     608,608  600x600  NESW     3     new tile  0,0            notch 303x287 at 297,0; notch 287x303 at 0,297; sliver of 297 mm; neck of 14 mm
+    >   3  a     608,608  600x600  NESW     3     new tile  0,0            notch 303x287 at 297,0; notch 287x303 at 0,297; sliver of 297 mm; neck of 14 mm
 
     """)
 }
@@ -1844,7 +1847,7 @@ test "with no whole tile, the report says where the first piece goes" with scena
       Line B runs north-south for 1500 mm, at x = 105.
         Its south end is 5 mm east of the west side of door d.
         Its north end is 105 mm east of the west wall of room wc.
-      No whole tile fits. Lay piece 1 with its south side on line A, and its west side 100 mm west of line B.
+    > No whole tile fits. Lay piece 1 with its south side on line A, and its west side 100 mm west of line B.
 
     To buy
       2 boxes of 2, for 3 tiles and 1 spare (10%).
