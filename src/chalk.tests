@@ -1,6 +1,7 @@
 import ./floors
 import ./pieces
-import ./houses { House, Several, is_floor, is_in, tile_number }
+import ./floor_model { is_floor, is_in, tile_number }
+import ./houses { House, Several }
 import ./patterns { Pattern }
 import ./plans { Plan, Tile }
 import ./reading

@@ -1,10 +1,11 @@
-import ./houses { House, Few, between, with_oversize }
+import ./houses { House, Few, with_oversize }
+import ./pages { between }
 import ./reading
 
 // The rectangles of a path such as M5 -20h10v15h-10z. A picture's y grows to the south.
 fn rects_in(element: Str) -> List<Rect> {
   between(element, "d=\"M", "\"").split('M').map(part => {
-    sizes = part.split_in(ascii_set(" hvz")).list()[..4].map(word => houses.number(word))
+    sizes = part.split_in(ascii_set(" hvz")).list()[..4].map(word => pages.number(word))
     Rect.sized(sizes[0], -sizes[1] - sizes[3], sizes[2], sizes[3])
   })
 }
@@ -27,7 +28,7 @@ test "the drawing has each piece and its number where it's laid, and both lines"
     text = elements.first_where(element => element.ends_with(">{entry.number}</text>"))
       else panic("every piece has a number")
     (x, y) =
-      (houses.number(between(text, " x=\"", "\"")), houses.number(between(text, " y=\"", "\"")))
+      (pages.number(between(text, " x=\"", "\"")), pages.number(between(text, " y=\"", "\"")))
     expect regions.has(shape, x, -y)
   }
 

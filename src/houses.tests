@@ -207,59 +207,3 @@ pub fn with_rugs(plan: Plan, rugs: Rugs) -> Plan {
 
   Plan { ..plan, places }
 }
-
-// The rest is a model of the floor, a point at a time, which uses none of the program's geometry.
-
-pub fn is_in(plan: Plan, kind: Kind, x: Int, y: Int) -> Bool {
-  plan.places.any(
-    place => place.kind == kind
-      and place.region.any(rect => rect.west <= x < rect.east and rect.south <= y < rect.north)
-  )
-}
-
-pub fn is_floor(plan: Plan, x: Int, y: Int) -> Bool {
-  (is_in(plan, :room, x, y) or is_in(plan, :door, x, y)) and not is_in(plan, :cabinet, x, y)
-}
-
-pub fn is_field(plan: Plan, x: Int, y: Int) -> Bool {
-  gap = plan.settings.gap
-  for u in x - gap..=x + gap {
-    for v in y - gap..=y + gap {
-      if not is_floor(plan, u, v) { return false }
-    }
-  }
-
-  true
-}
-
-// The row and column of the tile at this point, or none in a joint.
-pub fn tile_number(pattern: Pattern, x: Int, y: Int) -> (Int, Int)? {
-  (along, across) = if pattern.heading == :east_west { (x, y) } else { (y, x) }
-  (pitch, row_pitch) = (pattern.tile.length + pattern.joint, pattern.tile.width + pattern.joint)
-  row = (across - pattern.across).floor_div(row_pitch)
-  shift = row_shift(pattern, row)
-  if (across - pattern.across).floor_mod(row_pitch) >= pattern.tile.width { return none }
-  if (along - pattern.along - shift).floor_mod(pitch) >= pattern.tile.length { return none }
-
-  (row, (along - pattern.along - shift).floor_div(pitch))
-}
-
-pub fn row_shift(pattern: Pattern, row: Int) -> Int {
-  pitch = pattern.tile.length + pattern.joint
-  match pattern.stagger {
-    :straight => 0
-    :half => [0, pitch / 2][row.floor_mod(2)]
-    :third if pattern.is_mirrored => [0, 2 * pitch / 3, pitch / 3][row.floor_mod(3)]
-    :third => [0, pitch / 3, 2 * pitch / 3][row.floor_mod(3)]
-  }
-}
-
-// These read a report.
-
-// The text between two phrases.
-pub fn between(page: Str, before: Str, after: Str) -> Str {
-  rest = page.cut_text(before).1 else panic("the report has no `{before}`")
-  rest.cut_text(after).0
-}
-
-pub fn number(word: Str) -> Int { word.to_int() else panic("`{word}` isn't a number") }

@@ -1,5 +1,6 @@
 import ./cutting
-import ./houses { House, Several, is_field, reach, tile_number }
+import ./floor_model { is_field, tile_number }
+import ./houses { House, Several, reach }
 import ./plans { Heading, Tile }
 
 const squares = Pattern {

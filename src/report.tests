@@ -1,17 +1,12 @@
 // These tests do what a tiler would, with only the report's words and the floor to go by.
-import ./houses {
-  Few, House, Pantry, Wall, between, is_field, is_floor, number, reach, tile_number,
-}
+import ./floor_model { is_field, is_floor, tile_number }
+import ./houses { Few, House, Pantry, Wall, reach }
+import ./pages { between, number, page_for }
 import ./jobs
 import ./patterns { Pattern }
 import ./plans { Place, Plan, Settings, Tile }
 import ./reading
 import ./wishes { Coordinate, Requests, alignments_for, laid_at, slow_distance, text_with }
-
-pub fn page_for(job: Job) -> Text {
-  entries = cut_list.entries(job)
-  text(job, entries, costs.compare(job, entries))
-}
 
 fn crossing(page: Str) -> (Int, Int) {
   (number(between(page, "at x = ", ".")), number(between(page, "at y = ", ".")))

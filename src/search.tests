@@ -1,6 +1,7 @@
 import ./cut_list
 import ./floors
-import ./houses { House, Rugs, is_field, is_in, reach, tile_number, with_rugs }
+import ./floor_model { is_field, is_in, tile_number }
+import ./houses { House, Rugs, reach, with_rugs }
 import ./jobs
 import ./pieces
 import ./plans { Kind, Plan }

@@ -1,5 +1,6 @@
 // Generated alignments for the tiny houses, and a model that judges them a tile at a time.
-import ./houses { House, Several, row_shift }
+import ./floor_model { row_shift }
+import ./houses { House, Several }
 import ./patterns { Pattern }
 import ./plans { Alignment, Anchor, Axis, Compass, Middle, Plan, Wish }
 import ./rects { Rect }

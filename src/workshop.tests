@@ -1,15 +1,13 @@
 // Cuts and lays a floor from the printed report, a millimeter at a time, as a tiler would. Only the
 // pattern is taken from the job, and report.tests checks that against the starting lines.
-import ./houses {
-  House, Pantry, Rugs, Several, between, is_field, is_floor, is_in, number, reach, tile_number,
-  with_oversize, with_rugs,
-}
+import ./floor_model { is_field, is_floor, is_in, tile_number }
+import ./houses { House, Pantry, Rugs, Several, reach, with_oversize, with_rugs }
+import ./pages { between, number, page_for }
 import ./jobs
 import ./patterns { Pattern }
 import ./plans { Grain, Oversize, Plan, Settings }
 import ./reading
 import ./rects { Rect }
-import ./report
 import ./wishes { Coordinate, laid_at }
 
 // A row of the cut list, by its column headings.
@@ -417,7 +415,7 @@ fn expect_verdict(page: Str, plan: Plan, thinnest: Int?) {
 
 fn expect_report_tiles_floor(plan: Plan) -> List<Row> {
   job = jobs.work_out(plan)
-  page = report.page_for(job)
+  page = page_for(job)
   (rows, tile) = (rows_of(page), plan.settings.tile)
   face = if page.contains("rows that run east-west") {
     Rect.sized(0, 0, tile.length, tile.width)
@@ -491,7 +489,7 @@ test "oversize pieces can be cut as printed, and tile the floor once they're tri
 // What the report says of the floor once it's laid, without the numbers that pairing gives.
 fn finished_floor(plan: Plan) -> List<Text> {
   job = jobs.work_out(plan)
-  page = report.page_for(job)
+  page = page_for(job)
   pieces = rows_of(page).map(row => {
     place = [row["Room"], row["Lay at"], row["Size"], row["Factory"]]
     (place[..] + notes(row, "notch") + notes(row, "sliver") + notes(row, "neck")).join("|")
