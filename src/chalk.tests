@@ -1,9 +1,9 @@
 import ./floors
 import ./pieces
-import ./floor_model { is_floor, is_in, tile_number }
+import ./floor_model { is_in, span, tile_number, walk }
 import ./houses { House, Several }
 import ./patterns { Pattern }
-import ./plans { Plan, Tile }
+import ./plans { Tile }
 import ./reading
 
 fn start_in(places: Str) -> Start {
@@ -65,17 +65,7 @@ test "a tape from each landmark reaches the first tile's corner" (
   for line in [found.east_west, found.north_south] {
     for mark in line.marks {
       // Walk along the line to its end, and then toward the landmark.
-      var u = x, v = y
-      while is_floor(plan, u + mark.end.dx, v + mark.end.dy) {
-        u += mark.end.dx
-        v += mark.end.dy
-      }
-
-      while is_floor(plan, u + mark.side.dx, v + mark.side.dy) {
-        u += mark.side.dx
-        v += mark.side.dy
-      }
-
+      (u, v) = walk(plan, walk(plan, (x, y), mark.end), mark.side)
       expect mark.distance == match mark.side {
         :south => y - v
         :north => v + 1 - y
@@ -91,20 +81,13 @@ test "a tape from each landmark reaches the first tile's corner" (
   }
 }
 
-// How much floor is in line with this point, going both ways.
-fn span(plan: Plan, x: Int, y: Int, dx: Int, dy: Int) -> Int {
-  var ahead = 0, behind = 0
-  while is_floor(plan, x + ahead * dx, y + ahead * dy) { ahead += 1 }
-  while is_floor(plan, x - (behind + 1) * dx, y - (behind + 1) * dy) { behind += 1 }
-  ahead + behind
-}
-
 test "no whole tile has a longer pair of lines than the first" (house: House, heading: Heading) {
   (plan, floor) = (house.plan(), house.floor())
   tiling = pieces.lay(house.pattern(heading, 0, 0), floor.field)
   found = start(floor, tiling)
   for tile in tiling.whole {
-    expect span(plan, tile.west, tile.south, 1, 0) + span(plan, tile.west, tile.south, 0, 1)
+    corner = (tile.west, tile.south)
+    expect span(plan, corner, :east_west) + span(plan, corner, :north_south)
       <= found.east_west.length + found.north_south.length
   }
 }

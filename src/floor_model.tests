@@ -1,6 +1,6 @@
 // A model of the floor, a point at a time, which uses none of the program's geometry.
 import ./patterns { Pattern }
-import ./plans { Kind, Plan }
+import ./plans { Compass, Heading, Kind, Plan }
 
 pub fn is_in(plan: Plan, kind: Kind, x: Int, y: Int) -> Bool {
   plan.places.any(
@@ -22,6 +22,32 @@ pub fn is_field(plan: Plan, x: Int, y: Int) -> Bool {
   }
 
   true
+}
+
+// The last point of floor that's reached by going straight on.
+pub fn walk(plan: Plan, from: (Int, Int), way: Compass) -> (Int, Int) {
+  (dx, dy) = match way {
+    :north => (0, 1)
+    :east => (1, 0)
+    :south => (0, -1)
+    :west => (-1, 0)
+  }
+
+  var x = from.0, y = from.1
+  while is_floor(plan, x + dx, y + dy) {
+    x += dx
+    y += dy
+  }
+
+  (x, y)
+}
+
+// How much floor is in line with this point of it, going both ways.
+pub fn span(plan: Plan, at: (Int, Int), heading: Heading) -> Int {
+  match heading {
+    :east_west => walk(plan, at, :east).0 + 1 - walk(plan, at, :west).0
+    :north_south => walk(plan, at, :north).1 + 1 - walk(plan, at, :south).1
+  }
 }
 
 // The row and column of the tile at this point, or none in a joint.

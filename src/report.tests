@@ -1,5 +1,5 @@
 // These tests do what a tiler would, with only the report's words and the floor to go by.
-import ./floor_model { is_field, is_floor, tile_number }
+import ./floor_model { is_field, is_floor, span, tile_number, walk }
 import ./houses { Few, House, Pantry, Wall, reach }
 import ./pages { between, number, page_for }
 import ./jobs
@@ -10,24 +10,6 @@ import ./wishes { Coordinate, Requests, alignments_for, laid_at, slow_distance, 
 
 fn crossing(page: Str) -> (Int, Int) {
   (number(between(page, "at x = ", ".")), number(between(page, "at y = ", ".")))
-}
-
-// The last point of floor that's reached by going straight on.
-fn walk(plan: Plan, from: (Int, Int), way: Compass) -> (Int, Int) {
-  (dx, dy) = match way {
-    :north => (0, 1)
-    :east => (1, 0)
-    :south => (0, -1)
-    :west => (-1, 0)
-  }
-
-  var x = from.0, y = from.1
-  while is_floor(plan, x + dx, y + dy) {
-    x += dx
-    y += dy
-  }
-
-  (x, y)
 }
 
 // Where a line falls if its end is at this point, and is measured as in "5 mm north of cabinet c."
@@ -74,9 +56,9 @@ test "measuring from the walls that are named puts both lines where the report s
   }
 
   expect number(between(page, "Line A runs east-west for ", " mm"))
-    == walk(plan, (x, y), :east).0 + 1 - walk(plan, (x, y), :west).0
+    == span(plan, (x, y), :east_west)
   expect number(between(page, "Line B runs north-south for ", " mm"))
-    == walk(plan, (x, y), :north).1 + 1 - walk(plan, (x, y), :south).1
+    == span(plan, (x, y), :north_south)
 }
 
 fn expect_tiles_follow_lines(job: Job, page: Str) {
