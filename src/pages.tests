@@ -16,3 +16,20 @@ pub fn between(page: Str, before: Str, after: Str) -> Str {
 }
 
 pub fn number(word: Str) -> Int { word.to_int() else panic("`{word}` isn't a number") }
+
+// One number in the Slivers section, with its line's words for where it is, such as "along a wall".
+pub data Listing { number: Int, place: Text }
+
+pub fn slivers_listed(page: Str) -> List<Listing> {
+  var found = List<Listing>()
+  for line in between(page, "Slivers\n", "\n\n").lines() {
+    numbers = line.cut_text(": no. ").1 else continue
+    for word in numbers.trim_suffix(".").split_text(", ") {
+      found.push(Listing { number: number(word), place: between(line, " mm, ", ":") })
+    }
+  }
+
+  found
+}
+
+pub fn boxes_to_buy(page: Str) -> Int { number(between(page, "To buy\n  ", " box")) }

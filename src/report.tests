@@ -1,7 +1,7 @@
 // These tests do what a tiler would, with only the report's words and the floor to go by.
 import ./floor_model { is_field, is_floor, span, tile_number, walk }
 import ./houses { Few, House, Pantry, Wall, reach }
-import ./pages { between, number, page_for }
+import ./pages { between, boxes_to_buy, number, page_for, slivers_listed }
 import ./jobs
 import ./patterns { Pattern }
 import ./plans { Place, Plan, Settings, Tile }
@@ -292,13 +292,7 @@ test "every door that opens into just one place is named, and no other is" (
 
 // How many pieces the Slivers section lists, and how many boxes there are to buy.
 fn printed_cost(page: Str) -> (Int, Int) {
-  var listed = Set<Int>()
-  for line in between(page, "Slivers\n", "\n\n").lines() {
-    numbers = line.cut_text(": no. ").1 else continue
-    listed.extend(numbers.trim_suffix(".").split_text(", ").map(word => number(word)))
-  }
-
-  (listed.size, number(between(page, "To buy\n  ", " box")))
+  (Set.of(slivers_listed(page).map(listing => listing.number)).size, boxes_to_buy(page))
 }
 
 fn expected_line(wish: Wish, pattern: Pattern, gap: Int) -> Text {

@@ -2,7 +2,7 @@
 // pattern is taken from the job, and report.tests checks that against the starting lines.
 import ./floor_model { is_field, is_floor, is_in, tile_number }
 import ./houses { House, Pantry, Rugs, Several, reach, with_oversize, with_rugs }
-import ./pages { between, number, page_for }
+import ./pages { between, boxes_to_buy, number, page_for, slivers_listed }
 import ./jobs
 import ./patterns { Pattern }
 import ./plans { Grain, Oversize, Plan, Settings }
@@ -237,7 +237,7 @@ fn expect_rest_is_whole(covered: Set<(Int, Int)>, plan: Plan, pattern: Pattern) 
 fn expect_boxes(page: Str, plan: Plan, tiles: Int) {
   var boxes = 0
   while boxes * plan.settings.box * 100 < tiles * (100 + plan.settings.spare) { boxes += 1 }
-  expect number(between(page, "To buy\n  ", " box")) == boxes
+  expect boxes_to_buy(page) == boxes
   expect number(between(page, ", for ", " tile")) == tiles
 }
 
@@ -271,19 +271,29 @@ fn expect_located(row: Row, specks: [Speck], plan: Plan) {
 
 type Points = Set<(Int, Int)>
 
-fn thinnest_across(points: Points) -> Int {
-  var thinnest = Int.max_value()
+// The points of each line that goes square across the piece, from one edge to the opposite one.
+fn lines_across(points: Points) -> List<List<(Int, Int)>> {
+  var found = List<List<(Int, Int)>>()
   for (x, y) in points {
-    for (dx, dy) in ways {
+    for (dx, dy) in [(1, 0), (0, 1)] {
       if points.has((x - dx, y - dy)) { continue }
 
       var width = 1
       while points.has((x + width * dx, y + width * dy)) { width += 1 }
-      thinnest = min(thinnest, width)
+      found.push(List.filled_by(width, step => (x + step * dx, y + step * dy)))
     }
   }
 
-  thinnest
+  found
+}
+
+fn thinnest_across(points: Points) -> Int {
+  lines_across(points).map(line => line.size).min() else panic("a piece is never empty")
+}
+
+// The points at which the piece is narrower than the limit, one way or the other.
+fn thin_part(points: Points, limit: Int) -> List<(Int, Int)> {
+  lines_across(points).filter(line => line.size < limit).flat_map(line => line)
 }
 
 // The four square millimeters around a corner. Opposite ones are two apart in this list.
@@ -361,45 +371,25 @@ fn expect_hole_noted(row: Row, points: Points) {
   }
 }
 
-// The row and the Slivers section say if the piece is too thin anywhere. Returns how thin it is.
-fn expect_measured(row: Row, points: Points, plan: Plan, page: Str) -> Int {
+// The row and the Slivers section say if the piece is too thin anywhere. `listed` has the places
+// that the section gives for it. Returns how thin it is.
+fn expect_measured(row: Row, points: Points, plan: Plan, listed: [Text]) -> Int {
   (thinnest, neck) = (thinnest_across(points), shortest_neck(points))
-  (listed, at_necks) = between(page, "Slivers\n", "\n\n").cut_text("at a neck:")
 
   is_sliver = thinnest < plan.settings.sliver
   expect notes(row, "sliver").join("") == if is_sliver { "of {thinnest} mm" } else { "" }
-  expect listed.replace(".", ",").count(" {row["No."]},") == Int(is_sliver)
+  expect listed.count(place => place != "at a neck") == Int(is_sliver)
 
   has_neck = neck < min(thinnest, plan.settings.sliver)
   expect notes(row, "neck").join("") == if has_neck { "of {neck} mm" } else { "" }
-  expect (at_necks else "").replace(".", ",").count(" {row["No."]},") == Int(has_neck)
+  expect listed.count(place => place == "at a neck") == Int(has_neck)
   min(thinnest, neck)
 }
 
-// The points at which the piece is narrower than the limit, one way or the other.
-fn thin_part(points: Points, limit: Int) -> List<(Int, Int)> {
-  var found = List<(Int, Int)>()
-  for (x, y) in points {
-    for (dx, dy) in ways {
-      if points.has((x - dx, y - dy)) { continue }
-
-      var line: List<(Int, Int)> = [(x, y)]
-      while points.has((x + line.size * dx, y + line.size * dy)) {
-        line.push((x + line.size * dx, y + line.size * dy))
-      }
-
-      if line.size < limit { found.append(line) }
-    }
-  }
-
-  found
-}
-
 // A sliver is called out of sight exactly when none of its thin part shows.
-fn expect_out_of_sight(row: Row, points: Points, plan: Plan, page: Str) {
+fn expect_out_of_sight(points: Points, plan: Plan, listed: [Text]) {
   thin = thin_part(points, plan.settings.sliver)
-  listed = (page.cut_text("out of sight: no.").1 else "").cut('\n').0
-  expect listed.replace(".", ",").contains(" {row["No."]},")
+  expect listed.has("out of sight")
     == (not thin.is_empty() and thin.all(((x, y)) => is_in(plan, :hidden, x, y)))
 }
 
@@ -423,14 +413,18 @@ fn expect_report_tiles_floor(plan: Plan) -> List<Row> {
     Rect.sized(0, 0, tile.width, tile.length)
   }
 
+  listings = slivers_listed(page)
+  expect listings.map(each => each.place == "at a neck").is_sorted()  // Necks come last.
+
   var covered = Set<(Int, Int)>(), widths = List<Int>()
   for row in rows {
     specks = laid(row, face, plan.settings)
     expect_factory_edges(row, specks, plan, job.pattern)
     expect_located(row, specks, plan)
     points = Set.of(specks.map(speck => (speck.x, speck.y)))
-    widths.push(expect_measured(row, points, plan, page))
-    expect_out_of_sight(row, points, plan, page)
+    listed = listings.filter(each => each.number == number(row["No."])).map(each => each.place)
+    widths.push(expect_measured(row, points, plan, listed))
+    expect_out_of_sight(points, plan, listed)
     expect_hole_noted(row, points)
     for Speck { x, y, .. } in specks {
       expect is_field(plan, x, y) and tile_number(job.pattern, x, y) is not none
