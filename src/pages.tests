@@ -33,3 +33,8 @@ pub fn slivers_listed(page: Str) -> List<Listing> {
 }
 
 pub fn boxes_to_buy(page: Str) -> Int { number(between(page, "To buy\n  ", " box")) }
+
+// The lines of Layout that follow its settings and areas.
+pub fn layout_remarks(page: Str) -> List<Text> {
+  between(page, "Layout\n", "\n\n").lines()[3..].map(line => "{line}")
+}

@@ -1,12 +1,12 @@
 // These tests do what a tiler would, with only the report's words and the floor to go by.
-import ./floor_model { is_field, is_floor, span, tile_number, walk }
-import ./houses { Few, House, Pantry, Wall, reach }
-import ./pages { between, boxes_to_buy, number, page_for, slivers_listed }
+import ./floor_model { is_floor, span, walk }
+import ./houses { House }
 import ./jobs
+import ./pages { between, boxes_to_buy, number, page_for, slivers_listed }
 import ./patterns { Pattern }
-import ./plans { Place, Plan, Settings, Tile }
+import ./plans { Plan }
 import ./reading
-import ./wishes { Coordinate, Requests, alignments_for, laid_at, slow_distance, text_with }
+import ./wishes { Requests, alignments_for, slow_distance, text_with }
 
 fn crossing(page: Str) -> (Int, Int) {
   (number(between(page, "at x = ", ".")), number(between(page, "at y = ", ".")))
@@ -150,144 +150,6 @@ test "slivers are grouped by where they're seen, with the most visible first" {
     "Under 33 mm, along a wall: no. 2, 3, 4, 5, 6, 7.",
     "Under 33 mm, out of sight: no. 1.",
   ]
-}
-
-// What a tape reads from the wall behind this point, if it crosses the gap and then only joint, and
-// meets a tile. One that goes farther than a joint's width is running along a joint.
-fn tape_reading(plan: Plan, pattern: Pattern, from: (Int, Int), dx: Int, dy: Int) -> Int? {
-  for length in plan.settings.gap..=plan.settings.gap + plan.settings.joint {
-    (x, y) = (from.0 + length * dx, from.1 + length * dy)
-    if not is_field(plan, x, y) { return none }
-    if tile_number(pattern, x, y) is not none { return length }
-  }
-
-  none
-}
-
-// The other rooms and doors that are one step north, east, south or west of a point of this place.
-fn stepped_into(places: [Place], from: Place) -> List<Text> {
-  var found = List<Text>()
-  for rect in from.region {
-    for x in rect.west..rect.east {
-      for y in rect.south..rect.north {
-        for (u, v) in [(x, y + 1), (x + 1, y), (x, y - 1), (x - 1, y)] {
-          space = places.first_where(p => (p.kind is :room | :door) and regions.has(p.region, u, v))
-            else continue
-          if space != from { found.push_unique("{space.kind.name} {space.name}") }
-        }
-      }
-    }
-  }
-
-  found
-}
-
-fn door_lines(plan: Plan) -> List<Text> {
-  var lines = List<Text>()
-  for place in plan.places {
-    if place.kind == :door and stepped_into(plan.places, place) is [only] {
-      lines.push("  Door {place.name} opens only into {only}.")
-    }
-  }
-
-  lines
-}
-
-// Walks out of every door, and holds a tape to every millimeter of every wall and cabinet.
-fn expect_doors_and_gaps_reported(plan: Plan) {
-  job = jobs.work_out(plan)
-  sides = [("north", 0, 1), ("east", 1, 0), ("south", 0, -1), ("west", -1, 0)]
-  var longest = Map<Text, Int>()
-  for x in -reach..reach {
-    for y in -reach..reach {
-      if not is_floor(plan, x, y) { continue }
-
-      for (side, dx, dy) in sides {
-        if is_floor(plan, x + dx, y + dy) { continue }
-
-        length = tape_reading(plan, job.pattern, (x, y), -dx, -dy) else continue
-        place = plan.places.first_where(
-          p => p.kind == :cabinet and regions.has(p.region, x + dx, y + dy)
-        )
-          else plan.places.first_where(p => p.kind != :hidden and regions.has(p.region, x, y))
-          else panic("the point is on the floor")
-        edit so_far = longest.get_or_insert(name_of(place, side), 0)
-        so_far = max(so_far, length)
-      }
-    }
-  }
-
-  var expected = door_lines(plan)
-  for place in plan.places {
-    for (side, _, _) in sides {
-      name = name_of(place, side)
-      if longest.get(name) is some(length) and length > plan.settings.gap {
-        expected.push_unique("  Tiles stop up to {length} mm from {name}.")
-      }
-    }
-  }
-
-  expect between(page_for(job), "Layout\n", "\n\n").lines()[3..].join("\n") == expected.join("\n")
-}
-
-fn name_of(place: Place, side: Str) -> Text {
-  match place.kind {
-    :room => "the {side} wall of room {place.name}"
-    :door => "the {side} side of door {place.name}"
-    else => "{place.kind.name} {place.name}"
-  }
-}
-
-test "the layout gives every gap that a tape finds widened, and no other" (house: House) {
-  expect_doors_and_gaps_reported(house.plan())
-}
-
-test "among crowded cabinets, each widened gap is put down to the right one" (pantry: Pantry) {
-  expect_doors_and_gaps_reported(pantry.plan())
-}
-
-test "widened gaps are reported wherever laid tile puts the pattern" (
-  house: House,
-  x: Coordinate,
-  y: Coordinate,
-) {
-  expect_doors_and_gaps_reported(laid_at(house.plan(), x, y))
-}
-
-// A room or a door on a coarse grid, where many meet along a side or just at a corner.
-data Block { is_door: Bool, at: (Wall, Wall), extra: (Few, Few) }
-
-// A block is left out if the plan would be refused for it, as overlapping or not connected.
-fn plan_of_blocks(blocks: [Block], is_reversed: Bool) -> Plan {
-  var places: List<Place> = [
-    Place { kind: :room, name: "a", region: [Rect.sized(0, 0, 4, 4)], line: 1 },
-  ]
-  for index, Block { is_door, at, extra } in blocks {
-    region: List<Rect> = [Rect.sized(4 * at.0 - 4, 4 * at.1 - 4, 4 + 2 * extra.0, 4 + 2 * extra.1)]
-    place = Place {
-      kind: if is_door { :door } else { :room },
-      name: "p{index}",
-      region,
-      line: index + 2,
-    }
-
-    if places.any(other => regions.overlap(other.region, region)) { continue }
-    if not stepped_into(places, place).is_empty() { places.push(place) }
-  }
-
-  if is_reversed { places.reverse() }
-
-  Plan {
-    settings: Settings { tile: Tile { length: 5, width: 5 }, joint: 1, box: 1, sliver: 1, gap: 0 },
-    places,
-  }
-}
-
-test "every door that opens into just one place is named, and no other is" (
-  blocks: [Block; 10],
-  is_reversed: Bool,
-) {
-  expect_doors_and_gaps_reported(plan_of_blocks(blocks, is_reversed))
 }
 
 // How many pieces the Slivers section lists, and how many boxes there are to buy.
