@@ -1,164 +1,18 @@
-// Cuts and lays a floor from the printed report, a millimeter at a time, as a tiler would. Only the
+// Lays a floor from the printed report, and checks the rest of the report against it. Only the
 // pattern is taken from the job, and report.tests checks that against the starting lines.
+import ./bench { Speck, can_saw_apart, laid, ways }
 import ./floor_model { is_field, is_floor, is_in, tile_number }
 import ./houses { House, Pantry, Rugs, Several, reach, with_oversize, with_rugs }
-import ./pages { between, boxes_to_buy, number, page_for, slivers_listed }
 import ./jobs
+import ./pages {
+  Row, between, boxes_to_buy, marked, notes, number, page_for, rect_at, rows_of, slivers_listed,
+}
 import ./patterns { Pattern }
-import ./plans { Grain, Oversize, Plan, Settings }
+import ./plans { Oversize, Plan }
 import ./reading
 import ./rects { Rect }
+import ./shapes { Points, has_dry_hole, shortest_neck, thin_part, thinnest_across }
 import ./wishes { Coordinate, laid_at }
-
-// A row of the cut list, by its column headings.
-type Row = Map<Text, Text>
-
-const columns: List<Text> = [
-  "No.", "Room", "Lay at", "Size", "Factory", "Tile", "From", "Mark at", "Turn", "Notes",
-]
-
-fn rows_of(page: Str) -> List<Row> {
-  lines = between(page, "Cut list\n", "\n\n").lines()
-  top = lines.find_where(line => line.contains("Lay at  ")) else return []
-  starts = columns.map(name => lines[top].find_bytes(name) else panic("there's no {name} column"))
-  lines[top + 1..].map(line => Map.of_pairs(List.filled_by(columns.size, i => {
-    end = min(starts.get(i + 1) else line.size, line.size)
-    (columns[i], "{line[min(starts[i], end)..end].trim()}")
-  })))
-}
-
-// Two numbers, as in 600x300 or 5,-95.
-fn pair(word: Str) -> (Int, Int) {
-  numbers = word.replace("x", ",").split(',').map(part => number(part))
-  (numbers[0], numbers[1])
-}
-
-fn rect_at(corner: Str, size: Str) -> Rect {
-  ((west, south), (width, height)) = (pair(corner), pair(size))
-  Rect.sized(west, south, width, height)
-}
-
-// The notes that start with this word, without it.
-fn notes(row: Row, word: Str) -> List<Text> {
-  row["Notes"].split_text("; ").filter_map(note => note.strip_prefix("{word} ").map(s => "{s}"))
-}
-
-// What's drawn on the uncut tile.
-fn marked(row: Row) -> Rect {
-  size = notes(row, "mark").first() else return rect_at(row["Mark at"], row["Size"])
-  expect notes(row, "mark").size == 1 and row["Notes"].starts_with("mark ") and size != row["Size"]
-  rect_at(row["Mark at"], size)
-}
-
-// One square millimeter of a piece. `factory` has the ways in which it faces a factory edge.
-data Speck { x: Int, y: Int, factory: List<(Int, Int)> }
-
-const ways: List<(Int, Int)> = [(0, 1), (1, 0), (0, -1), (-1, 0)]  // North, east, south and west.
-
-fn cut_out(blank: Rect, face: Rect) -> List<Speck> {
-  var specks = List<Speck>()
-  for x in blank.west..blank.east {
-    for y in blank.south..blank.north {
-      expect face.has(x, y)
-      specks.push(Speck { x, y, factory: ways.filter(((dx, dy)) => not face.has(x + dx, y + dy)) })
-    }
-  }
-
-  specks
-}
-
-fn turned_clockwise(speck: Speck) -> Speck {
-  Speck { x: speck.y, y: -speck.x, factory: speck.factory.map(((dx, dy)) => (dy, -dx)) }
-}
-
-fn quarter_turns(row: Row, grain: Grain) -> Int {
-  count = ["", "quarter right", "half", "quarter left"].find(row["Turn"]) else panic("no such turn")
-  expect count == 0 or grain == :plain or (grain == :lengthwise and count == 2)
-  count
-}
-
-// `Size`, with the extra for each `-` under `Factory`, or as much of that as a new tile can give.
-fn size_before_trimming(row: Row, face: Rect, settings: Settings) -> (Int, Int) {
-  var width = pair(row["Size"]).0, height = pair(row["Size"]).1
-  for side, (dx, dy) in ways {
-    if row["Factory"][side] != '-' { continue }
-
-    width += dx.abs() * settings.oversize
-    height += dy.abs() * settings.oversize
-  }
-
-  if settings.grain == :plain and face.holds(Rect.sized(0, 0, height, width)) {
-    return (width, height)
-  }
-
-  (min(width, face.width()), min(height, face.height()))
-}
-
-// The row says how much there is to trim, just where that's less than was asked for. `blank` has
-// been turned to lie as it's laid.
-fn expect_extra_noted(row: Row, blank: Rect, oversize: Oversize) {
-  ((width, height), factory) = (pair(row["Size"]), row["Factory"])
-  directions = [
-    ("east-west", blank.width() - width, Int(factory[1] == '-') + Int(factory[3] == '-')),
-    ("north-south", blank.height() - height, Int(factory[0] == '-') + Int(factory[2] == '-')),
-  ]
-  expected = directions
-    .filter(((_, extra, cut_sides)) => extra < cut_sides * oversize)
-    .map(((name, extra, _)) => "only {extra} mm extra {name}")
-  expect notes(row, "only").size == expected.size
-  if not expected.is_empty() {
-    expect row["Notes"].starts_with("mark {notes(row, "mark")[0]}; {expected.join("; ")}")
-  }
-}
-
-fn bounds(specks: [Speck]) -> Rect {
-  (xs, ys) = (specks.map(speck => speck.x), specks.map(speck => speck.y))
-  Rect {
-    west: xs.min() else 0,
-    south: ys.min() else 0,
-    east: (xs.max() else 0) + 1,
-    north: (ys.max() else 0) + 1,
-  }
-}
-
-// Trims the blank to the row's `Size`, a millimeter at a time, and only where `Factory` has a `-`.
-fn trimmed(blank: Rect, row: Row) -> Rect {
-  (width, height) = pair(row["Size"])
-  var left = blank
-  for _ in 0..blank.area() {
-    if row["Factory"][0] == '-' and left.height() > height { left.north -= 1 }
-    if row["Factory"][1] == '-' and left.width() > width { left.east -= 1 }
-    if row["Factory"][2] == '-' and left.height() > height { left.south += 1 }
-    if row["Factory"][3] == '-' and left.width() > width { left.west += 1 }
-  }
-
-  left
-}
-
-// Cuts the row's piece, turns it, trims it, notches it and puts it on the floor.
-fn laid(row: Row, face: Rect, settings: Settings) -> List<Speck> {
-  var specks = cut_out(marked(row), face)
-  for _ in 0..quarter_turns(row, settings.grain) {
-    specks = specks.map(speck => turned_clockwise(speck))
-  }
-
-  blank = bounds(specks)
-  expect (blank.width(), blank.height()) == size_before_trimming(row, face, settings)
-  expect_extra_noted(row, blank, settings.oversize)
-  kept = trimmed(blank, row)
-  specks.retain(speck => kept.has(speck.x, speck.y))
-
-  (west, south) = (kept.west, kept.south)
-  (width, height) = pair(row["Size"])
-  expect specks.size == width * height
-  expect specks.all(speck => speck.x - west < width and speck.y - south < height)
-
-  notches = notes(row, "notch").map(note => rect_at(between(note, " at ", ";"), note.cut(' ').0))
-  (x, y) = pair(row["Lay at"])
-  specks
-    .filter(speck => not notches.any(notch => notch.has(speck.x - west, speck.y - south)))
-    .map(speck => Speck { ..speck, x: x + speck.x - west, y: y + speck.y - south })
-}
 
 // No cut edge meets a joint, and the Factory column names just the sides that lie on one.
 fn expect_factory_edges(row: Row, specks: [Speck], plan: Plan, pattern: Pattern) {
@@ -182,23 +36,6 @@ fn expect_factory_edges(row: Row, specks: [Speck], plan: Plan, pattern: Pattern)
   }
 
   expect row["Factory"] == letters
-}
-
-// Whether cuts that go right across can part the blanks, without the blade touching any of them.
-fn can_saw_apart(blanks: [Rect], blade: Int) -> Bool {
-  if blanks.size <= 1 { return true }
-
-  for turned in [copy blanks, blanks.map(blank => blank.transposed())] {
-    for at in turned.map(blank => blank.east) {
-      before = turned.filter(blank => blank.east <= at)
-      after = turned.filter(blank => at + blade <= blank.west)
-      if not after.is_empty() and before.size + after.size == blanks.size {
-        return can_saw_apart(before, blade) and can_saw_apart(after, blade)
-      }
-    }
-  }
-
-  false
 }
 
 // Returns how many tiles are cut.
@@ -241,7 +78,7 @@ fn expect_boxes(page: Str, plan: Plan, tiles: Int) {
   expect number(between(page, ", for ", " tile")) == tiles
 }
 
-// Rule 1, in the report's own figures.
+// The floor is all tile, joints and gaps, in the report's own figures.
 fn expect_areas(page: Str, plan: Plan, pattern: Pattern) {
   var tile = 0, joints = 0, gaps = 0
   for x in -reach..reach {
@@ -267,98 +104,6 @@ fn expect_located(row: Row, specks: [Speck], plan: Plan) {
   name = if row["Room"].starts_with("door ") { row["Room"] } else { "room {row["Room"]}" }
   space = plan.places.first_where(place => place.title() == name) else panic("there's no {name}")
   expect specks.any(speck => space.region.any(rect => rect.has(speck.x, speck.y)))
-}
-
-type Points = Set<(Int, Int)>
-
-// The points of each line that goes square across the piece, from one edge to the opposite one.
-fn lines_across(points: Points) -> List<List<(Int, Int)>> {
-  var found = List<List<(Int, Int)>>()
-  for (x, y) in points {
-    for (dx, dy) in [(1, 0), (0, 1)] {
-      if points.has((x - dx, y - dy)) { continue }
-
-      var width = 1
-      while points.has((x + width * dx, y + width * dy)) { width += 1 }
-      found.push(List.filled_by(width, step => (x + step * dx, y + step * dy)))
-    }
-  }
-
-  found
-}
-
-fn thinnest_across(points: Points) -> Int {
-  lines_across(points).map(line => line.size).min() else panic("a piece is never empty")
-}
-
-// The points at which the piece is narrower than the limit, one way or the other.
-fn thin_part(points: Points, limit: Int) -> List<(Int, Int)> {
-  lines_across(points).filter(line => line.size < limit).flat_map(line => line)
-}
-
-// The four square millimeters around a corner. Opposite ones are two apart in this list.
-const quarters: List<(Int, Int)> = [(0, 0), (-1, 0), (-1, -1), (0, -1)]
-
-// Each corner that has the piece on three sides, and the side where it hasn't.
-fn inside_corners(points: Points) -> List<((Int, Int), Int)> {
-  var found = List<((Int, Int), Int)>()
-  for (x, y) in points {
-    for (dx, dy) in quarters {
-      around = quarters.map(((u, v)) => points.has((x - dx + u, y - dy + v)))
-      if around.count(has => has) == 3 and around.find(false) is some(missing) {
-        found.push_unique(((x - dx, y - dy), missing))
-      }
-    }
-  }
-
-  found
-}
-
-// The steps are fine enough to land on every millimeter line that's crossed, and between them.
-fn runs_through(points: Points, from: (Int, Int), to: (Int, Int)) -> Bool {
-  (dx, dy) = (to.0 - from.0, to.1 - from.1)
-  steps = 2 * max(dx.abs(), 1) * max(dy.abs(), 1)
-  for step in 1..steps {
-    (x, y) = (from.0 * steps + dx * step, from.1 * steps + dy * step)
-    if quarters.any(
-      ((u, v)) => not points.has(((x + u).floor_div(steps), (y + v).floor_div(steps)))
-    ) {
-      return false
-    }
-  }
-
-  true
-}
-
-fn shortest_neck(points: Points) -> Int {
-  corners = inside_corners(points)
-  var shortest = Int.max_value()
-  for (from, way) in corners {
-    for (to, other_way) in corners {
-      if other_way == way + 2 and runs_through(points, from, to) {
-        shortest = min(shortest, ((to.0 - from.0).pow(2) + (to.1 - from.1).pow(2)).isqrt())
-      }
-    }
-  }
-
-  shortest
-}
-
-// Whether water that's poured around the piece misses any of what's cut out of it. It runs between
-// points that only meet at a corner.
-fn has_dry_hole(points: Points, outer: Rect) -> Bool {
-  tray = outer.grown(1, 1)
-  var wet = Set<(Int, Int)>(), next: List<(Int, Int)> = [(tray.west, tray.south)]
-  while next.pop() is some((x, y)) {
-    if not tray.has(x, y) or points.has((x, y)) or wet.has((x, y)) { continue }
-
-    wet.add((x, y))
-    for u in x - 1..=x + 1 {
-      for v in y - 1..=y + 1 { next.push((u, v)) }
-    }
-  }
-
-  wet.size + points.size < tray.area()
 }
 
 // A piece with a closed hole says so once, after its last notch, and no other does.
