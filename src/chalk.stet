@@ -1,9 +1,9 @@
 // Chooses the first tile, and says how to snap the two lines that cross at its south-west corner.
 import ./floors { Floor }
-import ./pieces { Tiling }
 import ./plans { Compass, Heading, Place }
 import ./rects { Rect }
 import ./regions
+import ./tilings { Tiling }
 
 // One end of a line. It's `distance` from the nearest wall or cabinet, which lies to its `side`.
 pub data Mark {

@@ -1,10 +1,10 @@
 import ./floors
-import ./pieces
 import ./floor_model { is_in, span, tile_number, walk }
 import ./houses { House, Several }
 import ./patterns { Pattern }
 import ./plans { Tile }
 import ./reading
+import ./tilings
 
 fn start_in(places: Str) -> Start {
   plan = reading.read_plan("tile 100x100\njoint 0\nbox 1\n{places}")
@@ -18,7 +18,7 @@ fn start_in(places: Str) -> Start {
     across: 0,
   }
 
-  start(floor, pieces.lay(pattern, floor.field))
+  start(floor, tilings.lay(pattern, floor.field))
 }
 
 fn Line.summary(self) -> List<Text> {
@@ -53,7 +53,7 @@ test "a tape from each landmark reaches the first tile's corner" (
   across: Several,
 ) {
   (plan, floor, pattern) = (house.plan(), house.floor(), house.pattern(heading, along, across))
-  tiling = pieces.lay(pattern, floor.field)
+  tiling = tilings.lay(pattern, floor.field)
   found = start(floor, tiling)
   (x, y) = (found.first.west, found.first.south)
   expect tile_number(pattern, x, y) is not none
@@ -83,7 +83,7 @@ test "a tape from each landmark reaches the first tile's corner" (
 
 test "no whole tile has a longer pair of lines than the first" (house: House, heading: Heading) {
   (plan, floor) = (house.plan(), house.floor())
-  tiling = pieces.lay(house.pattern(heading, 0, 0), floor.field)
+  tiling = tilings.lay(house.pattern(heading, 0, 0), floor.field)
   found = start(floor, tiling)
   for tile in tiling.whole {
     corner = (tile.west, tile.south)

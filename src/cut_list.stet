@@ -41,8 +41,10 @@ pub fn entries(job: Job) -> List<Entry> {
 
   // A piece has its neck listed exactly when that's under the limit, and is its thinnest place.
   claim every entry in result {
-    entry.thinness.has(:neck)
-      == has_neck_under(entry.cut.piece, min(job.settings.sliver, entry.cut.piece.thinnest()))
+    entry.thinness.has(:neck) == has_neck_under(
+      entry.cut.piece,
+      min(job.settings.sliver, entry.cut.piece.thinnest_across()),
+    )
   }
 
   var found = List<Entry>()
@@ -89,8 +91,10 @@ fn entries_for(job: Job, tile: StockTile, tile_number: Int, first_number: Int) -
   }
 
   claim every entry in result {
-    entry.thinness.has(:neck)
-      == has_neck_under(entry.cut.piece, min(job.settings.sliver, entry.cut.piece.thinnest()))
+    entry.thinness.has(:neck) == has_neck_under(
+      entry.cut.piece,
+      min(job.settings.sliver, entry.cut.piece.thinnest_across()),
+    )
   }
 
   var found = List<Entry>()

@@ -10,7 +10,7 @@ test "every piece is listed once, after the piece whose offcut it uses" (house: 
   for index, entry in list {
     expect entry.number == index + 1
     expect entry.thinness.spots.any(spot => spot.kind is :sliver(_))
-      == (entry.cut.piece.thinnest() < job.settings.sliver)
+      == (entry.cut.piece.thinnest_across() < job.settings.sliver)
 
     earlier = entry.offcut_of else continue
     parent = list[earlier - 1]

@@ -8,11 +8,12 @@ import ./floors { DeadEnd, Floor, is_floor }
 import ./gaps { WideGap }
 import ./pairing { times_cut }
 import ./patterns { Pattern, is_tile }
-import ./pieces { Piece, Tiling, follows, times_laid }
+import ./pieces { Piece }
 import ./plans { Alignment, Plan, PlanError, Settings }
 import ./rects { Rect }
 import ./regions { cover, surrounds }
 import ./search { Outline, is_asked_for, is_first_clash, sliver_penalty }
+import ./tilings { Tiling, follows, times_laid }
 
 pub data Job {
   settings: Settings,
@@ -143,7 +144,7 @@ pub fn work_out(plan: Plan) -> Job {
   }
 
   pattern = search.best_position(settings, plan.alignments, outline).pattern
-  tiling = pieces.lay(pattern, floor.field)
+  tiling = tilings.lay(pattern, floor.field)
   if tiling.whole.is_empty() and tiling.pieces.is_empty() {
     fail PlanError { line: none, message: "the cabinets, gaps and joints leave no floor to tile" }
   }

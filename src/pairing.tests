@@ -1,5 +1,6 @@
 import ./houses { Few, House, Several }
 import ./pieces
+import ./tilings
 
 const face = Rect.sized(0, 0, 300, 300)
 
@@ -41,7 +42,7 @@ test "no tile is opened for a piece that an earlier tile still has room for" (
   oversize: Few,
 ) {
   pattern = house.pattern(:east_west, along, across)
-  needed = pieces.lay(pattern, house.floor().field).pieces
+  needed = tilings.lay(pattern, house.floor().field).pieces
   tiles = pair(
     needed,
     Rect.sized(0, 0, pattern.tile.length, pattern.tile.width),

@@ -1,111 +1,12 @@
-// Lays a pattern on a floor, and sorts what's needed into whole tiles and cut pieces.
-import ./patterns { Pattern, is_tile, is_whole_tile }
+// Measures one cut piece: its notches, its holes, its thinnest width and its neck.
 import ./rects { Rect }
-import ./regions { cover, is_bounds }
+import ./regions { cover }
 
 // One connected part of a tile. A wall that crosses a tile leaves a piece on each side.
 pub data Piece {
   tile: Rect,   // Where the uncut tile would lie.
   outer: Rect,  // The piece before any notches are cut from it.
   shape: List<Rect>,
-}
-
-pub data Tiling { whole: List<Rect>, pieces: List<Piece> }
-
-// How many whole tiles and pieces lie on this point.
-pub spec fn times_laid(tiling: Tiling, x: Int, y: Int) -> Int {
-  cover(tiling.whole, x, y) + tiling.pieces.sum(piece => cover(piece.shape, x, y))
-}
-
-// Everything that's laid is one of the pattern's tiles, or is cut from one where it lies.
-pub spec fn follows(tiling: Tiling, pattern: Pattern) -> Bool {
-  (every tile in tiling.whole { is_whole_tile(pattern, tile) }) and every piece in tiling.pieces {
-    is_whole_tile(pattern, piece.tile)
-      and piece.tile.holds(piece.outer)
-      and is_bounds(piece.outer, piece.shape)
-  }
-}
-
-pub fn lay(pattern: Pattern, field: [Rect]) -> Tiling {
-  claim every x: Int, y: Int {
-    times_laid(result, x, y) == if is_tile(pattern, x, y) { cover(field, x, y) } else { 0 }
-  }
-
-  claim follows(result, pattern)
-
-  var whole = List<Rect>(), parts_by_tile = Map<Rect, List<Rect>>()
-  all_parts = pattern.tiled_parts(field)
-  for done, part in all_parts {
-    invariant every tile, parts in parts_by_tile {
-      is_whole_tile(pattern, tile) and every each in parts { tile.holds(each) }
-    }
-
-    invariant every x: Int, y: Int {
-      cover(whole, x, y) + parts_by_tile.entry_list().sum(entry => cover(entry.value, x, y))
-        == cover(all_parts[..done], x, y)
-    }
-
-    tile = pattern.tile_at(part)
-    if part == tile {
-      whole.push(tile)
-    } else {
-      edit parts = parts_by_tile.get_or_insert(tile, [])
-      spec before = parts
-      parts.push(part)
-      prove every x: Int, y: Int {
-        cover(parts, x, y) == cover(before, x, y) + Int(part.has(x, y))
-      }
-    }
-  }
-
-  var tiling = Tiling { whole, pieces: [] }
-  for tile, parts in parts_by_tile {
-    invariant every x: Int, y: Int {
-      times_laid(tiling, x, y) + _rest.entry_list().sum(left => cover(left.value, x, y))
-        == cover(all_parts, x, y)
-    }
-
-    tiling.add_parts(tile, parts)
-  }
-
-  tiling
-}
-
-// Joins the parts of one tile into pieces. They may turn out to be all of it.
-fn Tiling.add_parts(edit self, tile: Rect, parts: [Rect]) {
-  proved require every part in parts { tile.holds(part) }
-  claim every x: Int, y: Int {
-    times_laid(self, x, y) == times_laid(old self, x, y) + cover(parts, x, y)
-  }
-
-  claim every pattern: Pattern {
-    if follows(old self, pattern) and is_whole_tile(pattern, tile) { follows(self, pattern) }
-  }
-
-  islands = regions.islands(parts)
-  for done, island in islands {
-    invariant every x: Int, y: Int {
-      times_laid(self, x, y)
-        == times_laid(old self, x, y) + islands[..done].sum(each => cover(each, x, y))
-    }
-
-    shape = regions.runs(island)
-    prove every x: Int, y: Int { cover(shape, x, y) <= cover(parts, x, y) }
-    prove every rect in shape { tile.holds(rect) } by {
-      prove cover(shape, rect.west, rect.south) > 0
-      prove cover(shape, rect.east - 1, rect.north - 1) > 0
-    }
-
-    if shape == [tile] {
-      @whole.push(tile)
-    } else {
-      @pieces.push(Piece { tile, outer: regions.bounds(shape), shape })
-    }
-  }
-}
-
-pub fn Tiling.area(self) -> Int {
-  regions.area(@whole) + @pieces.sum(piece => regions.area(piece.shape))
 }
 
 // What's cut out of `outer` to leave the piece.
@@ -161,8 +62,9 @@ pub fn Piece.has_closed_hole(self) -> Bool {
   not closed.is_empty()
 }
 
-// The narrowest place, either way. For an L, that's its thinner arm.
-pub fn Piece.thinnest(self) -> Int {
+// The least width square across, either way. For an L, that's its thinner arm. A `neck` may be
+// thinner still.
+pub fn Piece.thinnest_across(self) -> Int {
   runs = @shape + regions.runs(regions.transposed(@shape))
   runs.map(run => run.width()).min() else panic("a piece is never empty")
 }
@@ -197,19 +99,19 @@ spec fn leans_under(piece: Piece, dx: Int, width: Int) -> Bool {
 }
 
 // The shortest line between two inside corners that point at each other, rounded down. It's none
-// unless that's thinner than `thinnest`. The line needn't be tested for staying in the piece,
-// since any notch in its way would make a thinner place.
+// unless that's thinner than `thinnest_across`. The line needn't be tested for staying in the
+// piece, since any notch in its way would make a thinner place.
 pub fn Piece.neck(self) -> Int? {
   claim every width: Int {
-    if width <= @thinnest() {
+    if width <= @thinnest_across() {
       has_neck_under(self, width) == (result is some(neck) and neck < width)
     }
   }
 
-  claim if result is some(neck) { neck < @thinnest() }
+  claim if result is some(neck) { neck < @thinnest_across() }
 
   shortest = try (@crossings(1) + @crossings(-1)).min()
-  if shortest < @thinnest() { shortest } else { none }
+  if shortest < @thinnest_across() { shortest } else { none }
 }
 
 // How far each inside corner that points north, and toward dx, is from each that points back at it.

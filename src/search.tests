@@ -3,11 +3,11 @@ import ./floors
 import ./floor_model { is_field, is_in, tile_number }
 import ./houses { House, Rugs, reach, with_rugs }
 import ./jobs
-import ./pieces
 import ./plans { Kind, Plan }
 import ./reading
 import ./regions
 import ./wishes { Request, Requests, alignments_for, slow_kept }
+import ./tilings
 
 // A doorway's reach is scaled down to suit the tiny houses.
 const near = 2
@@ -23,7 +23,7 @@ fn best_for(plan: Plan) -> Choice {
 
 fn cuts_for(text: Str) -> List<(Int, Int)> {
   plan = reading.read_plan("joint 0\ngap 0\nbox 1\n{text}")
-  tiling = pieces.lay(best_for(plan).pattern, floors.build(plan.places, 0).field)
+  tiling = tilings.lay(best_for(plan).pattern, floors.build(plan.places, 0).field)
   var sizes = tiling.pieces
     .sorted_by(piece => piece.outer.west)
     .map(piece => (piece.outer.width(), piece.outer.height()))
@@ -53,7 +53,7 @@ test "a hidden place that's narrower than the cut doesn't break a tie" {
 
 fn sliver_count(text: Str) -> Int {
   job = jobs.work_out(reading.read_plan(text))
-  job.tiling.pieces.count(piece => piece.thinnest() < job.settings.sliver)
+  job.tiling.pieces.count(piece => piece.thinnest_across() < job.settings.sliver)
 }
 
 test "a position with no slivers is found, though an edge ends in one of its joints" {
@@ -267,7 +267,7 @@ test "any position's penalty is the model's, and is no less than its bound" (
 }
 
 fn has_sliver(pattern: Pattern, floor: floors.Floor, limit: Int) -> Bool {
-  pieces.lay(pattern, floor.field).pieces.any(piece => piece.thinnest() < limit)
+  tilings.lay(pattern, floor.field).pieces.any(piece => piece.thinnest_across() < limit)
 }
 
 test "there's a penalty for slivers exactly when a piece is one" (house: House) {

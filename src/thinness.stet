@@ -21,9 +21,9 @@ pub fn Thinness.is_thin(self) -> Bool { not @spots.is_empty() }
 pub fn Thinness.has(self, kind: ThinKind) -> Bool { @spots.any(spot => spot.kind == kind) }
 
 pub fn measure(piece: Piece, outline: Outline, limit: Int) -> Thinness {
-  claim result.has(:neck) == has_neck_under(piece, min(limit, piece.thinnest()))
+  claim result.has(:neck) == has_neck_under(piece, min(limit, piece.thinnest_across()))
 
-  (across, neck) = (piece.thinnest(), piece.neck())
+  (across, neck) = (piece.thinnest_across(), piece.neck())
   var spots = List<ThinSpot>()
   if sliver_sight(piece, outline, limit) is some(sight) {
     spots.push(ThinSpot { kind: :sliver(sight), width: across })
