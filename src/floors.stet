@@ -31,7 +31,7 @@ pub fn build(places: [Place], gap: Size) -> Floor {
   }
 
   check_spaces(places)
-  open = regions.union(rects_of(places, :room) + rects_of(places, :door))
+  open = regions.union(space_rects(places))
   for place in places { check_fitting(place, open) }
 
   surface = regions.subtract(open, rects_of(places, :cabinet))
@@ -50,12 +50,21 @@ pub fn rects_of(places: [Place], kind: Kind) -> List<Rect> {
   rects
 }
 
+// The rectangles of every room, and then of every doorway.
+pub fn space_rects(places: [Place]) -> List<Rect> {
+  claim every x: Int, y: Int {
+    (cover(result, x, y) > 0) == (is_in(places, :room, x, y) or is_in(places, :door, x, y))
+  }
+
+  rects_of(places, :room) + rects_of(places, :door)
+}
+
 // Rooms and doorways must not overlap, and must all be reachable from the first room. Either
 // mistake is most likely a mistyped corner, which would spoil every cut near it.
 fn check_spaces(places: [Place]) {
   first = places.first_where(place => place.kind == :room)
     else fail PlanError { line: none, message: "the plan needs a room" }
-  spaces = places.filter(place => place.kind is :room | :door)
+  spaces = places.filter(place => place.is_space())
   for i, space in spaces {
     if spaces[..i].first_where(other => regions.overlap(space.region, other.region))
         is some(other) {
@@ -105,12 +114,12 @@ pub fn Floor.dead_ends(self) -> List<DeadEnd> {
 // The other rooms and doorways that share some length of this one's edge.
 fn Floor.neighbors(self, space: Place) -> List<Place> {
   @places.filter(other => {
-    (other.kind is :room | :door) and regions.touch(space.region, other.region) and other != space
+    other.is_space() and regions.touch(space.region, other.region) and other != space
   })
 }
 
 // The room or doorway that has this point, which has to be on the floor.
 pub fn Floor.space_at(self, x: Int, y: Int) -> Place {
-  @places.first_where(place => (place.kind is :room | :door) and regions.has(place.region, x, y))
+  @places.first_where(place => place.is_space() and regions.has(place.region, x, y))
     else panic("the point is on the floor")
 }

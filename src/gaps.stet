@@ -1,5 +1,5 @@
 // Finds where a joint lies along a wall or a cabinet, and so widens the gap there.
-import ./floors { Floor, rects_of }
+import ./floors { Floor, rects_of, space_rects }
 import ./patterns { Pattern }
 import ./plans { Compass, Place }
 import ./rects { Rect }
@@ -38,10 +38,7 @@ pub fn widened(floor: Floor, pattern: Pattern, gap: Size) -> List<WideGap> {
 fn feet(places: [Place], index: Size, side: Compass) -> List<Rect> {
   place = places[index]
   match place.kind {
-    :room | :door => {
-      open = rects_of(places, :room) + rects_of(places, :door)
-      regions.subtract(place.region, stepped_back(open, side))
-    }
+    :room | :door => regions.subtract(place.region, stepped_back(space_rects(places), side))
     :cabinet => {
       earlier = stepped_back(rects_of(places[..index], :cabinet), side)
       regions.subtract(stepped_back(place.region, side), place.region + earlier)

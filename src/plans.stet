@@ -61,6 +61,9 @@ pub data Place { kind: Kind, name: Text, region: List<Rect>, line: Int }
 
 pub fn Place.title(self) -> Text { "{@kind.name} {@name}" }
 
+// Rooms and doorways are the spaces, which make up the floor. The other places stand in them.
+pub fn Place.is_space(self) -> Bool { @kind is :room | :door }
+
 pub type Axis = x | y
 
 // What's centered: the middle of a tile, of a joint, or of either one.
