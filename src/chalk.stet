@@ -21,7 +21,7 @@ pub data Line { heading: Heading, at: Int, length: Int, marks: List<Mark> }
 // `first` is a whole tile if the floor has one, and otherwise the southmost part of a piece.
 pub data Start { first: Rect, east_west: Line, north_south: Line }
 
-// The floor as a tape measure finds it, going each way. `columns` is transposed.
+// The floor as a tape measure finds it, going each way.
 type Tape { floor: read Floor, rows: List<Rect>, columns: List<Rect> }
 
 // Long lines are the most accurate, and carry the pattern through doorways. So the first tile is
@@ -38,7 +38,7 @@ pub fn start(floor: Floor, tiling: Tiling) -> Start {
   tape = Tape {
     floor,
     rows: regions.runs(floor.surface),
-    columns: regions.runs(regions.transposed(floor.surface)),
+    columns: regions.north_south_runs(floor.surface),
   }
 
   first = tiling.whole.min_by(tile => tape.rank(tile))
@@ -72,12 +72,18 @@ fn Tape.rank(self, tile: Rect) -> (Int, Int, Int, Int) {
 }
 
 // Where the open floor ends on each side of a point.
-fn Tape.west_east(self, x: Int, y: Int) -> (Int, Int) { ends(@rows, x, y) }
-fn Tape.south_north(self, x: Int, y: Int) -> (Int, Int) { ends(@columns, y, x) }
+fn Tape.west_east(self, x: Int, y: Int) -> (Int, Int) {
+  row = run_at(@rows, x, y)
+  (row.west, row.east)
+}
 
-fn ends(runs: [Rect], x: Int, y: Int) -> (Int, Int) {
-  run = runs.first_where(run => run.has(x, y)) else panic("the point is on the floor")
-  (run.west, run.east)
+fn Tape.south_north(self, x: Int, y: Int) -> (Int, Int) {
+  column = run_at(@columns, x, y)
+  (column.south, column.north)
+}
+
+fn run_at(runs: [Rect], x: Int, y: Int) -> Rect {
+  runs.first_where(run => run.has(x, y)) else panic("the point is on the floor")
 }
 
 // Measures at right angles to the line whose `end` is at this point.

@@ -5,6 +5,7 @@ import ./pairing { times_cut }
 import ./pieces { Piece, has_neck_under }
 import ./plans { Heading, Oversize, Place }
 import ./rects { Rect }
+import ./regions
 import ./thinness { Thinness }
 
 // A direction in which a piece has less to trim than `oversize` asks for.
@@ -123,8 +124,8 @@ fn position(job: Job, tile: StockTile) -> (Int, Int, Int) {
 
 // A piece may lie across a doorway, so this goes by the middle of its largest part.
 fn space_of(job: Job, piece: Piece) -> Place {
-  part = piece.shape.max_by(rect => rect.area()) else panic("a piece is never empty")
-  job.floor.space_at(part.west + part.width() / 2, part.south + part.height() / 2)
+  (x, y) = regions.middle(piece.shape)
+  job.floor.space_at(x, y)
 }
 
 fn label(space: Place) -> Text {

@@ -63,19 +63,16 @@ fn label(words: Str, x: Int, y: Int, font: Int, color: Str) -> Html {
   "<text x=\"{x}\" y=\"{-y}\" dy=\".35em\" font-size=\"{font}\" fill=\"{color}\">{words}</text>\n"
 }
 
-fn largest(region: [Rect]) -> Rect {
-  region.max_by(rect => rect.area()) else panic("a shape is never empty")
-}
-
-fn centered(words: Str, rect: Rect, font: Int, color: Str) -> Html {
-  label(words, rect.west + rect.width() / 2, rect.south + rect.height() / 2, font, color)
+fn centered(words: Str, region: [Rect], font: Int, color: Str) -> Html {
+  (x, y) = regions.middle(region)
+  label(words, x, y, font, color)
 }
 
 // A number stays small beside its tile, so that a big floor can be read by zooming in.
 fn number(entry: Entry, font: Int) -> Html {
   piece = entry.cut.piece
   size = min(font, min(piece.tile.width(), piece.tile.height()).ceil_div(3))
-  centered("{entry.number}", largest(piece.shape), size, "#111")
+  centered("{entry.number}", piece.shape, size, "#111")
 }
 
 // A real joint is often less than a pixel wide, so each tile also gets a hairline.
@@ -102,7 +99,7 @@ fn places(job: Job, font: Int) -> List<Html> {
 
     // A room's name goes on its open floor, if it has any.
     open = regions.subtract(place.region, floors.rects_of(job.floor.places, :cabinet))
-    spot = largest(if open.is_empty() { place.region } else { open })
+    spot = if open.is_empty() { place.region } else { open }
     shapes.push(centered(place.name, spot, font, "#6b4a1b"))
   }
 
@@ -127,7 +124,7 @@ fn key(west: Int, south: Int, font: Int) -> List<Html> {
   for index, each_paint in Paint.all {
     swatch = Rect.sized(west + 10 * font * index, south, 10 * font, 2 * font)
     shapes.push(filled([swatch], each_paint.color))
-    shapes.push(centered(each_paint.text, swatch, font, "#111"))
+    shapes.push(centered(each_paint.text, [swatch], font, "#111"))
   }
 
   shapes

@@ -11,7 +11,7 @@ pub data WideGap { place: Place, side: Compass, reading: Int }
 // In the plan's order. A room or a doorway may have one for each side, and a cabinet one in all.
 pub fn widened(floor: Floor, pattern: Pattern, gap: Size) -> List<WideGap> {
   rows = regions.runs(floor.field)
-  columns = regions.transposed(regions.runs(regions.transposed(floor.field)))
+  columns = regions.north_south_runs(floor.field)
 
   var found = List<WideGap>()
   for index, place in floor.places {

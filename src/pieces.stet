@@ -65,8 +65,9 @@ pub fn Piece.has_closed_hole(self) -> Bool {
 // The least width square across, either way. For an L, that's its thinner arm. A `neck` may be
 // thinner still.
 pub fn Piece.thinnest_across(self) -> Int {
-  runs = @shape + regions.runs(regions.transposed(@shape))
-  runs.map(run => run.width()).min() else panic("a piece is never empty")
+  (rows, columns) = (@shape, regions.north_south_runs(@shape))
+  widths = rows.map(row => row.width()) + columns.map(column => column.height())
+  widths.min() else panic("a piece is never empty")
 }
 
 // Whether this point of a notch is the tip of an inside corner that points this way.

@@ -39,6 +39,12 @@ pub fn transposed(region: [Rect]) -> List<Rect> {
 pub fn overlap(a: [Rect], b: [Rect]) -> Bool { a.any(one => b.any(other => one.overlaps(other))) }
 pub fn touch(a: [Rect], b: [Rect]) -> Bool { a.any(one => b.any(other => one.touches(other))) }
 
+// A point that's well inside the region, whatever its shape: the middle of its largest rectangle.
+pub fn middle(region: [Rect]) -> (Int, Int) {
+  largest = region.max_by(rect => rect.area()) else panic("a shape is never empty")
+  (largest.west + largest.width() / 2, largest.south + largest.height() / 2)
+}
+
 // Whether this is the smallest rectangle that holds the region.
 pub spec fn is_bounds(box: Rect, region: [Rect]) -> Bool {
   (every rect in region { box.holds(rect) })
@@ -202,6 +208,9 @@ pub fn runs(region: [Rect]) -> List<Rect> {
 
   found
 }
+
+// Like `runs`, but each rectangle runs from a south edge to a north edge. They aren't transposed.
+pub fn north_south_runs(region: [Rect]) -> List<Rect> { transposed(runs(transposed(region))) }
 
 spec fn is_index_of(latest: Map<(Int, Int), Int>, found: [Rect]) -> Bool {
   every sides, at in latest {

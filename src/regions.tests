@@ -33,6 +33,12 @@ test "runs cover the same points, and reach from edge to edge" (patches: [Patch;
   expect runs(shape(patches.reversed())) == found
 }
 
+test "an L has other runs going north-south, and its middle is in its larger arm" {
+  ell = [Rect.sized(0, 0, 9, 2), Rect.sized(0, 2, 3, 5)]
+  expect north_south_runs(ell) == [Rect.sized(0, 0, 3, 7), Rect.sized(3, 0, 6, 2)]
+  expect middle(ell) == (4, 1)
+}
+
 test "a wall right across makes two islands, and one with a gap doesn't" {
   square = [Rect.sized(0, 0, 10, 10)]
   expect islands(subtract(square, [Rect.sized(4, 0, 2, 10)])).size == 2

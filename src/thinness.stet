@@ -35,8 +35,11 @@ pub fn measure(piece: Piece, outline: Outline, limit: Int) -> Thinness {
 }
 
 fn sliver_sight(piece: Piece, outline: Outline, limit: Int) -> Sight? {
+  columns = regions.north_south_runs(piece.shape)
+
+  // The edges that are met going north-south are kept transposed.
   sights = thin_places(piece.shape, outline.east_west, limit)
-    + thin_places(regions.runs(regions.transposed(piece.shape)), outline.north_south, limit)
+    + thin_places(regions.transposed(columns), outline.north_south, limit)
   sights.max_by(sight => sight.weight)
 }
 
