@@ -114,7 +114,7 @@ pub fn Floor.dead_ends(self) -> List<DeadEnd> {
 // The other rooms and doorways that share some length of this one's edge.
 fn Floor.neighbors(self, space: Place) -> List<Place> {
   @places.filter(other => {
-    other.is_space() and regions.touch(space.region, other.region) and other != space
+    other.is_space() and regions.adjoin(space.region, other.region) and other != space
   })
 }
 

@@ -18,7 +18,7 @@ test "the field runs through a doorway, with a gap at each jamb" {
   expect regions.area(floor.field) == 2 * 90 * 90 + 20 * 30
 }
 
-test "rooms that touch have no wall between them" {
+test "rooms that adjoin have no wall between them" {
   floor = floor_of("room a 0,0 100x100\nroom b 100,0 50x100")
   expect regions.runs(floor.field) == [Rect.sized(5, 5, 140, 90)]
 }

@@ -15,8 +15,8 @@ pub data House {
   west_room: (Several, Several),
   east_room: (Several, Several),
   missing_corner: (Several, Several)?,  // This makes the west room an L.
-  alcove: (Several, Several, Few)?,     // A third room, which touches the west one.
-  wall: Wall,                           // With 0, the rooms touch and have no doors between them.
+  alcove: (Several, Several, Few)?,     // A third room, which adjoins the west one.
+  wall: Wall,                           // With 0, the rooms adjoin, with no doors between them.
   door: (Several, Several),
   second_door: (Few, Several)?,
   threshold: (Few, Several, Few)?,

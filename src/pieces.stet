@@ -44,7 +44,7 @@ pub fn Piece.has_closed_hole(self) -> Bool {
     invariant every a in closed {
       notches.has(a)
         and @outer.holds(a.grown(1, 1))
-        and every b in notches { closed.has(b) or opened.has(b) or not a.meets(b) }
+        and every b in notches { closed.has(b) or opened.has(b) or not a.touches(b) }
     }
 
     invariant every a in opened { notches.has(a) and not closed.has(a) }
@@ -54,8 +54,8 @@ pub fn Piece.has_closed_hole(self) -> Bool {
       }
     }
 
-    opened.append(closed.filter(notch => notch.meets(open)))
-    closed.retain(notch => not notch.meets(open))
+    opened.append(closed.filter(notch => notch.touches(open)))
+    closed.retain(notch => not notch.touches(open))
   }
 
   prove closed.is_empty() or is_closed_hole(closed, notches, @outer)

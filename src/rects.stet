@@ -24,12 +24,12 @@ pub fn Rect.overlaps(self, other: Rect) -> Bool {
 }
 
 // Whether the two overlap or share some length of a side. A corner alone doesn't count.
-pub fn Rect.touches(self, other: Rect) -> Bool {
+pub fn Rect.adjoins(self, other: Rect) -> Bool {
   @grown(1, 0).overlaps(other) or @grown(0, 1).overlaps(other)
 }
 
 // Whether the two overlap or touch, even at a corner.
-pub fn Rect.meets(self, other: Rect) -> Bool { @grown(1, 1).overlaps(other) }
+pub fn Rect.touches(self, other: Rect) -> Bool { @grown(1, 1).overlaps(other) }
 
 // Moves the west and east sides out by dx, and the south and north sides by dy.
 pub fn Rect.grown(self, dx: Size, dy: Size) -> Rect {
@@ -56,10 +56,11 @@ pub fn Rect.intersection(self, other: Rect) -> Rect? {
   }
 }
 
-test "rectangles that share a side touch, but don't overlap" {
+test "rectangles that share a side adjoin, but don't overlap" {
   square = Rect.sized(0, 0, 10, 10)
   beside = Rect.sized(10, 5, 10, 10)
-  expect square.touches(beside) and square.intersection(beside) is none
-  expect not square.touches(Rect.sized(10, 10, 5, 5))
+  expect square.adjoins(beside) and square.intersection(beside) is none
+  corner = Rect.sized(10, 10, 5, 5)
+  expect square.touches(corner) and not square.adjoins(corner)
   expect square.intersection(Rect.sized(8, -3, 10, 5)) == Rect.sized(8, 0, 2, 2)
 }

@@ -37,7 +37,7 @@ pub fn transposed(region: [Rect]) -> List<Rect> {
 }
 
 pub fn overlap(a: [Rect], b: [Rect]) -> Bool { a.any(one => b.any(other => one.overlaps(other))) }
-pub fn touch(a: [Rect], b: [Rect]) -> Bool { a.any(one => b.any(other => one.touches(other))) }
+pub fn adjoin(a: [Rect], b: [Rect]) -> Bool { a.any(one => b.any(other => one.adjoins(other))) }
 
 // A point that's well inside the region, whatever its shape: the middle of its largest rectangle.
 pub fn middle(region: [Rect]) -> (Int, Int) {
@@ -278,7 +278,7 @@ pub fn islands(region: [Rect]) -> List<List<Rect>> {
   found
 }
 
-// Adds a rectangle, which makes one island with all those that it touches.
+// Adds a rectangle, which makes one island with all those that it adjoins.
 fn joined_by(found: [List<Rect>], rect: Rect) -> List<List<Rect>> {
   claim every x: Int, y: Int {
     result.sum(island => cover(island, x, y))
@@ -292,7 +292,7 @@ fn joined_by(found: [List<Rect>], rect: Rect) -> List<List<Rect>> {
         == found[..done].sum(each => cover(each, x, y))
     }
 
-    if touch(island, [rect]) { joined.extend(island) } else { apart.push(island) }
+    if adjoin(island, [rect]) { joined.extend(island) } else { apart.push(island) }
   }
 
   joined.push(rect)
