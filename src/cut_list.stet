@@ -110,7 +110,7 @@ fn entries_for(job: Job, tile: StockTile, tile_number: Int, first_number: Int) -
       short_extras: short_extras(cut, job.settings.oversize),
       notches: cut.piece.notches(),
       has_closed_hole: cut.piece.has_closed_hole(),
-      thinness: thinness.measure(cut.piece, job.outline, job.settings.sliver),
+      thinness: thinness.measure(cut.piece, job.perimeter, job.settings.sliver),
     })
   }
 

@@ -245,34 +245,31 @@ pub fn StockTile.placement(self, offcut: Rect, piece: Piece) -> (Rect, Turn)? {
 }
 
 fn mark_out(offcut: Rect, face: Rect, need: Need) -> Rect? {
-  has = factory_edges(offcut, face)
-  west = try slide(
-    offcut.west,
-    offcut.east,
-    need.width,
-    (has.west, has.east),
-    (need.factory.west, need.factory.east),
-  )
-  south = try slide(
-    offcut.south,
-    offcut.north,
-    need.height,
-    (has.south, has.north),
-    (need.factory.south, need.factory.north),
-  )
+  (has, needs) = (factory_edges(offcut, face), need.factory)
+  west = try blank_start(offcut.west, offcut.east, need.width, has.east_west(), needs.east_west())
+  south =
+    try blank_start(offcut.south, offcut.north, need.height, has.north_south(), needs.north_south())
   Rect.sized(west, south, need.width, need.height)
 }
 
-// Where a blank starts, in one direction. `has` and `needs` are the factory edges at each end.
-fn slide(low: Int, high: Int, size: Int, has: (Bool, Bool), needs: (Bool, Bool)) -> Int? {
-  if size > high - low or (needs.0 and not has.0) or (needs.1 and not has.1) { return none }
+// The factory edges in one direction. The low end is the west or the south.
+data Ends { low: Bool, high: Bool }
+
+fn Sides.east_west(self) -> Ends { Ends { low: @west, high: @east } }
+fn Sides.north_south(self) -> Ends { Ends { low: @south, high: @north } }
+
+// Where a blank starts in one direction, on an offcut that reaches from `low` to `high`.
+fn blank_start(low: Int, high: Int, size: Int, has: Ends, needs: Ends) -> Int? {
+  if size > high - low or (needs.low and not has.low) or (needs.high and not has.high) {
+    return none
+  }
 
   match needs {
-    (true, true) => if size == high - low { low } else { none }
-    (true, false) => low
-    (false, true) => high - size
+    Ends { low: true, high: true } => if size == high - low { low } else { none }
+    Ends { low: true, high: false } => low
+    Ends { low: false, high: true } => high - size
     // Spare the factory edge.
-    (false, false) => if has.0 and not has.1 { high - size } else { low }
+    Ends { low: false, high: false } => if has.low and not has.high { high - size } else { low }
   }
 }
 

@@ -18,14 +18,18 @@ pub table Sight | weight: Int | text: Str {
   hidden        | 1           | "out of sight"
 }
 
-// A stretch of edge that's met by going along x.
+// A stretch of edge that's met by going along x. One that's met by going north-south is transposed,
+// so its strip's west side is the floor's south.
 pub data Edge {
   strip: Rect,         // The last millimeter of the field.
-  is_west: Bool,       // Whether the field lies to its east.
+  is_low_end: Bool,    // Whether the field lies toward greater x: east, or north if transposed.
   clearance: Int,      // How far it is to the opposite edge.
   plain_sight: Sight,  // How it would be seen with no hidden place.
   hidden_depth: Int,   // How far in from it the hidden places reach, with no break.
 }
+
+// The edges that are met by going each way.
+pub data Perimeter { east_west: List<Edge>, north_south: List<Edge> }
 
 // How it's seen if the far side of the piece there is this far in from it.
 pub fn Edge.sight(self, far_side: Int) -> Sight {
@@ -40,7 +44,12 @@ pub data Crossing { width: Int, far_side: Int }
 pub fn Edge.nearest_tile(self, tiles: Stripes) -> Crossing? {
   claim (result?.width else 0) == width_met(self, tiles.origin, tiles.size, tiles.pitch)
 
-  lost = if @is_west { @strip.west - tiles.origin } else { tiles.origin + tiles.size - @strip.east }
+  lost = if @is_low_end {
+    @strip.west - tiles.origin
+  } else {
+    tiles.origin + tiles.size - @strip.east
+  }
+
   into_tile = lost.floor_mod(tiles.pitch)
   if into_tile < tiles.size {
     width = min(tiles.size - into_tile, @clearance)
@@ -54,7 +63,7 @@ pub fn Edge.nearest_tile(self, tiles: Stripes) -> Crossing? {
 
 // How far in from the edge the next joint ends.
 spec fn joint_end(edge: Edge, origin: Int, size: Int, pitch: Int) -> Int {
-  if edge.is_west {
+  if edge.is_low_end {
     pitch - (edge.strip.west - origin).floor_mod(pitch)
   } else {
     pitch - (origin + size - edge.strip.east).floor_mod(pitch)
@@ -84,6 +93,7 @@ pub spec fn weight_met(edge: Edge, origin: Int, size: Int, pitch: Int) -> Int {
 }
 
 // The edges that are met by going in one direction, with x measured in that direction.
+// Only tests pass `reach`, to scale a doorway's reach down to their tiny houses.
 pub fn find(floor: Floor, heading: Heading, gap: Size, reach: Size = doorway_reach) -> List<Edge> {
   doors = facing(heading, rects_of(floor.places, :door))
   hidden = facing(heading, rects_of(floor.places, :hidden))
@@ -108,8 +118,8 @@ pub fn find(floor: Floor, heading: Heading, gap: Size, reach: Size = doorway_rea
       (:facing_door, views),
       (:wall, anywhere),
     ]
-    for is_west in [true, false] {
-      end = if is_west {
+    for is_low_end in [true, false] {
+      end = if is_low_end {
         Rect { ..run, east: run.west + 1 }
       } else {
         Rect { ..run, west: run.east - 1 }
@@ -119,7 +129,7 @@ pub fn find(floor: Floor, heading: Heading, gap: Size, reach: Size = doorway_rea
       for (plain_sight, zone) in zones {
         rest = regions.subtract(unsorted, zone)
         for (strip, hidden_depth) in by_depth(regions.subtract(unsorted, rest), covered) {
-          found.push(Edge { strip, is_west, clearance: run.width(), plain_sight, hidden_depth })
+          found.push(Edge { strip, is_low_end, clearance: run.width(), plain_sight, hidden_depth })
         }
 
         unsorted = rest

@@ -40,14 +40,15 @@ test "the nearest tile ends at a joint or at the opposite edge" {
   tiles = Stripes { origin: 0, size: 100, pitch: 103 }
   west = Edge {
     strip: Rect.sized(90, 0, 1, 9),
-    is_west: true,
+    is_low_end: true,
     clearance: 500,
     plain_sight: :wall,
     hidden_depth: 0,
   }
 
   expect west.nearest_tile(tiles) == Crossing { width: 10, far_side: 10 }
-  expect Edge { ..west, is_west: false }.nearest_tile(tiles) == Crossing { width: 91, far_side: 91 }
+  expect Edge { ..west, is_low_end: false }.nearest_tile(tiles)
+    == Crossing { width: 91, far_side: 91 }
   expect Edge { ..west, clearance: 4 }.nearest_tile(tiles) == Crossing { width: 4, far_side: 4 }
 
   in_joint = Edge { ..west, strip: Rect.sized(101, 0, 1, 9) }

@@ -3,7 +3,7 @@ import ./alignments { Grant, keeps }
 import ./buying { Order }
 import ./chalk { Start }
 import ./cutting { StockTile }
-import ./edges
+import ./edges { Perimeter }
 import ./floors { DeadEnd, Floor, is_floor }
 import ./gaps { WideGap }
 import ./pairing { times_cut }
@@ -12,7 +12,7 @@ import ./pieces { Piece }
 import ./plans { Alignment, Plan, PlanError, Settings }
 import ./rects { Rect }
 import ./regions { cover, surrounds }
-import ./search { Outline, is_asked_for, is_first_clash, sliver_penalty }
+import ./search { is_asked_for, is_first_clash, sliver_penalty }
 import ./tilings { Tiling, follows, times_laid }
 
 pub data Job {
@@ -20,7 +20,7 @@ pub data Job {
   alignments: List<Alignment>,
   floor: Floor,
   dead_ends: List<DeadEnd>,
-  outline: Outline,
+  perimeter: Perimeter,
   pattern: Pattern,
   grants: List<Grant>,  // One for each alignment.
   tiling: Tiling,
@@ -56,15 +56,15 @@ pub fn work_out(plan: Plan) -> Job {
 
   // No position that the plan allows has a smaller penalty for slivers, at this floor's edges.
   claim if succeeds {
-    result.outline.east_west == edges.find(result.floor, :east_west, plan.settings.gap)
-      and result.outline.north_south == edges.find(result.floor, :north_south, plan.settings.gap)
+    result.perimeter.east_west == edges.find(result.floor, :east_west, plan.settings.gap)
+      and result.perimeter.north_south == edges.find(result.floor, :north_south, plan.settings.gap)
   }
 
   claim if succeeds {
     every other: Pattern {
       if is_asked_for(other, plan.settings) and keeps(other, plan.alignments, plan.settings.gap) {
-        sliver_penalty(result.pattern, result.outline, plan.settings.sliver)
-          <= sliver_penalty(other, result.outline, plan.settings.sliver)
+        sliver_penalty(result.pattern, result.perimeter, plan.settings.sliver)
+          <= sliver_penalty(other, result.perimeter, plan.settings.sliver)
       }
     }
   }
@@ -138,12 +138,12 @@ pub fn work_out(plan: Plan) -> Job {
 
   settings = plan.settings
   floor = floors.build(plan.places, settings.gap)
-  outline = Outline {
+  perimeter = Perimeter {
     east_west: edges.find(floor, :east_west, settings.gap),
     north_south: edges.find(floor, :north_south, settings.gap),
   }
 
-  pattern = search.best_position(settings, plan.alignments, outline).pattern
+  pattern = search.best_position(settings, plan.alignments, perimeter).pattern
   tiling = tilings.lay(pattern, floor.field)
   if tiling.whole.is_empty() and tiling.pieces.is_empty() {
     fail PlanError { line: none, message: "the cabinets, gaps and joints leave no floor to tile" }
@@ -159,7 +159,7 @@ pub fn work_out(plan: Plan) -> Job {
     alignments: plan.alignments,
     floor,
     dead_ends: floor.dead_ends(),
-    outline,
+    perimeter,
     pattern,
     grants: plan.alignments.map(each => alignments.grant(each.wish, pattern, settings.gap)),
     tiling,

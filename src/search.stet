@@ -10,7 +10,7 @@ import parallel
 import ./alignments {
   Slides, are_exact, how_far_off, is_in_repeat, keeps, slide_keeps, slides_keeping,
 }
-import ./edges { Crossing, Edge, weight_met, width_met }
+import ./edges { Crossing, Edge, Perimeter, weight_met, width_met }
 import ./patterns { Pattern, Stripes, division_is, row_in_repeat, row_start, tile_between }
 import ./plans { Alignment, Heading, PlanError, Settings, Spacing }
 import ./rects { Rect }
@@ -42,9 +42,6 @@ fn Penalty.plus_stretch(self, each_mm: Penalty, length: Int, tiled: Int) -> Pena
 
 pub data Choice { pattern: Pattern, penalty: Penalty }
 
-// The edges that are met by going each way.
-pub data Outline { east_west: List<Edge>, north_south: List<Edge> }
-
 // Whether this is a position of the pattern that the settings ask for.
 pub spec fn is_asked_for(pattern: Pattern, settings: Settings) -> Bool {
   pattern.tile == settings.tile
@@ -64,11 +61,11 @@ pub spec fn is_first_clash(index: Int, settings: Settings, wanted: [Alignment]) 
 }
 
 // README.md's penalty for slivers, added up a millimeter of edge at a time. Joints cost nothing.
-pub spec fn sliver_penalty(pattern: Pattern, outline: Outline, sliver: Int) -> Int {
+pub spec fn sliver_penalty(pattern: Pattern, perimeter: Perimeter, sliver: Int) -> Int {
   if pattern.heading == :east_west {
-    at_edges(pattern, outline.east_west, outline.north_south, sliver)
+    at_edges(pattern, perimeter.east_west, perimeter.north_south, sliver)
   } else {
-    at_edges(pattern, outline.north_south, outline.east_west, sliver)
+    at_edges(pattern, perimeter.north_south, perimeter.east_west, sliver)
   }
 }
 
@@ -105,7 +102,7 @@ spec fn is_in_row(pattern: Pattern, y: Int) -> Bool {
 
 // How much of an edge has a tile beside it, and not a joint, in the first row that's met from it.
 spec fn length_beside_tile(pattern: Pattern, edge: Edge) -> Int {
-  line = if edge.is_west { edge.strip.west + pattern.joint } else { edge.strip.east - 1 }
+  line = if edge.is_low_end { edge.strip.west + pattern.joint } else { edge.strip.east - 1 }
   start = row_start(pattern, row_in_repeat(pattern, line))
   length = pattern.tile.length
   tile_between(start, length, length + pattern.joint, edge.strip.south, edge.strip.north)
@@ -125,15 +122,15 @@ spec fn charge(edge: Edge, origin: Int, size: Int, pitch: Int, sliver: Int) -> I
 
 // A tie goes to rows that run east-west, then to those that aren't mirrored, and then to the
 // smallest slide.
-pub fn best_position(settings: Settings, wanted: [Alignment], outline: Outline) -> Choice {
+pub fn best_position(settings: Settings, wanted: [Alignment], perimeter: Perimeter) -> Choice {
   claim if succeeds { is_allowed(result.pattern, settings, wanted) }
 
   // No slide is better, however far it goes.
   claim if succeeds {
     every other: Pattern {
       if is_allowed(other, settings, wanted) {
-        sliver_penalty(result.pattern, outline, settings.sliver)
-          <= sliver_penalty(other, outline, settings.sliver)
+        sliver_penalty(result.pattern, perimeter, settings.sliver)
+          <= sliver_penalty(other, perimeter, settings.sliver)
       }
     }
   }
@@ -159,25 +156,25 @@ pub fn best_position(settings: Settings, wanted: [Alignment], outline: Outline) 
   for done, slides in options {
     invariant every choice in choices {
       is_allowed(choice.pattern, settings, wanted)
-        and choice.penalty.slivers == sliver_penalty(choice.pattern, outline, settings.sliver)
+        and choice.penalty.slivers == sliver_penalty(choice.pattern, perimeter, settings.sliver)
     }
 
     // Each pattern that's done, and can keep every alignment, has its best slide among the choices.
     invariant every earlier in options[..done] {
       if earlier.kept == wanted.size {
-        any choice in choices { is_unbeaten(choice, earlier, outline, settings.sliver) }
+        any choice in choices { is_unbeaten(choice, earlier, perimeter, settings.sliver) }
       }
     }
 
     if slides.kept < wanted.size { continue }
 
-    choice = best_slide(slides, outline, settings.sliver)
+    choice = best_slide(slides, perimeter, settings.sliver)
     proof only_allowed_are_among(choice.pattern, slides, settings, wanted)
     choices.push(choice)
   }
 
   best = best_of(choices)
-  proof best_of_options(options, choices, best, settings, wanted, outline)
+  proof best_of_options(options, choices, best, settings, wanted, perimeter)
   best
 }
 
@@ -224,19 +221,19 @@ fn best_of(choices: [Choice]) -> Choice {
   choices.min_by(choice => choice.penalty) else panic("there's always a position to try")
 }
 
-fn best_slide(slides: Slides, outline: Outline, sliver: Spacing) -> Choice {
+fn best_slide(slides: Slides, perimeter: Perimeter, sliver: Spacing) -> Choice {
   proved require every along: Int, across: Int {
     if cover(slides.region, along, across) > 0 { is_in_repeat(slides.base, along, across) }
   }
 
   claim is_among(result.pattern, slides)
-  claim result.penalty.slivers == sliver_penalty(result.pattern, outline, sliver)
-  claim is_unbeaten(result, slides, outline, sliver)
+  claim result.penalty.slivers == sliver_penalty(result.pattern, perimeter, sliver)
+  claim is_unbeaten(result, slides, perimeter, sliver)
 
   base = slides.base
   (row_ends, row_sides) = match base.heading {
-    :east_west => (outline.east_west[..], outline.north_south[..])
-    :north_south => (outline.north_south[..], outline.east_west[..])
+    :east_west => (perimeter.east_west[..], perimeter.north_south[..])
+    :north_south => (perimeter.north_south[..], perimeter.east_west[..])
   }
 
   repeat = base.stagger.rows * base.rows().pitch
@@ -393,7 +390,7 @@ fn tiled_length(row_side: Edge, pattern: Pattern) -> Int {
   claim result == length_beside_tile(pattern, row_side)
 
   strip = row_side.strip
-  line = if row_side.is_west { strip.west + pattern.joint } else { strip.east - 1 }
+  line = if row_side.is_low_end { strip.west + pattern.joint } else { strip.east - 1 }
   pattern.row(pattern.rows().index_at(line)).tile_length(strip.south, strip.north)
 }
 

@@ -15,7 +15,7 @@ const near = 2
 fn best_for(plan: Plan) -> Choice {
   gap = plan.settings.gap
   floor = floors.build(plan.places, gap)
-  best_position(plan.settings, plan.alignments, Outline {
+  best_position(plan.settings, plan.alignments, Perimeter {
     east_west: edges.find(floor, :east_west, gap, near),
     north_south: edges.find(floor, :north_south, gap, near),
   })

@@ -1,9 +1,8 @@
 // Finds where a piece is too thin: square across, which makes it a sliver, or at a neck.
-import ./edges { Edge, Sight }
+import ./edges { Edge, Perimeter, Sight }
 import ./pieces { Piece, has_neck_under }
 import ./rects { Rect }
 import ./regions
-import ./search { Outline }
 
 pub type ThinKind =
   | sliver(Sight)  // This is the most visible place where it's too thin.
@@ -20,12 +19,12 @@ pub data Thinness {
 pub fn Thinness.is_thin(self) -> Bool { not @spots.is_empty() }
 pub fn Thinness.has(self, kind: ThinKind) -> Bool { @spots.any(spot => spot.kind == kind) }
 
-pub fn measure(piece: Piece, outline: Outline, limit: Int) -> Thinness {
+pub fn measure(piece: Piece, perimeter: Perimeter, limit: Int) -> Thinness {
   claim result.has(:neck) == has_neck_under(piece, min(limit, piece.thinnest_across()))
 
   (across, neck) = (piece.thinnest_across(), piece.neck())
   var spots = List<ThinSpot>()
-  if sliver_sight(piece, outline, limit) is some(sight) {
+  if sliver_sight(piece, perimeter, limit) is some(sight) {
     spots.push(ThinSpot { kind: :sliver(sight), width: across })
   }
 
@@ -34,12 +33,12 @@ pub fn measure(piece: Piece, outline: Outline, limit: Int) -> Thinness {
   Thinness { least_width: neck else across, spots }
 }
 
-fn sliver_sight(piece: Piece, outline: Outline, limit: Int) -> Sight? {
+fn sliver_sight(piece: Piece, perimeter: Perimeter, limit: Int) -> Sight? {
   columns = regions.north_south_runs(piece.shape)
 
   // The edges that are met going north-south are kept transposed.
-  sights = thin_places(piece.shape, outline.east_west, limit)
-    + thin_places(regions.transposed(columns), outline.north_south, limit)
+  sights = thin_places(piece.shape, perimeter.east_west, limit)
+    + thin_places(regions.transposed(columns), perimeter.north_south, limit)
   sights.max_by(sight => sight.weight)
 }
 

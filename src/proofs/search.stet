@@ -255,7 +255,7 @@ proof fn nearest_has_same_rows(pattern: Pattern, y: Int) {
 proof fn nearest_has_same_joints(pattern: Pattern, edge: Edge) {
   claim length_beside_tile(pattern, edge) == length_beside_tile(nearest(pattern), edge)
 
-  line = if edge.is_west { edge.strip.west + pattern.joint } else { edge.strip.east - 1 }
+  line = if edge.is_low_end { edge.strip.west + pattern.joint } else { edge.strip.east - 1 }
   nearest_has_same_rows(pattern, line)
   (row, pitch) = (row_in_repeat(pattern, line), pattern.tile.length + pattern.joint)
   (start, near_start) = (row_start(pattern, row), row_start(nearest(pattern), row))
@@ -327,10 +327,10 @@ spec fn is_among(pattern: Pattern, slides: Slides) -> Bool {
   is_slide_of(pattern, slides.base) and cover(slides.region, pattern.along, pattern.across) > 0
 }
 
-spec fn is_unbeaten(choice: Choice, slides: Slides, outline: Outline, sliver: Int) -> Bool {
+spec fn is_unbeaten(choice: Choice, slides: Slides, perimeter: Perimeter, sliver: Int) -> Bool {
   every other: Pattern {
     if is_among(other, slides) {
-      choice.penalty.slivers <= sliver_penalty(other, outline, sliver)
+      choice.penalty.slivers <= sliver_penalty(other, perimeter, sliver)
     }
   }
 }
@@ -405,16 +405,16 @@ spec fn as_tried(pattern: Pattern) -> Pattern {
   Pattern { ..nearest(pattern), is_mirrored: pattern.is_mirrored and pattern.stagger == :third }
 }
 
-proof fn tried_costs_the_same(pattern: Pattern, outline: Outline, sliver: Int) {
-  claim sliver_penalty(pattern, outline, sliver)
-    == sliver_penalty(as_tried(pattern), outline, sliver)
+proof fn tried_costs_the_same(pattern: Pattern, perimeter: Perimeter, sliver: Int) {
+  claim sliver_penalty(pattern, perimeter, sliver)
+    == sliver_penalty(as_tried(pattern), perimeter, sliver)
 
   // The edges swap roles with the heading, so each lemma is used both ways round.
-  nearest_costs_the_same(pattern, outline.east_west, outline.north_south, sliver)
-  nearest_costs_the_same(pattern, outline.north_south, outline.east_west, sliver)
+  nearest_costs_the_same(pattern, perimeter.east_west, perimeter.north_south, sliver)
+  nearest_costs_the_same(pattern, perimeter.north_south, perimeter.east_west, sliver)
   if pattern.stagger != :third {
-    mirror_costs_the_same(nearest(pattern), outline.east_west, outline.north_south, sliver)
-    mirror_costs_the_same(nearest(pattern), outline.north_south, outline.east_west, sliver)
+    mirror_costs_the_same(nearest(pattern), perimeter.east_west, perimeter.north_south, sliver)
+    mirror_costs_the_same(nearest(pattern), perimeter.north_south, perimeter.east_west, sliver)
   }
 }
 
@@ -505,7 +505,7 @@ proof fn best_of_options(
   best: Choice,
   settings: Settings,
   wanted: [Alignment],
-  outline: Outline,
+  perimeter: Perimeter,
 ) {
   require every other: Pattern {
     if is_allowed(other, settings, wanted) {
@@ -517,16 +517,16 @@ proof fn best_of_options(
 
   require every slides in options {
     if slides.kept == wanted.size {
-      any choice in choices { is_unbeaten(choice, slides, outline, settings.sliver) }
+      any choice in choices { is_unbeaten(choice, slides, perimeter, settings.sliver) }
     }
   }
 
   require every choice in choices { best.penalty.slivers <= choice.penalty.slivers }
   claim every other: Pattern {
     if is_allowed(other, settings, wanted) {
-      best.penalty.slivers <= sliver_penalty(other, outline, settings.sliver)
+      best.penalty.slivers <= sliver_penalty(other, perimeter, settings.sliver)
     }
   } by {
-    tried_costs_the_same(other, outline, settings.sliver)
+    tried_costs_the_same(other, perimeter, settings.sliver)
   }
 }
