@@ -66,18 +66,15 @@
 - The point of a `laid` is repeated as plain numbers. The counts of thin pieces and boxes have
   commas, like the report's other counts.
 - The starting lines cross at the whole tile where they're longest together. Each end is measured
-  from the nearest wall or cabinet itself, and not from the gap.
-- If no whole tile fits, the lines cross at the west end of the largest piece's south side. The
-  report gives that piece's number, and how far it reaches west of line B.
+  from whichever wall or cabinet is nearest.
+- If no whole tile fits, the lines cross at the west end of the largest piece's south side.
 - Spares are rounded up to a whole tile.
 
 ### The pieces
 - A notched piece takes its whole outer rectangle from a tile, and the notch isn't reused. A tile
   that a wall splits in two makes two pieces. Pieces are never flipped over.
-- A neck is rounded down to a millimeter, and counts toward "The thinnest piece is". A `sliver of`
-  note gives the width square across. Notches that touch at a point leave no tile there, so no neck.
-- The cut list gives a piece's size as it's laid. If a quarter turn or `oversize` makes that differ
-  from the size to mark on the tile, the first note gives that one too.
+- A neck is rounded down to a millimeter, and counts toward "The thinnest piece is". Notches that
+  touch at a point leave no tile there, so no neck.
 - A piece only gets less than `oversize` if no turn that the grain allows fits it all on a new tile,
-  and never so that it fits an offcut. It then stops at the tile's own length or width, as it's laid.
+  and never so that it fits an offcut. It then stops at the tile's length or width, as it's laid.
 - The boxes "without" alignments are for the same `oversize`.

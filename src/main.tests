@@ -76,6 +76,24 @@ test "the whole report for a small room" with scenarios {
   })
 }
 
+const readme: [u8] = embed "../README.md"
+const bath: [u8] = embed "../examples/bath.plan"
+
+// As README.md shows a file or an output, between two paragraphs.
+fn as_block(text: Str) -> Text {
+  lines = text.lines().map(line => if line.is_empty() { "\n" } else { "    {line}\n" })
+  "\n\n{lines.join("")}\n"
+}
+
+test "README.md shows its first plan, and the report that's printed for it" with scenarios {
+  plan = bath.utf8() else panic("the plan is text")
+  expect readme.contains(as_block(plan))
+  with_tool(() => {
+    outcome = run_command("-", input: plan)
+    expect outcome.exit_code == 0 and readme.contains(as_block(outcome.stdout))
+  })
+}
+
 test "each failure has a message and an exit code" with scenarios {
   with_tool(() => {
     expect run_command("-", input: "{closet}\ngap x") == CommandResult {
