@@ -40,6 +40,12 @@ pub fn entries(job: Job) -> List<Entry> {
     leaves_room(result, job.settings.blade)
   }
 
+  // An entry has its own piece's notches, and says truly whether they close a hole.
+  claim every entry in result {
+    entry.notches == entry.cut.piece.notches()
+      and entry.has_closed_hole == entry.cut.piece.has_closed_hole()
+  }
+
   // A piece has its neck listed exactly when that's under the limit, and is its thinnest place.
   claim every entry in result {
     entry.thinness.has(:neck) == has_neck_under(
@@ -89,6 +95,11 @@ fn entries_for(job: Job, tile: StockTile, tile_number: Int, first_number: Int) -
 
   claim every piece: Piece {
     times_listed(result, piece) == tile.cuts.count(cut => cut.piece == piece)
+  }
+
+  claim every entry in result {
+    entry.notches == entry.cut.piece.notches()
+      and entry.has_closed_hole == entry.cut.piece.has_closed_hole()
   }
 
   claim every entry in result {
